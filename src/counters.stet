@@ -33,10 +33,7 @@ pub fn Meter.new() -> Meter { Meter {} }
 
 pub fn Meter.read(edit self, reading: Reading) -> Step {
   claim @newest == if result is :stale { old @newest } else { reading }
-  claim match old @newest {
-    none => result is :baseline
-    some(last) => follows_rule(last, reading, result)
-  }
+  claim follows_rule(old @newest, reading, result)
 
   last = @newest else {
     @newest = reading
@@ -60,7 +57,8 @@ pub fn Meter.read(edit self, reading: Reading) -> Step {
 spec fn modulo_2_64(n: Int) -> Int { n.floor_mod(1 << 64) }
 
 // The spec's rule for two successive readings.
-spec fn follows_rule(last: Reading, next: Reading, step: Step) -> Bool {
+pub spec fn follows_rule(previous: Reading?, next: Reading, step: Step) -> Bool {
+  last = previous else return step is :baseline
   if next.epoch > last.epoch {
     step is :reset(delta) and delta.inbound == next.inbound and delta.outbound == next.outbound
   } else if next.epoch == last.epoch and next.sequence > last.sequence {

@@ -1,4 +1,5 @@
 // The operator's list of peers: each one's ratio limit, and the interfaces that face it.
+import bytes { Bytes }
 import json { Json }
 import settings
 
@@ -17,7 +18,7 @@ pub type Limit = Ratio where it >= 1
 
 pub data Interface { router: u32, index: u32 }
 pub data Agreement { name: Name, limit: Limit, interfaces: List<Interface> }
-pub data Roster is Json { peers: List<Agreement> }
+pub data Roster is Json, Bytes { peers: List<Agreement> }
 
 // Returns what's wrong with the roster as a whole, if anything is.
 fn Roster.problem(self) -> LogLine? {

@@ -1,8 +1,11 @@
 // Answers a dashboard's queries over TCP. Each query is a line, and each reply is a line of JSON.
-import json { Json }
+import json
+import logging
 import net
 import server/listener
-import ./roster { Agreement, Name, Roster }
+import ./engine
+import ./monitor { Query }
+import ./roster { Name }
 
 const max_line_size = 256
 
@@ -10,10 +13,6 @@ pub const options: listener.Options = listener.Options {
   files_per_connection: 0,
   shutdown_timeout: 4s,
 }
-
-data Report is Json { peers: List<Agreement> }
-
-type Query = all | one(Name)
 
 fn parse_query(line: [u8]) -> Query? {
   match (try line.utf8()).words().list() {
@@ -25,20 +24,23 @@ fn parse_query(line: [u8]) -> Query? {
 
 fn error_reply(code: Str) -> Text { json.object().put("error", code).finish() }
 
-fn respond(roster: Roster, query: Query) -> Text {
-  peers = roster.peers.filter(peer => query is :all or query == :one(peer.name))
-  if query is :one(_) and peers.is_empty() { return error_reply("unknown_peer") }
-  json.encode(Report { peers })
+fn respond(query: Query) -> Text {
+  report = engine.report(query) catch e {
+    logging.error("can't answer a query", [("reason", "{e}")])
+    return error_reply("unavailable")
+  }
+
+  json.encode(report else return error_reply("unknown_peer"))
 }
 
-pub fn handle_connection(edit connection: listener.Connection, roster: Roster) {
+pub fn handle_connection(edit connection: listener.Connection) {
   loop {
     connection.mark_idle()
     line = connection.read_line(max_line_size)
 
     // A bad line closes the connection, since the client may be speaking some other protocol.
     query = parse_query(line) else return connection.send("{error_reply("bad_query")}\n")
-    connection.send("{respond(roster, query)}\n")
+    connection.send("{respond(query)}\n")
   }
 }
 

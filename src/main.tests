@@ -1,5 +1,7 @@
 // These tests run the real main on a simulated network, disk and clock.
-import server/scenarios { Reply, checkpoint, run_command, send_sigterm, write_bytes }
+import server/scenarios {
+  Reply, checkpoint, run_command, send_sigterm, start, write_bytes, write_file,
+}
 
 with scenarios
 
@@ -13,7 +15,7 @@ const two_peers = """
 fn with_server(scene: fn()) {
   scenarios.run(
     main,
-    settings: ["--peers", "peers.json", "--status", "127.0.0.1:8090"],
+    settings: ["--peers", "peers.json", "--status", "127.0.0.1:8090", "--data", "data"],
     files: [("peers.json", two_peers)],
     scene,
   )
@@ -43,7 +45,7 @@ test "a line that isn't a query closes the connection" {
 test "a roster that gives an interface to two peers stops the start" {
   files: List<(Str, [u8])> = [("peers.json", two_peers.replace(`"index": 2`, `"index": 1`))]
   scenarios.run(main, autostart: false, files: files, () => {
-    result = run_command("--peers peers.json --status 127.0.0.1:8090")
+    result = run_command("--peers peers.json --status 127.0.0.1:8090 --data data")
     expect result.exit_code == 2
     expect result.stderr.contains("interface 1 of router 1 is listed twice")
   })
@@ -55,5 +57,14 @@ test "a shutdown doesn't wait for an idle dashboard" {
     since = checkpoint()
     send_sigterm()
     expect since.exit_codes() == [0] and checkpoint().at - since.at < 1000
+  })
+}
+
+test "a restart takes up a changed roster" {
+  with_server(() => {
+    write_file("peers.json", two_peers.replace("bolt", "crux"))
+    start([])
+    expect ask("status bolt").text_at("error") == "unknown_peer"
+    expect ask("status crux").text_at("peers.0.in_bytes") == "0"
   })
 }

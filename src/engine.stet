@@ -4,15 +4,19 @@ import error
 import logging
 import tasks
 import server/state_machine
-import ./monitor { Monitor, Query, Report }
+import ./monitor { Monitor, Query, Recorded, Report, Sample }
 import ./roster { Roster }
 import ./window { Hour, hour_of }
 
-pub type Command = set_roster(Roster) | advance(Hour)
+pub type Command =
+  | set_roster(Roster)
+  | advance(Hour)
+  | record(arrived: Moment, samples: List<Sample>)
 
 pub Command is Bytes
 
-pub data Answer {}
+// `recorded` has an item for each sample in the command.
+pub data Answer { recorded: List<Recorded?> = [] }
 
 // The refusal of a command that would change nothing. It then needs no room on the disk.
 pub data Unchanged {}
@@ -23,16 +27,22 @@ fn precheck(state: Monitor, command: Command) {
   match command {
     :set_roster(roster) => if roster == state.roster { fail Unchanged {} }
     :advance(hour) => if hour <= state.hour { fail Unchanged {} }
+    :record(_, _) => {}
   }
 }
 
 fn apply(edit state: Monitor, command: Command) -> Answer fails Unchanged {
+  var answer = Answer {}
   match command {
     :set_roster(roster) => state.set_roster(roster)
     :advance(hour) => state.advance(hour)
+    :record(arrived, samples) => {
+      state.advance(hour_of(arrived))
+      for sample in samples { answer.recorded.push(state.record(sample, arrived)) }
+    }
   }
 
-  Answer {}
+  answer
 }
 
 // Loads the state from `folder`, brings it up to date, and keeps it while `serve` runs.
@@ -45,22 +55,29 @@ pub fn run(folder: Path, roster: Roster, serve: concurrent fn() fails error.Erro
     look_up: Monitor.report,
     precheck: precheck,
     serve: () => {
-      _ = state_machine.execute(Engine, :set_roster(roster)) catch Unchanged(_) {}
+      _ = execute(:set_roster(roster))
       _ = catch_up()
       serve()
     },
   )
 }
 
+fn execute(take command: Command) -> Answer {
+  state_machine.execute(Engine, command) catch Unchanged(_) { Answer {} }
+}
+
+// Returns what became of each sample, once that's on disk.
+pub fn record(take samples: List<Sample>) -> List<Recorded?> {
+  execute(:record(Clock.now(), samples)).recorded
+}
+
 pub fn report(query: Query) -> Report? { state_machine.look_up(Engine, query) }
 
 // Moves the windows to the current hour. Returns false if that couldn't be saved.
 fn catch_up() -> Bool {
-  _ = state_machine.execute(Engine, :advance(hour_of(Clock.now()))) catch e {
-    if e is error.Error(failure) and not tasks.is_canceled() {
-      logging.error("can't begin a new hour", [("reason", "{failure}")])
-      return false
-    }
+  _ = execute(:advance(hour_of(Clock.now()))) catch e {
+    if not tasks.is_canceled() { logging.error("can't begin a new hour", [("reason", "{e}")]) }
+    return false
   }
 
   true

@@ -1,22 +1,30 @@
 // Keeps each peer's thirty-day traffic ratio from routers' counter samples. README.md has the
 // options and the protocols.
 import cli
+import keys
 import net
+import serving
 import system
+import tasks
 import server/config
 import server/listener
 import server/state_machine
+import ./collector
 import ./dashboard
 import ./engine { Engine }
 import ./roster
+import ./wire
 
 data Options is cli.Cli {
-  peers: cli.File,      // the JSON file that lists the peers
-  data: cli.File,       // the folder that holds the saved state
-  status: net.Address,  // where the dashboard connects, over TCP
+  peers: cli.File,       // the JSON file that lists the peers
+  data: cli.File,        // the folder that holds the saved state
+  samples: net.Address,  // where routers send their samples, over UDP
+  status: net.Address,   // where the dashboard connects, over TCP
 }
 
-fn serve(options: Options) {
+fn serve(options: Options, key: keys.Key) {
+  _serving = serving.begin()
+  socket = net.listen_udp(options.samples.host, options.samples.port)
   has_listened = listener.serve(
     options.status.host,
     options.status.port,
@@ -24,7 +32,9 @@ fn serve(options: Options) {
     port => Console.line("listening on {options.status.line_with_port(port)}"),
     connection => dashboard.handle_connection(edit connection),
     dashboard.send_goodbye,
-    background: engine.keep_time,
+    background: () => {
+      _ = tasks.all(() => collector.run(socket, key), engine.keep_time)
+    },
   )
   if not has_listened { fail config.exit_error(1, "can't listen for the dashboard") }
 }
@@ -33,5 +43,8 @@ fn main() {
   system.private_file_modes()
   options = cli.read<Options>("peering-monitor")
   peers = roster.load(options.peers.path())
-  with Engine = state_machine.new() { engine.run(options.data.path(), peers, () => serve(options)) }
+  key = wire.load_key()
+  with Engine = state_machine.new() {
+    engine.run(options.data.path(), peers, () => serve(options, key))
+  }
 }

@@ -1,7 +1,11 @@
 // These tests run the real main on a simulated network, disk and clock.
 import server/scenarios {
-  Reply, checkpoint, run_command, send_sigterm, start, write_bytes, write_file,
+  Reply, checkpoint, close, move_clock, run_command, send_sigterm, start, udp_connect_to, wait,
+  write_bytes, write_file,
 }
+
+import ./monitor { Sample }
+import ./routers { datagram, sample, shared_key }
 
 with scenarios
 
@@ -12,16 +16,51 @@ const two_peers = """
   ]}
   """
 
+const arguments = "--peers peers.json --data data --samples 127.0.0.1:9000 --status 127.0.0.1:8090"
+const top: u64 = 0xffff_ffff_ffff_ffff
+const terabyte: u64 = 1_000_000_000_000
+
 fn with_server(scene: fn()) {
   scenarios.run(
     main,
-    settings: ["--peers", "peers.json", "--status", "127.0.0.1:8090", "--data", "data"],
+    settings: ["SAMPLE_KEY={shared_key}"] + arguments.words().list(),
     files: [("peers.json", two_peers)],
-    scene,
+    () => {
+      udp_connect_to("router", 9000)
+      scene()
+    },
   )
 }
 
+// Expects a start with this roster and key to be refused, for this reason.
+fn expect_refused(peers: Str, key: Str, reason: Str) {
+  files: List<(Str, [u8])> = [("peers.json", peers)]
+  scenarios.run(main, autostart: false, settings: ["SAMPLE_KEY={key}"], files: files, () => {
+    result = run_command(arguments)
+    expect result.exit_code == 2 and result.stderr.contains(reason)
+  })
+}
+
+// The server never replies to a datagram.
+fn send_bytes(bytes: [u8]) {
+  expect write_bytes("router", bytes, 100ms).bytes().is_empty()
+}
+
+fn send(contents: Sample) { send_bytes(datagram(contents)) }
+
 fn ask(query: Str) -> Reply { write_bytes("dashboard", "{query}\n", 5s) }
+
+// Each call has a connection of its own, so waits and restarts don't affect it.
+fn status(name: Str) -> Reply {
+  reply = write_bytes("visitor", "status {name}\n", 5s)
+  close("visitor")
+  reply
+}
+
+fn totals(name: Str) -> Text {
+  reply = status(name)
+  "{reply.text_at("peers.0.in_bytes")}/{reply.text_at("peers.0.out_bytes")}"
+}
 
 test "the dashboard can ask for every peer, or for one" {
   with_server(() => {
@@ -43,12 +82,12 @@ test "a line that isn't a query closes the connection" {
 }
 
 test "a roster that gives an interface to two peers stops the start" {
-  files: List<(Str, [u8])> = [("peers.json", two_peers.replace(`"index": 2`, `"index": 1`))]
-  scenarios.run(main, autostart: false, files: files, () => {
-    result = run_command("--peers peers.json --status 127.0.0.1:8090 --data data")
-    expect result.exit_code == 2
-    expect result.stderr.contains("interface 1 of router 1 is listed twice")
-  })
+  peers = two_peers.replace(`"index": 2`, `"index": 1`)
+  expect_refused(peers, shared_key, "interface 1 of router 1 is listed twice")
+}
+
+test "a missing or short key stops the start" {
+  expect_refused(two_peers, each("", "short"), "SAMPLE_KEY")
 }
 
 test "a shutdown doesn't wait for an idle dashboard" {
@@ -66,5 +105,58 @@ test "a restart takes up a changed roster" {
     start([])
     expect ask("status bolt").text_at("error") == "unknown_peer"
     expect ask("status crux").text_at("peers.0.in_bytes") == "0"
+  })
+}
+
+test "wraps, reboots, duplicates and late samples make no phantom terabyte" {
+  with_server(() => {
+    since = checkpoint()
+    send(sample(1, 1, 10, top - 99, terabyte))
+    expect totals("acme") == "0/0"
+
+    send(sample(1, 1, 12, 200, terabyte + 100))
+    send(sample(1, 1, 12, 200, terabyte + 100))
+    send(sample(1, 1, 11, top - 50, terabyte + 50))
+    expect totals("acme") == "300/100"
+
+    send(sample(1, 2, 0, 40, 10))
+    send(sample(1, 1, 13, 250, terabyte + 150))
+    send(sample(1, 2, 1, 60, 20))
+    expect totals("acme") == "360/120" and totals("bolt") == "0/0"
+    expect status("acme").json_at("peers.0.ratio") == "3"
+
+    expect since.log_lines().filter(line => line.contains("counter")) == [
+      `info: counter wrapped peer="acme" router=1 index=1 epoch=1 direction=in bytes=300`,
+      `info: counters reset peer="acme" router=1 index=1 epoch=2`,
+    ]
+  })
+}
+
+test "a forged, malformed or unlisted sample changes nothing, and can't flood the log" {
+  with_server(() => {
+    since = checkpoint()
+    send(sample(1, 1, 0, 0, 0))
+    for _ in 0..5 {
+      send_bytes(datagram(sample(1, top, 0, terabyte, 0), key: "not the operator's key"))
+      send_bytes("hello")
+      send(sample(9, 1, 0, terabyte, 0))
+    }
+
+    send(sample(1, 1, 1, 5, 6))
+    expect totals("acme") == "5/6"
+    expect since.log_lines().count(line => line.contains("dropped")) == 3
+  })
+}
+
+test "bytes leave the totals after thirty days, with no sample to prompt it" {
+  with_server(() => {
+    send(sample(1, 1, 0, 0, 0))
+    send(sample(1, 1, 1, 5, 6))
+    move_clock(719h)
+    wait(3s)
+    expect totals("acme") == "5/6"
+    move_clock(1h)
+    wait(3s)
+    expect totals("acme") == "0/0"
   })
 }

@@ -1,0 +1,121 @@
+// Receives the routers' datagrams, has the engine record them, and logs what they showed.
+//
+// Counters are cumulative, so the next sample makes up for one that's dropped anywhere here.
+import keys
+import logging
+import net
+import queue
+import rate_limit
+import tasks
+import ./engine
+import ./monitor { Recorded, Sample }
+import ./roster { Interface }
+import ./wire
+
+// Samples wait in a queue while the disk syncs, since the socket's own buffer holds only a few
+// hundred. There's room for several from every interface at once.
+const max_waiting = 4 * roster.max_interfaces
+const max_batch_size = 1_000
+const max_datagram_size = 9_000
+
+pub fn run(socket: net.Socket, key: keys.Key) {
+  _ = queue.Queue<Sample>.new(max_waiting).with_handle(
+    inbox => tasks.all(
+      () => receive(socket, key, sample => queue.try_put(inbox, sample)),
+      () => {
+        var drops = DropLog {}
+        while queue.pop_many(inbox, max_batch_size) is :ok(batch) { record(batch, edit drops) }
+      },
+    )
+  )
+}
+
+fn receive(socket: net.Socket, key: keys.Key, enqueue: fn(Sample) -> Bool) {
+  var drops = DropLog {}, datagram = List<u8>()
+  loop {
+    datagram.clear()
+    :ok(_, sender) = Udp.receive(socket, edit datagram, max_datagram_size) else {
+      if tasks.is_canceled() { return }
+      panic("the socket for samples only closes with the server")
+    }
+
+    sample = wire.open(key, datagram) catch e {
+      reason: DropReason = match e {
+        wire.Rejection(:malformed) => :malformed
+        wire.Rejection(:bad_signature) => :bad_signature
+        keys.CheckError(_) => :signature_unchecked
+      }
+
+      drops.note(
+        reason,
+        if sender.endpoint() is some(address) { [("from", "{address}")] } else { [] },
+      )
+      continue
+    }
+
+    if not enqueue(sample) { drops.note(:overloaded, []) }
+  }
+}
+
+fn record(batch: [Sample], edit drops: DropLog) {
+  outcomes = engine.record(copy batch) catch e {
+    if not tasks.is_canceled() { drops.note(:not_saved, [("error", "{e}")]) }
+    return
+  }
+
+  for index, sample in batch {
+    match outcomes[index] {
+      some(recorded) => log_step(sample, recorded, edit drops)
+      none => drops.note(:unlisted_interface, interface_fields(sample.interface))
+    }
+  }
+}
+
+// ## The log
+
+type Fields = List<(LogLine, LogLine)>
+
+fn interface_fields(interface: Interface) -> Fields {
+  [("router", "{interface.router}"), ("index", "{interface.index}")]
+}
+
+fn log_step(sample: Sample, recorded: Recorded, edit drops: DropLog) {
+  var fields: Fields = [("peer", "{recorded.peer}")]
+  fields.append(interface_fields(sample.interface))
+  fields.push(("epoch", "{sample.reading.epoch}"))
+  match recorded.step {
+    :baseline => logging.info("first sample", fields)
+    :stale => drops.note(:duplicate_or_older, fields)
+    :reset(_) => logging.info("counters reset", fields)
+    :counted(delta, inbound_wrapped, outbound_wrapped) => {
+      if inbound_wrapped { log_wrap(fields, "in", delta.inbound) }
+      if outbound_wrapped { log_wrap(fields, "out", delta.outbound) }
+    }
+  }
+}
+
+fn log_wrap(take fields: Fields, direction: LogLine, bytes: u64) {
+  fields.append([("direction", direction), ("bytes", "{bytes}")])
+  logging.info("counter wrapped", fields)
+}
+
+type DropReason =
+  | malformed
+  | bad_signature
+  | signature_unchecked
+  | overloaded
+  | not_saved
+  | unlisted_interface
+  | duplicate_or_older
+
+// Anyone can send datagrams, so each reason is logged only so often.
+type DropLog { limiters: Map<DropReason, rate_limit.Window> = Map() }
+
+const drop_log_limit = rate_limit.WindowLimit { n: 1, per: 1m }
+
+fn DropLog.note(edit self, reason: DropReason, take fields: Fields) {
+  edit limiter = @limiters.get_or_insert(reason, rate_limit.Window.new())
+  if limiter.try_take(drop_log_limit, Clock.monotonic()) is not :allowed { return }
+  fields.insert(0, ("reason", "{reason}"))
+  logging.warn("dropped a sample", fields)
+}

@@ -4,7 +4,7 @@ import error
 import logging
 import tasks
 import server/state_machine
-import ./monitor { Monitor, Query, Recorded, Report, Sample }
+import ./monitor { BreachChange, Monitor, Query, Recorded, Report, Sample }
 import ./roster { Roster }
 import ./window { Hour, hour_of }
 
@@ -16,7 +16,7 @@ pub type Command =
 pub Command is Bytes
 
 // `recorded` has an item for each sample in the command.
-pub data Answer { recorded: List<Recorded?> = [] }
+pub data Answer { changes: List<BreachChange> = [], recorded: List<Recorded?> = [] }
 
 // The refusal of a command that would change nothing. It then needs no room on the disk.
 pub data Unchanged {}
@@ -34,10 +34,10 @@ fn precheck(state: Monitor, command: Command) {
 fn apply(edit state: Monitor, command: Command) -> Answer fails Unchanged {
   var answer = Answer {}
   match command {
-    :set_roster(roster) => state.set_roster(roster)
-    :advance(hour) => state.advance(hour)
+    :set_roster(roster) => answer.changes = state.set_roster(roster)
+    :advance(hour) => answer.changes = state.advance(hour)
     :record(arrived, samples) => {
-      state.advance(hour_of(arrived))
+      answer.changes = state.advance(hour_of(arrived))
       for sample in samples { answer.recorded.push(state.record(sample, arrived)) }
     }
   }
@@ -62,8 +62,18 @@ pub fn run(folder: Path, roster: Roster, serve: concurrent fn() fails error.Erro
   )
 }
 
+// Any command may flag a peer or clear one, so that's logged here.
 fn execute(take command: Command) -> Answer {
-  state_machine.execute(Engine, command) catch Unchanged(_) { Answer {} }
+  answer = state_machine.execute(Engine, command) catch Unchanged(_) { Answer {} }
+  for change in answer.changes {
+    if change.is_breach {
+      logging.warn("breach began", [("peer", "{change.peer}")])
+    } else {
+      logging.info("breach ended", [("peer", "{change.peer}")])
+    }
+  }
+
+  answer
 }
 
 // Returns what became of each sample, once that's on disk.

@@ -1,7 +1,7 @@
 // These tests run the real main on a simulated network, disk and clock.
 import server/scenarios {
-  Reply, checkpoint, close, move_clock, run_command, send_sigterm, start, udp_connect_to, wait,
-  write_bytes, write_file,
+  Reply, checkpoint, close, kill, move_clock, run_command, send_sigterm, start, udp_connect_to,
+  wait, write_bytes, write_file,
 }
 
 import ./monitor { Sample }
@@ -55,6 +55,12 @@ fn status(name: Str) -> Reply {
   reply = write_bytes("visitor", "status {name}\n", 5s)
   close("visitor")
   reply
+}
+
+// The server looks at the clock once a second, and then takes a moment to save.
+fn skip_hour() {
+  move_clock(1h)
+  wait(2s)
 }
 
 fn totals(name: Str) -> Text {
@@ -155,8 +161,35 @@ test "bytes leave the totals after thirty days, with no sample to prompt it" {
     move_clock(719h)
     wait(3s)
     expect totals("acme") == "5/6"
-    move_clock(1h)
-    wait(3s)
+    skip_hour()
     expect totals("acme") == "0/0"
+  })
+}
+
+test "a month over the limit is flagged and logged, across a crash, until the traffic evens out" {
+  with_server(() => {
+    since = checkpoint()
+    send(sample(1, 1, 0, 0, 0))
+    for hour in 1..=721 {
+      if hour == 721 { expect status("acme").json_at("peers.0.breach") == "false" }
+      if hour == 400 {
+        kill()
+        start([])
+      }
+
+      if hour % 100 == 1 { send(sample(1, 1, u64(hour), u64(hour) * 3, u64(hour))) }
+      skip_hour()
+    }
+
+    flagged = status("acme")
+    expect flagged.json_at("peers.0.breach") == "true"
+    expect flagged.int_at("peers.0.hours_over_limit") == 721
+    expect status("bolt").json_at("peers.0.breach") == "false"
+
+    send(sample(1, 1, 800, 3_000, 3_000))
+    skip_hour()
+    expect status("acme").json_at("peers.0.breach") == "false"
+    expect since.log_lines().filter(line => line.contains("breach"))
+      == [`warn: breach began peer="acme"`, `info: breach ended peer="acme"`]
   })
 }

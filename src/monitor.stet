@@ -3,14 +3,15 @@
 import bytes { Bytes }
 import json { Json }
 import u128 { U128 }
+import ./breach { Streak }
 import ./counters { Meter, Reading, Step }
 import ./roster { Agreement, Interface, Limit, Name, Roster }
-import ./traffic { Traffic }
+import ./traffic { is_lopsided, Traffic }
 import ./window { Hour, Measure, Window }
 
 pub data Sample { interface: Interface, reading: Reading }
 
-data Peer { window: Window }
+data Peer { window: Window, streak: Streak }
 
 // One of a peer's interfaces. `last_heard` is when its newest reading arrived.
 data Link { peer: Name, meter: Meter, last_heard: Moment? = none }
@@ -30,10 +31,20 @@ pub fn Monitor.new() -> Monitor { Monitor {} }
 
 // ## Changes
 
-pub fn Monitor.set_roster(edit self, roster: Roster) {
-  var links = Map<Interface, Link>()
+// A peer was flagged, or its flag was cleared.
+pub data BreachChange { peer: Name, is_breach: Bool }
+
+pub fn Monitor.set_roster(edit self, roster: Roster) -> List<BreachChange> {
+  var links = Map<Interface, Link>(), changes = List<BreachChange>()
   for agreement in roster.peers {
-    _ = @peers.get_or_insert(agreement.name, Peer { window: Window.new() })
+    fresh = Peer { window: Window.new(), streak: Streak.new(agreement.limit) }
+    edit peer = @peers.get_or_insert(agreement.name, fresh)
+    was_breach = peer.streak.is_breach()
+    peer.streak.set_limit(agreement.limit)
+    if was_breach and not peer.streak.is_breach() {
+      changes.push(BreachChange { peer: agreement.name, is_breach: false })
+    }
+
     for interface in agreement.interfaces {
       // An interface that moves starts afresh, so that its last peer's bytes don't move with it.
       links[interface] = if @links.get(interface) is some(link) and link.peer == agreement.name {
@@ -46,16 +57,66 @@ pub fn Monitor.set_roster(edit self, roster: Roster) {
 
   @links = links
   @roster = roster
+  changes
 }
 
-// Slides the windows forward. If the clock has gone back, they wait for it to catch up.
-pub fn Monitor.advance(edit self, hour: Hour) {
-  if hour <= @hour { return }
+// Begins a later hour, which evaluates each peer and slides its window. If the clock has gone back,
+// this waits for it to catch up.
+//
+// Hours that were skipped get no evaluation, since their traffic hasn't been reported yet. So
+// neither downtime nor a jump of the clock can count toward a breach.
+pub fn Monitor.advance(edit self, hour: Hour) -> List<BreachChange> {
+  spec before = old self
+
+  claim @hour == max(hour, before.hour)
+  claim if hour <= before.hour { identical(self, before) }
+  claim if hour > before.hour {
+    every name, peer in @peers {
+      before.peers.get(name) is some(earlier) and has_begun_hour(earlier, peer, hour)
+    }
+  }
+
+  if hour <= @hour { return [] }
   @hour = hour
-  for _, edit peer in @peers { peer.window.forget_expired(hour) }
 
   listed = Set.of(@roster.peers.map(agreement => agreement.name))
+  var changes = List<BreachChange>()
+  for name, edit peer in @peers {
+    was_breach = peer.streak.is_breach()
+    peer.begin_hour(hour)
+    if peer.streak.is_breach() != was_breach and listed.has(name) {
+      changes.push(BreachChange { peer: name, is_breach: not was_breach })
+    }
+  }
+
   @peers.retain((name, peer) => listed.has(name) or not peer.window.is_empty())
+  changes
+}
+
+fn Peer.begin_hour(edit self, hour: Hour) {
+  claim has_begun_hour(old self, self, hour)
+
+  @streak.evaluate(@window.total(hour - 1))
+  @window.forget_expired(hour)
+}
+
+// The peer was evaluated once, on the 720 hours before this one, and its window lost nothing that
+// is still in it.
+spec fn has_begun_hour(before: Peer, after: Peer, hour: Hour) -> Bool {
+  was_over = is_lopsided(
+    before.window.after(hour - 721, :inbound),
+    before.window.after(hour - 721, :outbound),
+    before.streak.limit,
+  )
+  after.streak.limit == before.streak.limit
+    and after.streak.length == (if was_over { before.streak.length + 1 } else { 0 })
+    and every start: Int {
+      every measure: Measure {
+        if start >= hour - 720 {
+          after.window.after(start, measure) == before.window.after(start, measure)
+        }
+      }
+    }
 }
 
 pub data Recorded { peer: Name, step: Step }
@@ -131,10 +192,13 @@ pub data PeerStatus {
   in_bytes: U128,
   out_bytes: U128,
   ratio: F64?,
+  hours_over_limit: Size,
+  breach: Bool,
   interfaces: List<InterfaceStatus>,
 }
 
-pub data Report { peers: List<PeerStatus> }
+// `hour` is the start of the last hour in the totals, which is still running.
+pub data Report { hour: Moment, peers: List<PeerStatus> }
 
 InterfaceStatus is Json { writes_null = true }
 PeerStatus is Json { writes_null = true }
@@ -149,21 +213,24 @@ pub fn Monitor.report(self, query: Query) -> Report? {
     :one(name) => [@status(try @roster.peers.first_where(agreement => agreement.name == name))]
   }
 
-  Report { peers }
+  Report { hour: window.start_of(@hour), peers }
 }
 
 fn Monitor.status(self, agreement: Agreement) -> PeerStatus {
   claim result.in_bytes.value() == @after(agreement.name, @hour - 720, :inbound)
   claim result.out_bytes.value() == @after(agreement.name, @hour - 720, :outbound)
+  claim result.breach == (@peers[agreement.name].streak.length >= 721)
 
   peer = @peers.get(agreement.name) else panic("every peer in the roster has a window")
   total = peer.window.total(@hour)
   PeerStatus {
     name: agreement.name,
-    limit: agreement.limit,
+    limit: peer.streak.limit,
     in_bytes: total.inbound,
     out_bytes: total.outbound,
     ratio: total.ratio(),
+    hours_over_limit: peer.streak.length,
+    breach: peer.streak.is_breach(),
     interfaces: agreement.interfaces.map(interface => @interface_status(interface)),
   }
 }

@@ -2,7 +2,7 @@ fn agreement(name: Name, indexes: [u32], limit: Limit = 2) -> Agreement {
   Agreement { name, limit, interfaces: indexes.map(index => Interface { router: 1, index }) }
 }
 
-fn Monitor.list(edit self, peers: [Agreement]) { @set_roster(Roster { peers: copy peers }) }
+fn Monitor.list(edit self, peers: [Agreement]) { _ = @set_roster(Roster { peers: copy peers }) }
 
 fn Monitor.send(edit self, index: u32, sequence: u64, inbound: u64, outbound: u64) {
   reading = Reading { epoch: 1, sequence, inbound, outbound }
@@ -22,7 +22,7 @@ fn Monitor.totals(self, name: Name) -> Text {
 fn started() -> Monitor {
   var monitor = Monitor.new()
   monitor.list([agreement("acme", [1, 2]), agreement("bolt", [3])])
-  monitor.advance(1_000)
+  _ = monitor.advance(1_000)
   for index in 1..=3 { monitor.send(u32(index), 0, 0, 0) }
   monitor
 }
@@ -40,9 +40,9 @@ test "a peer's totals add up its own interfaces, and no others" {
 test "bytes leave the totals after thirty days, and a silent interface keeps its baseline" {
   var monitor = started()
   monitor.send(1, 1, 100, 10)
-  monitor.advance(1_719)
+  _ = monitor.advance(1_719)
   expect monitor.totals("acme") == "100/10"
-  monitor.advance(1_720)
+  _ = monitor.advance(1_720)
   expect monitor.totals("acme") == "0/0"
   monitor.send(1, 2, 101, 12)
   expect monitor.totals("acme") == "1/2"
@@ -50,9 +50,9 @@ test "bytes leave the totals after thirty days, and a silent interface keeps its
 
 test "a clock that goes back loses nothing" {
   var monitor = started()
-  monitor.advance(0)
+  _ = monitor.advance(0)
   monitor.send(1, 1, 100, 10)
-  monitor.advance(1_001)
+  _ = monitor.advance(1_001)
   expect monitor.totals("acme") == "100/10"
 }
 
@@ -70,13 +70,63 @@ test "a peer that's left out of the roster gets its history back, until that has
   var monitor = started()
   monitor.send(1, 1, 100, 10)
   monitor.list([])
-  monitor.advance(1_100)
+  _ = monitor.advance(1_100)
   expect monitor.report(:one("acme")) is none and monitor.report(:all)?.peers == []
 
   monitor.list([agreement("acme", [1])])
   expect monitor.totals("acme") == "100/10"
 
   monitor.list([])
-  monitor.advance(1_720)
+  _ = monitor.advance(1_720)
   expect monitor.peers.is_empty()
+}
+
+// Sends acme's interface three bytes in for each one out in each of these hours, and returns the
+// hours at whose start its flag changed.
+fn Monitor.run_lopsided(edit self, first: Hour, last: Hour) -> List<Int> {
+  var changed = List<Int>()
+  for hour in first..=last {
+    if not @advance(hour).is_empty() { changed.push(hour) }
+    @send(1, u64(hour), u64(3 * hour), u64(hour))
+  }
+
+  changed
+}
+
+test "a peer is flagged thirty days after its first evaluation over the limit" {
+  var monitor = started()
+  expect monitor.run_lopsided(1_000, 1_800) == [1_721]
+  expect monitor.status_of("acme").breach and not monitor.status_of("bolt").breach
+
+  // It's cleared by the first evaluation that's within the limit.
+  monitor.send(2, 1, 0, 1_000)
+  expect monitor.status_of("acme").breach
+  expect monitor.advance(1_801) == [BreachChange { peer: "acme", is_breach: false }]
+}
+
+test "one lopsided hour is never a breach, however large" {
+  var monitor = started()
+  monitor.send(1, 1, 0xffff_ffff_ffff_ffff, 0)
+  for hour in 1_001..2_000 { expect monitor.advance(hour).is_empty() }
+}
+
+test "downtime neither counts toward a breach nor clears a streak" {
+  var monitor = started()
+  expect monitor.run_lopsided(1_000, 1_700).is_empty()
+  expect monitor.run_lopsided(1_801, 1_900) == [1_821]
+}
+
+test "downtime that outlasts the window leaves no breach" {
+  var monitor = started()
+  _ = monitor.run_lopsided(1_000, 1_800)
+  expect monitor.advance(each(2_521, 100_000_000))
+    == [BreachChange { peer: "acme", is_breach: false }]
+}
+
+test "a higher limit clears a breach" {
+  var monitor = started()
+  _ = monitor.run_lopsided(1_000, 1_800)
+  expect monitor.set_roster(Roster { peers: [agreement("acme", [1], limit: 4)] })
+    == [BreachChange { peer: "acme", is_breach: false }]
+  expect monitor.status_of("acme").limit == 4
 }

@@ -10,6 +10,8 @@ pub type Hour = Int where -160_127_987 <= it <= 160_127_986
 
 pub fn hour_of(moment: Moment) -> Hour { moment.micros().floor_div(3_600_000_000) }
 
+pub fn start_of(hour: Hour) -> Moment { Moment.epoch() + 1h * hour }
+
 data Bucket { hour: Hour, traffic: Traffic }
 
 // An hour with no samples has no bucket.

@@ -1,7 +1,7 @@
 // These tests run the real main on a simulated network, disk and clock.
 import server/scenarios {
-  Reply, checkpoint, close, kill, move_clock, run_command, send_sigterm, start, udp_connect_to,
-  wait, write_bytes, write_file,
+  Reply, checkpoint, close, kill, move_clock, power_loss, run_command, send_sigterm, set_disk_fault,
+  start, udp_connect_to, wait, write_bytes, write_file,
 }
 
 import ./monitor { Sample }
@@ -191,5 +191,69 @@ test "a month over the limit is flagged and logged, across a crash, until the tr
     expect status("acme").json_at("peers.0.breach") == "false"
     expect since.log_lines().filter(line => line.contains("breach"))
       == [`warn: breach began peer="acme"`, `info: breach ended peer="acme"`]
+  })
+}
+
+// A baseline, a wrap, a reboot and one more, and the totals after each.
+const history: List<(Sample, Text)> = [
+  (sample(1, 1, 0, top - 9, terabyte), "0/0"),
+  (sample(1, 1, 1, 90, terabyte + 10), "100/10"),
+  (sample(1, 2, 0, 200, 20), "300/30"),
+  (sample(1, 2, 1, 600, 60), "700/70"),
+]
+
+test "after any kind of stop, the totals are back and replayed samples add nothing" {
+  with_server(() => {
+    for (contents, _) in history[..3] { send(contents) }
+    shown = status("acme").body
+    match each(0..3) {
+      0 => send_sigterm()
+      1 => kill()
+      else => power_loss()
+    }
+
+    start([])
+    expect status("acme").body == shown
+    for (contents, _) in history { send(contents) }
+    expect totals("acme") == "700/70"
+  })
+}
+
+test "whatever fails, nothing that was shown is lost and nothing is counted twice" {
+  with_server(() => {
+    for (contents, _) in history[..2] { send(contents) }
+    shown = simulate(() => {
+      send(history[2].0)
+      reply = status("acme")
+      skip_hour()
+      send(history[3].0)
+      reply.body.contains(`"in_bytes":"300"`)  // A fault may leave it empty.
+    })
+
+    power_loss()
+    start([])
+    expect history[(if shown { 2 } else { 1 })..].any(((_, total)) => total == totals("acme"))
+
+    for (contents, _) in history { send(contents) }
+    expect totals("acme") == "700/70"
+  })
+}
+
+test "on a full disk queries go on, and the next sample makes up for those that weren't saved" {
+  with_server(() => {
+    since = checkpoint()
+    send(sample(1, 1, 0, 0, 0))
+    send(sample(1, 1, 1, 10, 1))
+    set_disk_fault(:full)
+    send(sample(1, 1, 2, 20, 2))
+    skip_hour()
+    wait(1m)
+    expect totals("acme") == "10/1"
+    expect since.was_logged("reason=not_saved")
+
+    set_disk_fault(:ok)
+    wait(1m)
+    send(sample(1, 1, 3, 30, 3))
+    expect totals("acme") == "30/3"
   })
 }

@@ -15,34 +15,34 @@ pub type Command =
 
 pub Command is Bytes
 
-// `recorded` has an item for each sample in the command.
-pub data Answer { changes: List<BreachChange> = [], recorded: List<Recorded?> = [] }
+// `hour` is the windows' hour afterward, and `recorded` has an item for each sample in the command.
+pub data Answer { hour: Hour, changes: List<BreachChange> = [], recorded: List<Recorded?> = [] }
 
 // The refusal of a command that would change nothing. It then needs no room on the disk.
-pub data Unchanged {}
+pub data Unchanged { hour: Hour }
 
 pub shared port Engine = state_machine.Machine<Monitor, Command, Query, Answer, Unchanged, Report?>
 
 fn precheck(state: Monitor, command: Command) {
   match command {
-    :set_roster(roster) => if roster == state.roster { fail Unchanged {} }
-    :advance(hour) => if hour <= state.hour { fail Unchanged {} }
+    :set_roster(roster) => if roster == state.roster { fail Unchanged { hour: state.hour } }
+    :advance(hour) => if hour <= state.hour { fail Unchanged { hour: state.hour } }
     :record(_, _) => {}
   }
 }
 
 fn apply(edit state: Monitor, command: Command) -> Answer fails Unchanged {
-  var answer = Answer {}
+  var changes = List<BreachChange>(), recorded = List<Recorded?>()
   match command {
-    :set_roster(roster) => answer.changes = state.set_roster(roster)
-    :advance(hour) => answer.changes = state.advance(hour)
+    :set_roster(roster) => changes = state.set_roster(roster)
+    :advance(hour) => changes = state.advance(hour)
     :record(arrived, samples) => {
-      answer.changes = state.advance(hour_of(arrived))
-      for sample in samples { answer.recorded.push(state.record(sample, arrived)) }
+      changes = state.advance(hour_of(arrived))
+      for sample in samples { recorded.push(state.record(sample, arrived)) }
     }
   }
 
-  answer
+  Answer { hour: state.hour, changes, recorded }
 }
 
 // Loads the state from `folder`, brings it up to date, and keeps it while `serve` runs.
@@ -64,7 +64,7 @@ pub fn run(folder: Path, roster: Roster, serve: concurrent fn() fails error.Erro
 
 // Any command may flag a peer or clear one, so that's logged here.
 fn execute(take command: Command) -> Answer {
-  answer = state_machine.execute(Engine, command) catch Unchanged(_) { Answer {} }
+  answer = state_machine.execute(Engine, command) catch Unchanged { hour } { Answer { hour } }
   for change in answer.changes {
     if change.is_breach {
       logging.warn("breach began", [("peer", "{change.peer}")])
@@ -83,10 +83,17 @@ pub fn record(take samples: List<Sample>) -> List<Recorded?> {
 
 pub fn report(query: Query) -> Report? { state_machine.look_up(Engine, query) }
 
-// Moves the windows to the current hour. Returns false if that couldn't be saved.
+// Moves the windows to the current hour. If it can't, it logs why and returns false.
 fn catch_up() -> Bool {
-  _ = execute(:advance(hour_of(Clock.now()))) catch e {
+  now = hour_of(Clock.now())
+  answer = execute(:advance(now)) catch e {
     if not tasks.is_canceled() { logging.error("can't begin a new hour", [("reason", "{e}")]) }
+    return false
+  }
+
+  // A sample may have just begun the next hour.
+  if answer.hour > now + 1 {
+    logging.warn("the clock is behind the windows", [("hour", "{window.start_of(answer.hour)}")])
     return false
   }
 

@@ -257,3 +257,20 @@ test "on a full disk queries go on, and the next sample makes up for those that 
     expect totals("acme") == "30/3"
   })
 }
+
+test "a clock that's set back is logged, and loses no traffic" {
+  with_server(() => {
+    since = checkpoint()
+    send(sample(1, 1, 0, 0, 0))
+    send(sample(1, 1, 1, 10, 1))
+    move_clock(-1_000h)
+    wait(2s)
+    expect since.was_logged("the clock is behind the windows")
+    send(sample(1, 1, 2, 20, 2))
+
+    move_clock(1_001h)
+    wait(1m)
+    expect totals("acme") == "20/2"
+    expect status("acme").int_at("peers.0.hours_over_limit") == 1
+  })
+}

@@ -76,6 +76,13 @@ pub fn Monitor.advance(edit self, hour: Hour) -> List<BreachChange> {
     }
   }
 
+  // No listed peer is forgotten, and no baseline changes.
+  claim every agreement in before.roster.peers {
+    if before.peers.has(agreement.name) { @peers.has(agreement.name) }
+  }
+
+  claim identical(@links, before.links) and @roster == before.roster
+
   if hour <= @hour { return [] }
   @hour = hour
 
@@ -154,6 +161,10 @@ pub fn Monitor.record(edit self, sample: Sample, arrived: Moment) -> Recorded? {
       }
     }
   }
+
+  // Only an evaluation can change a flag.
+  claim @hour == before.hour
+  claim every name: Name { @peers.get(name)?.streak == before.peers.get(name)?.streak }
 
   edit link = @links.get(sample.interface) else return none
   step = link.meter.read(sample.reading)

@@ -9,7 +9,19 @@
 ## Rules that must always hold
 1. No phantom traffic: whatever reboots, wraps, or arrives late or twice, a peer is never charged more bytes than its interfaces carried.
 2. A newer sample adds the new count minus the old, modulo 2^64, or after a reboot the new count alone. A duplicate or older sample adds nothing.
-3. A peer's totals are exactly its bytes of the last thirty days, and never overflow.
+3. A peer's totals are exactly the bytes counted for it in the last thirty days, and never overflow.
 4. A peer is flagged only if every evaluation for a whole window exceeded its limit, and then it is flagged.
 5. A restart or a crash loses nothing that the dashboard has shown, and counts nothing twice.
 6. Only the operator's routers can change a total.
+
+## Other rules
+- An interface's first sample only sets its baseline. So does its first after it moves to another peer, or comes back to the roster.
+- A delta counts in the hour when its sample arrives, by the collector's clock. After an outage, all of the missed traffic lands in that one hour.
+- Traffic in only one direction exceeds every limit. No traffic exceeds none, and nor does a ratio that's exactly at the limit. A new peer is evaluated on the hours that it has.
+- Hours that the collector was down for get no evaluation. They neither count toward a breach nor clear one, and a single evaluation is made when it's back.
+- Raising a peer's limit clears its flag and starts its count again. Lowering it doesn't.
+- A peer that's taken out of the roster is hidden, and gets its history back if it returns before that has expired. A renamed peer is a new one.
+- The windows never move back. If the clock does, they wait for it with a warning, and count new samples in their latest hour. So a clock that's wrongly set ahead expires history for good. If it was over thirty days ahead, nothing is left to keep, so correct it and start with an empty data folder.
+- A sample that's malformed, wrongly signed, for an unlisted interface, a duplicate or older is dropped, and so is one that can't be queued or saved. Each reason is logged at most once a minute, apart from a datagram of over 9,000 bytes, which isn't logged.
+- A wrap, a reset or a breach change is logged after it's saved, so a stop at that moment can lose the line.
+- A roster has at most 1,000 peers and 10,000 interfaces, and lists none twice. A name is 1 to 64 letters, digits, hyphens, underscores or dots. A limit is at least 1, with at most two decimal places.

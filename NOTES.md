@@ -22,6 +22,6 @@
 - Raising a peer's limit clears its flag and starts its count again. Lowering it doesn't.
 - A peer that's taken out of the roster is hidden, and gets its history back if it returns before that has expired. A renamed peer is a new one.
 - The windows never move back. If the clock does, they wait for it with a warning, and count new samples in their latest hour. So a clock that's wrongly set ahead expires history for good. If it was over thirty days ahead, nothing is left to keep, so correct it and start with an empty data folder.
-- A sample that's malformed, wrongly signed, for an unlisted interface, a duplicate or older is dropped, and so is one that can't be queued or saved. Each reason is logged at most once a minute, apart from a datagram of over 9,000 bytes, which isn't logged.
+- A sample that's malformed, wrongly signed, for an unlisted interface, a duplicate or older is dropped, and so is one that can't be queued or saved. Each reason is logged at most once a minute. A datagram of any size but 76 bytes is malformed.
 - A wrap, a reset or a breach change is logged after it's saved, so a stop at that moment can lose the line.
 - A roster has at most 1,000 peers and 10,000 interfaces, and lists none twice. A name is 1 to 64 letters, digits, hyphens, underscores or dots. A limit is at least 1, with at most two decimal places.

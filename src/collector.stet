@@ -16,7 +16,9 @@ import ./wire
 // hundred. There's room for several from every interface at once.
 const max_waiting = 4 * roster.max_interfaces
 const max_batch_size = 1_000
-const max_datagram_size = 9_000
+
+// No datagram is larger. The runtime would drop one that was, and log that in its own way.
+const max_datagram_size = 65_535
 
 pub fn run(socket: net.Socket, key: keys.Key) {
   _ = queue.Queue<Sample>.new(max_waiting).with_handle(
@@ -32,6 +34,7 @@ pub fn run(socket: net.Socket, key: keys.Key) {
 
 fn receive(socket: net.Socket, key: keys.Key, enqueue: fn(Sample) -> Bool) {
   var drops = DropLog {}, datagram = List<u8>()
+  datagram.reserve(max_datagram_size + 1)  // Receiving is twice as fast with room to spare.
   loop {
     datagram.clear()
     :ok(_, sender) = Udp.receive(socket, edit datagram, max_datagram_size) else {

@@ -154,6 +154,23 @@ test "a forged, malformed or unlisted sample changes nothing, and can't flood th
   })
 }
 
+test "a datagram of any wrong size is logged as malformed, once a minute" {
+  with_server(() => {
+    since = checkpoint()
+    junk = List.filled(each(75, 77, 9_001, 60_000, 65_507), u8('x'))
+    for _ in 0..3 { send_bytes(junk) }
+    wait(58s)
+    send_bytes(junk)
+    expect since.log_lines().size == 1
+
+    wait(3s)
+    send_bytes(junk)
+    expect since.log_lines().size == 2
+    expect since.log_lines()
+      .all(line => line.starts_with("warn: dropped a sample reason=malformed"))
+  })
+}
+
 test "bytes leave the totals after thirty days, with no sample to prompt it" {
   with_server(() => {
     send(sample(1, 1, 0, 0, 0))

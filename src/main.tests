@@ -138,6 +138,53 @@ test "wraps, reboots, duplicates and late samples make no phantom terabyte" {
   })
 }
 
+test "each wrap is logged with its own peer, direction and bytes" {
+  with_server(() => {
+    since = checkpoint()
+    send(sample(2, 7, 1, top - 9, top - 19))
+    send(sample(2, 7, 2, top - 6, 5))
+    send(sample(2, 7, 3, top - 6, top))
+    send(sample(2, 7, 4, 30, 40))
+    expect since.log_lines() == [
+      `info: first sample peer="bolt" router=1 index=2 epoch=7`,
+      `info: counter wrapped peer="bolt" router=1 index=2 epoch=7 direction=out bytes=25`,
+      `info: counter wrapped peer="bolt" router=1 index=2 epoch=7 direction=in bytes=37`,
+      `info: counter wrapped peer="bolt" router=1 index=2 epoch=7 direction=out bytes=41`,
+    ]
+  })
+}
+
+test "each dropped sample is logged with its reason" {
+  with_server(() => {
+    send(sample(1, 1, 5, 0, 0))
+    since = checkpoint()
+    send(sample(1, 1, 4, 0, 0))
+    send(sample(9, 1, 0, 0, 0))
+    send_bytes(datagram(sample(1, 1, 6, 0, 0), key: "not the operator's key"))
+    expect since.log_lines().map(line => Text(line.cut_text(" from=").0)) == [
+      `warn: dropped a sample reason=duplicate_or_older peer="acme" router=1 index=1 epoch=1`,
+      `warn: dropped a sample reason=unlisted_interface router=1 index=9`,
+      `warn: dropped a sample reason=bad_signature`,
+    ]
+  })
+}
+
+test "an interface was last heard when its newest sample arrived" {
+  last_heard = "peers.0.interfaces.0.last_heard"
+  with_server(() => {
+    send(sample(1, 2, 5, 0, 0))
+    expect status("acme").is_time_near(last_heard, 0s)
+    expect status("bolt").json_at(last_heard) == "null"
+
+    move_clock(10m)
+    send(each(sample(1, 2, 5, 0, 0), sample(1, 2, 4, 0, 0), sample(1, 1, 9, 0, 0)))
+    expect status("acme").is_time_near(last_heard, -10m)
+
+    send(sample(1, 2, 6, 0, 0))
+    expect status("acme").is_time_near(last_heard, 0s)
+  })
+}
+
 test "a forged, malformed or unlisted sample changes nothing, and can't flood the log" {
   with_server(() => {
     since = checkpoint()

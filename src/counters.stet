@@ -13,7 +13,7 @@ pub data Delta { inbound: u64 = 0, outbound: u64 = 0 }
 
 // What a reading meant.
 pub type Step =
-  | baseline  // It's the first, and there's no telling how long its counters have been running.
+  | baseline  // It's the first, or the first after an interruption.
   | stale     // It's a duplicate, or older than one that was already taken.
   | counted(delta: Delta, inbound_wrapped: Bool, outbound_wrapped: Bool)
   | reset(delta: Delta)
@@ -25,23 +25,32 @@ pub fn Step.delta(self) -> Delta? {
   }
 }
 
-pub type Meter { pub readonly newest: Reading? = none }
+pub type Meter { pub readonly newest: Reading? = none, pub readonly is_interrupted: Bool = false }
 
 pub Meter is Bytes
 
 pub fn Meter.new() -> Meter { Meter {} }
 
-pub fn Meter.read(edit self, reading: Reading) -> Step {
-  claim @newest == if result is :stale { old @newest } else { reading }
-  claim follows_rule(old @newest, reading, result)
+// Leaves out the bytes up to the next newer reading. Unlike a new Meter, this one still knows a
+// duplicate or an older reading, which as a baseline would have bytes counted twice.
+pub fn Meter.interrupted(self) -> Meter {
+  claim result.newest == @newest and result.is_interrupted
 
-  last = @newest else {
-    @newest = reading
-    return :baseline
+  Meter { ..self, is_interrupted: true }
+}
+
+pub fn Meter.read(edit self, reading: Reading) -> Step {
+  claim if result is :stale { self == old self } else { @newest == reading and not @is_interrupted }
+  claim follows_rule(old self, reading, result)
+
+  if @newest is some(newest)
+      and (reading.epoch, reading.sequence) <= (newest.epoch, newest.sequence) {
+    return :stale
   }
 
-  if (reading.epoch, reading.sequence) <= (last.epoch, last.sequence) { return :stale }
-  @newest = reading
+  baseline = if @is_interrupted { none } else { @newest }
+  self = Meter { newest: reading, is_interrupted: false }
+  last = baseline else return :baseline
   if reading.epoch != last.epoch {
     return :reset(Delta { inbound: reading.inbound, outbound: reading.outbound })
   }
@@ -57,15 +66,17 @@ pub fn Meter.read(edit self, reading: Reading) -> Step {
 spec fn modulo_2_64(n: Int) -> Int { n.floor_mod(1 << 64) }
 
 // The spec's rule for two successive readings.
-pub spec fn follows_rule(previous: Reading?, next: Reading, step: Step) -> Bool {
-  last = previous else return step is :baseline
-  if next.epoch > last.epoch {
+pub spec fn follows_rule(meter: Meter, next: Reading, step: Step) -> Bool {
+  last = meter.newest else return step is :baseline
+  if next.epoch < last.epoch or (next.epoch == last.epoch and next.sequence <= last.sequence) {
+    step is :stale
+  } else if meter.is_interrupted {
+    step is :baseline
+  } else if next.epoch > last.epoch {
     step is :reset(delta) and delta.inbound == next.inbound and delta.outbound == next.outbound
-  } else if next.epoch == last.epoch and next.sequence > last.sequence {
+  } else {
     step is :counted(delta, _, _)
       and delta.inbound == modulo_2_64(next.inbound - last.inbound)
       and delta.outbound == modulo_2_64(next.outbound - last.outbound)
-  } else {
-    step is :stale
   }
 }

@@ -23,6 +23,8 @@ pub type Monitor {
   // name doesn't cost a month of history.
   peers: Map<Name, Peer> = Map(),
   links: Map<Interface, Link> = Map(),
+  // The meters of interfaces that have left the roster, in case they come back.
+  retired: Map<Interface, Meter> = Map(),
 }
 
 pub Monitor is Bytes
@@ -46,18 +48,25 @@ pub fn Monitor.set_roster(edit self, roster: Roster) -> List<BreachChange> {
     }
 
     for interface in agreement.interfaces {
-      // An interface that moves starts afresh, so that its last peer's bytes don't move with it.
+      // An interface that moves needs a new baseline, or its last peer's bytes would move with it.
       links[interface] = if @links.get(interface) is some(link) and link.peer == agreement.name {
         link
       } else {
-        Link { peer: agreement.name, meter: Meter.new() }
+        Link { peer: agreement.name, meter: @meter(interface).interrupted() }
       }
     }
   }
 
+  for interface, link in @links { @retired[interface] = link.meter }
+  @retired.retain((interface, _) => not links.has(interface))
   @links = links
   @roster = roster
   changes
+}
+
+fn Monitor.meter(self, interface: Interface) -> Meter {
+  if @links.get(interface) is some(link) { return link.meter }
+  @retired.get(interface) else Meter.new()
 }
 
 // Begins a later hour, which evaluates each peer and slides its window. If the clock has gone back,
@@ -81,7 +90,7 @@ pub fn Monitor.advance(edit self, hour: Hour) -> List<BreachChange> {
     if before.peers.has(agreement.name) { @peers.has(agreement.name) }
   }
 
-  claim identical(@links, before.links) and @roster == before.roster
+  claim identical(self, Monitor { ..before, hour: @hour, peers: @peers })
 
   if hour <= @hour { return [] }
   @hour = hour
@@ -137,7 +146,7 @@ pub fn Monitor.record(edit self, sample: Sample, arrived: Moment) -> Recorded? {
     none => result is none
     some(link) => result is some(recorded)
       and recorded.peer == link.peer
-      and counters.follows_rule(link.meter.newest, sample.reading, recorded.step)
+      and counters.follows_rule(link.meter, sample.reading, recorded.step)
   }
 
   claim every interface: Interface {
@@ -177,9 +186,7 @@ pub fn Monitor.record(edit self, sample: Sample, arrived: Moment) -> Recorded? {
   Recorded { peer: link.peer, step }
 }
 
-spec fn Monitor.newest(self, interface: Interface) -> Reading? {
-  (try @links.get(interface)).meter.newest
-}
+spec fn Monitor.newest(self, interface: Interface) -> Reading? { @meter(interface).newest }
 
 spec fn Monitor.after(self, name: Name, hour: Int, measure: Measure) -> Int {
   if @peers.get(name) is some(peer) { peer.window.after(hour, measure) } else { 0 }

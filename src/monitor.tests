@@ -66,6 +66,33 @@ test "an interface that moves to another peer takes no bytes with it" {
   expect monitor.totals("acme") == "101/11" and monitor.totals("bolt") == "1/2"
 }
 
+test "a late or replayed sample doesn't charge an interface's past to its new peer" {
+  var monitor = started()
+  monitor.send(2, 1, 1_000_000, 10)
+  monitor.list([agreement("acme", [1]), agreement("bolt", [2, 3])])
+  monitor.send(2, 0, 0, 0)
+  monitor.send(2, 2, 1_000_500, 50)
+  monitor.send(2, 3, 1_000_501, 52)
+  expect monitor.totals("acme") == "1000000/10" and monitor.totals("bolt") == "1/2"
+}
+
+test "an interface that leaves the roster counts nothing, and nothing twice when it's back" {
+  var monitor = started()
+  monitor.send(2, 1, 100, 10)
+  monitor.list([agreement("acme", [1])])
+  monitor.send(2, 2, 300, 30)
+  expect monitor.totals("acme") == "100/10"
+
+  monitor.list([agreement("acme", [1, 2])])
+  monitor.send(2, 0, 0, 0)
+  monitor.send(2, 1, 100, 10)
+  expect monitor.totals("acme") == "100/10"
+
+  monitor.send(2, 3, 500, 50)
+  monitor.send(2, 4, 501, 52)
+  expect monitor.totals("acme") == "101/12"
+}
+
 test "a peer that's left out of the roster gets its history back, until that has expired" {
   var monitor = started()
   monitor.send(1, 1, 100, 10)

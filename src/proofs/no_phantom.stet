@@ -6,8 +6,9 @@ part of counters
 // current boot.
 pub data Flow { total: i128, before_boot: i128 } where 0 <= before_boot <= total
 
-// A reading, with the truth behind it.
-pub data Snapshot { reading: Reading, inbound: Flow, outbound: Flow }
+// A reading, with the truth behind it, and whether the interface moved to another peer or came back
+// to the roster just before it arrived.
+pub data Snapshot { reading: Reading, inbound: Flow, outbound: Flow, follows_move: Bool }
 
 spec fn shows(count: u64, flow: Flow) -> Bool {
   count == (flow.total - flow.before_boot).floor_mod(1 << 64)
@@ -31,8 +32,8 @@ spec fn was_taken_before(a: Reading, b: Reading) -> Bool {
   a.epoch < b.epoch or (a.epoch == b.epoch and a.sequence < b.sequence)
 }
 
-// `arrivals` may be in any order, with any gaps and repeats. What's counted is at most what passed
-// between the first reading to arrive and one of the others.
+// `arrivals` may be in any order, with any gaps and repeats. What's counted, for all of its peers
+// together, is at most what passed between the first reading to arrive and one of the others.
 pub fn counts_no_phantom_bytes(arrivals: [Snapshot]) -> ProofOnly<Bool> {
   proved require arrivals.size > 0
   proved require every a in arrivals {
@@ -58,10 +59,15 @@ pub fn counts_no_phantom_bytes(arrivals: [Snapshot]) -> ProofOnly<Bool> {
     invariant inbound <= arrivals[newest].inbound.total - first.inbound.total
     invariant outbound <= arrivals[newest].outbound.total - first.outbound.total
 
-    if meter.read(arrival.reading).delta() is some(delta) {
+    if arrival.follows_move { meter = meter.interrupted() }
+    step = meter.read(arrival.reading)
+    if step is not :stale {
+      spec newest = index
+    }
+
+    if step.delta() is some(delta) {
       spec inbound += delta.inbound
       spec outbound += delta.outbound
-      spec newest = index
     }
   }
 

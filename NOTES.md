@@ -21,7 +21,7 @@
 - Traffic in only one direction exceeds every limit. No traffic exceeds none, and nor does a ratio that's exactly at the limit. A new peer is evaluated on the hours that it has.
 - Hours that the collector was down for get no evaluation. They neither count toward a breach nor clear one, and a single evaluation is made when it's back.
 - Raising a peer's limit clears its flag and starts its count again. Lowering it doesn't.
-- A peer that's taken out of the roster is hidden, and gets its history back if it returns before that has expired. A renamed peer is a new one.
+- A peer that's taken out of the roster is hidden, and gets its history back if it returns before that has expired. It's still evaluated meanwhile, but the log follows the dashboard: a flag ends when its peer leaves, and begins if the peer returns in breach. A renamed peer is a new one.
 - The windows never move back. If the clock does, they wait for it with a warning, and count new samples in their latest hour. So a clock that's wrongly set ahead expires history for good. If it was over thirty days ahead, nothing is left to keep, so correct it and start with an empty data folder.
 - A sample that's malformed, wrongly signed, for an unlisted interface, a duplicate or older is dropped, and so is one that can't be queued or saved. Each reason is logged at most once a minute. A datagram of any size but 76 bytes is malformed.
 - A wrap, a reset or a breach change is logged after it's saved, so a stop at that moment can lose the line.

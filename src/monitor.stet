@@ -33,19 +33,41 @@ pub fn Monitor.new() -> Monitor { Monitor {} }
 
 // ## Changes
 
-// A peer was flagged, or its flag was cleared.
+// The dashboard began or ceased to show a flag for a peer.
 pub data BreachChange { peer: Name, is_breach: Bool }
 
+// A peer that isn't in the roster has no flag, whatever its streak.
+fn Monitor.flagged(self) -> Set<Name> {
+  var names = Set<Name>()
+  for agreement in @roster.peers {
+    if @peers.get(agreement.name) is some(peer) and peer.streak.is_breach() {
+      names.add(agreement.name)
+    }
+  }
+
+  names
+}
+
+fn changes_between(before: Set<Name>, after: Set<Name>) -> List<BreachChange> {
+  var changes = List<BreachChange>()
+  for peer in before {
+    if not after.has(peer) { changes.push(BreachChange { peer, is_breach: false }) }
+  }
+
+  for peer in after {
+    if not before.has(peer) { changes.push(BreachChange { peer, is_breach: true }) }
+  }
+
+  changes
+}
+
 pub fn Monitor.set_roster(edit self, roster: Roster) -> List<BreachChange> {
-  var links = Map<Interface, Link>(), changes = List<BreachChange>()
+  were_flagged = @flagged()
+  var links = Map<Interface, Link>()
   for agreement in roster.peers {
     fresh = Peer { window: Window.new(), streak: Streak.new(agreement.limit) }
     edit peer = @peers.get_or_insert(agreement.name, fresh)
-    was_breach = peer.streak.is_breach()
     peer.streak.set_limit(agreement.limit)
-    if was_breach and not peer.streak.is_breach() {
-      changes.push(BreachChange { peer: agreement.name, is_breach: false })
-    }
 
     for interface in agreement.interfaces {
       // An interface that moves needs a new baseline, or its last peer's bytes would move with it.
@@ -61,7 +83,7 @@ pub fn Monitor.set_roster(edit self, roster: Roster) -> List<BreachChange> {
   @retired.retain((interface, _) => not links.has(interface))
   @links = links
   @roster = roster
-  changes
+  changes_between(were_flagged, @flagged())
 }
 
 fn Monitor.meter(self, interface: Interface) -> Meter {
@@ -95,18 +117,12 @@ pub fn Monitor.advance(edit self, hour: Hour) -> List<BreachChange> {
   if hour <= @hour { return [] }
   @hour = hour
 
-  listed = Set.of(@roster.peers.map(agreement => agreement.name))
-  var changes = List<BreachChange>()
-  for name, edit peer in @peers {
-    was_breach = peer.streak.is_breach()
-    peer.begin_hour(hour)
-    if peer.streak.is_breach() != was_breach and listed.has(name) {
-      changes.push(BreachChange { peer: name, is_breach: not was_breach })
-    }
-  }
+  were_flagged = @flagged()
+  for _, edit peer in @peers { peer.begin_hour(hour) }
 
+  listed = Set.of(@roster.peers.map(agreement => agreement.name))
   @peers.retain((name, peer) => listed.has(name) or not peer.window.is_empty())
-  changes
+  changes_between(were_flagged, @flagged())
 }
 
 fn Peer.begin_hour(edit self, hour: Hour) {

@@ -157,3 +157,41 @@ test "a higher limit clears a breach" {
     == [BreachChange { peer: "acme", is_breach: false }]
   expect monitor.status_of("acme").limit == 4
 }
+
+test "a peer that comes back flagged is reported, even if that began while it was hidden" {
+  var monitor = started()
+  _ = monitor.run_lopsided(1_000, 1_719)
+  expect monitor.set_roster(Roster { peers: [] }).is_empty()
+  for hour in 1_720..1_730 { expect monitor.advance(hour).is_empty() }
+  expect monitor.set_roster(Roster { peers: [agreement("acme", [1])] })
+    == [BreachChange { peer: "acme", is_breach: true }]
+  expect monitor.status_of("acme").breach
+}
+
+test "a flagged peer that leaves the roster is reported as cleared" {
+  var monitor = started()
+  _ = monitor.run_lopsided(1_000, 1_800)
+  expect monitor.set_roster(Roster { peers: [] })
+    == [BreachChange { peer: "acme", is_breach: false }]
+}
+
+test "adding a peer, or lowering a limit, leaves each count, flag and total alone" {
+  var monitor = started()
+  _ = monitor.run_lopsided(1_000, 1_800)
+  before = monitor.status_of("acme")
+  limit: Limit = each(2, 1.5)
+  peers = [agreement("crux", [4]), agreement("acme", [1, 2], limit)]
+  expect monitor.set_roster(Roster { peers: copy peers }).is_empty()
+  expect before.breach and monitor.status_of("acme") == PeerStatus { ..before, limit }
+}
+
+test "a lowered limit is the one that the next evaluation uses" {
+  var monitor = started()
+  monitor.send(1, 1, 180, 100)
+  _ = monitor.advance(1_001)
+  expect monitor.status_of("acme").hours_over_limit == 0
+
+  monitor.list([agreement("acme", [1, 2], limit: 1.5)])
+  _ = monitor.advance(1_002)
+  expect monitor.status_of("acme").hours_over_limit == 1
+}

@@ -1,6 +1,7 @@
 import concurrency_check { Call, Timing }
 import system { FakeDisk, FakeLog }
 import ./model { Model, two_peers }
+import ./roster { Agreement, Interface, Limit, Name }
 import ./routers { sample }
 
 with Fs, Disk, FileInfo, FileControl = FakeDisk.new(), Log = FakeLog.new()
@@ -81,6 +82,144 @@ test "a flag that a raised limit clears is logged, and one that stays isn't logg
   expect breach_lines() == [`warn: breach began peer="acme"`, `info: breach ended peer="acme"`]
 }
 
+// ## The model
+
+type Few = u8 where it < 4
+
+data Arrival { index: Few, epoch: Few, sequence: u8, inbound: u64, outbound: u64 }
+type Batch = List<Arrival> where 1 <= it.size <= 3
+
+type Peer = acme | bolt | crux
+
+table Terms | limit: Limit {
+  strict    | 1.25
+  usual     | 2
+  lax       | 4
+}
+
+// The long ones are just under a window, so that a few short steps cross its edge.
+table Span      | hours: Int {
+  hour          | 1
+  half_window   | 360
+  almost_window | 719
+}
+
+type Step =
+  | arrive(Batch)
+  | run(Span)
+  | skip(Span)
+  | pass_unnoticed(Span)  // The next step is the first to see the new hour.
+  | turn_clock_back(Span)
+  | agree(Peer, Terms)  // The peer is added if it isn't listed.
+  | remove(Peer)
+  | connect(index: Few, to: Peer?)
+  | save_and_load
+
+type Steps = List<Step> where it.size <= 24
+
+fn edited(take roster: Roster, step: Step) -> Roster {
+  match step {
+    :agree(peer, terms) => {
+      if edit roster.peers.first_where(each => each.name == peer.name) is some(agreement) {
+        agreement.limit = terms.limit
+      } else {
+        roster.peers.insert(0, Agreement { name: peer.name, limit: terms.limit, interfaces: [] })
+      }
+    }
+    :remove(peer) => roster.peers.retain(each => each.name != peer.name)
+    :connect(index, to) => {
+      for edit agreement in roster.peers {
+        agreement.interfaces.retain(each => each.index != index)
+        if to is some(peer) and peer.name == agreement.name {
+          agreement.interfaces.push(Interface { router: 1, index })
+        }
+      }
+    }
+    else => panic("that step doesn't edit the roster")
+  }
+
+  roster
+}
+
+// `logged` has the peers whose last line in the log would say that a breach began.
+data Trial { real: Monitor, model: Model, clock: Int, logged: Set<Name> = Set() }
+
+fn Trial.send(edit self, command: Command) {
+  precheck(@real, command) catch _ { return }
+  for change in apply(edit @real, command).changes {
+    expect @logged.has(change.peer) != change.is_breach
+    if change.is_breach { @logged.add(change.peer) } else { @logged.swap_remove(change.peer) }
+  }
+}
+
+fn Trial.tick(edit self, hours: Int) {
+  @clock += hours
+  @send(:advance(@clock))
+  @model.advance(@clock)
+}
+
+fn Trial.perform(edit self, step: Step, minute: Int) {
+  match step {
+    :arrive(batch) => {
+      now = Moment.epoch() + 1h * @clock + 1m * minute
+      samples = batch.map(a => sample(a.index, a.epoch, a.sequence, a.inbound, a.outbound))
+      @send(:record(now, samples))
+      @model.advance(@clock)
+      for arrival in samples { @model.record(arrival, now) }
+    }
+    :run(span) => for _ in 0..span.hours { @tick(1) }
+    :skip(span) => @tick(span.hours)
+    :pass_unnoticed(span) => @clock += span.hours
+    :turn_clock_back(span) => @tick(-span.hours)
+    :agree(_, _) | :remove(_) | :connect(_, _) => {
+      roster = edited(@model.roster, step)
+      @send(:set_roster(roster))
+      @model.set_roster(roster)
+    }
+    :save_and_load => {
+      @real = bytes.try_decode<Monitor>(bytes.encode(@real)) else panic("a snapshot can't be read")
+    }
+  }
+}
+
+// A ratio of 3 for acme and of 1.5 for bolt, which each lie between two of the limits.
+fn lopsided(sequence: u8) -> Step {
+  count = u64(sequence)
+  :arrive([
+    Arrival { index: 0, epoch: 0, sequence, inbound: 3 * count, outbound: count },
+    Arrival { index: 2, epoch: 0, sequence, inbound: 2 * count, outbound: 3 * count },
+  ])
+}
+
+// Random steps seldom make a breach, so a run may begin one evaluation short of one, or in one.
+type Opening = quiet | near_breach | in_breach
+
+fn Opening.steps(self) -> List<Step> {
+  quiet: List<Step> = [:run(:hour), lopsided(0)]
+  near_breach = quiet + [lopsided(1), :run(:half_window), :run(:half_window), lopsided(2)]
+  match self {
+    :quiet => quiet
+    :near_breach => near_breach
+    :in_breach => near_breach + [Step.run(:hour)]
+  }
+}
+
+test "the state and its changes of flag agree with the model" (opening: Opening, steps: Steps) {
+  set_time_limit(120s)
+  var trial = Trial { real: Monitor.new(), model: Model.new(), clock: 100_000 }
+  trial.send(:set_roster(two_peers()))
+  for minute, step in opening.steps() + steps {
+    trial.perform(step, minute)
+    shown = trial.real.report(:all) else panic("there's always a report of all peers")
+    expect trial.model.agrees_with(shown.peers)
+    expect shown.hour == Moment.epoch() + 1h * trial.model.hour
+    expect trial.logged == Set.of(shown.peers.filter(each => each.breach).map(each => each.name))
+    for status in shown.peers {
+      expect trial.real.report(:one(status.name))?.peers == [status]
+    }
+  }
+}
+
 // ## Concurrent callers
 
 type Request = send(Sample) | ask
@@ -95,14 +234,25 @@ fn perform(request: Request) -> Response? {
   }
 }
 
+// A caller doesn't learn just when its sample arrived, so only whether one has is compared.
+fn undated(take seen: Report) -> Report {
+  for edit peer in seen.peers {
+    for edit interface in peer.interfaces {
+      if interface.last_heard is not none { interface.last_heard = Moment.epoch() }
+    }
+  }
+
+  seen
+}
+
 fn fits(edit expected: Model, call: Call<Request, Response>) -> Bool {
   match call.request {
     :send(arrival) => {
       entries = expected.entries.size
-      expected.record(arrival)
+      expected.record(arrival, Moment.epoch())
       call.result == :took(expected.entries.size > entries)
     }
-    :ask => call.result is some(:reported(seen)) and expected.agrees_with(seen.peers)
+    :ask => call.result is some(:reported(seen)) and expected.agrees_with(undated(seen).peers)
   }
 }
 
@@ -129,7 +279,7 @@ test "concurrent samples and queries match some sequential order" {
         }))
 
         expect calls.count(call => call.result is not none) > 0
-        expect concurrency_check.find_violation(Model {}, calls, fits) is none
+        expect concurrency_check.find_violation(Model.new(), calls, fits) is none
       })
     }
   })

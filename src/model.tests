@@ -1,15 +1,9 @@
 // A slow, plain monitor that's written from SPEC.md and NOTES.md, and calls none of the real rules.
 // It keeps every sample, delta and evaluation, and works everything out again when it's asked.
-import ./monitor { Monitor, PeerStatus, Sample }
-import ./roster { Agreement, Interface, Roster }
-import ./routers { sample }
+import ./monitor { PeerStatus, Sample }
+import ./roster { Agreement, Interface, Limit, Name, Roster }
 
 // acme has interfaces 0 and 1, and bolt has 2. Any other is unlisted.
-pub table Peer | hundredths: Int | indexes: [u32] {
-  acme         | 200             | [0, 1]
-  bolt         | 125             | [2]
-}
-
 pub fn two_peers() -> Roster {
   acme = [Interface { router: 1, index: 0 }, Interface { router: 1, index: 1 }]
   Roster {
@@ -20,106 +14,100 @@ pub fn two_peers() -> Roster {
   }
 }
 
-data Entry { hour: Int, index: u32, inbound: i128, outbound: i128 }
-data Evaluation { peer: Peer, was_over: Bool }
+data Entry { hour: Int, peer: Name, inbound: i128, outbound: i128 }
+
+// A peer's latest limit, and whether each evaluation since that was last raised exceeded it.
+data History { limit: Limit, evaluations: List<Bool> = [] }
 
 pub data Model {
+  roster: Roster = Roster { peers: [] },
   hour: Int = 0,
   seen: List<Sample> = [],
+  // When each interface last sent a newer sample, if it has since it joined its peer.
+  heard: Map<Interface, Moment> = Map(),
   entries: List<Entry> = [],
-  evaluations: List<Evaluation> = [],
+  histories: Map<Name, History> = Map(),
+}
+
+pub fn Model.new() -> Model {
+  var model = Model {}
+  model.set_roster(two_peers())
+  model
+}
+
+fn owner(roster: Roster, interface: Interface) -> Name? {
+  (try roster.peers.first_where(each => each.interfaces.has(interface))).name
+}
+
+pub fn Model.set_roster(edit self, roster: Roster) {
+  earlier = replace(edit @roster, roster)
+  @heard.retain((interface, _) => owner(roster, interface) == owner(earlier, interface))
+  for agreement in roster.peers {
+    edit history = @histories.get_or_insert(agreement.name, History { limit: agreement.limit })
+    if agreement.limit > history.limit { history.evaluations.clear() }
+    history.limit = agreement.limit
+  }
 }
 
 fn difference(new_count: u64, old_count: u64) -> i128 {
   (i128(new_count) - old_count + (i128(1) << 64)) % (i128(1) << 64)
 }
 
-pub fn Model.record(edit self, arrival: Sample) {
+pub fn Model.record(edit self, arrival: Sample, now: Moment) {
+  peer = owner(@roster, arrival.interface) else return
   earlier = @seen.filter(each => each.interface == arrival.interface).map(each => each.reading)
   @seen.push(arrival)
   next = arrival.reading
-  last = earlier.sorted_by(each => (~each.epoch, ~each.sequence)).first() else return
-  if next.epoch < last.epoch or (next.epoch == last.epoch and next.sequence <= last.sequence) {
-    return
-  }
+  if earlier.any(each => (each.epoch, each.sequence) >= (next.epoch, next.sequence)) { return }
 
+  has_baseline = @heard.has(arrival.interface)
+  @heard[arrival.interface] = now
+  if not has_baseline { return }
+
+  last = earlier.sorted_by(each => (~each.epoch, ~each.sequence))[0]
   is_same_boot = next.epoch == last.epoch
   @entries.push(Entry {
     hour: @hour,
-    index: arrival.interface.index,
+    peer,
     inbound: difference(next.inbound, if is_same_boot { last.inbound } else { 0 }),
     outbound: difference(next.outbound, if is_same_boot { last.outbound } else { 0 }),
   })
 }
 
-fn Model.totals(self, peer: Peer, last_hour: Int) -> (i128, i128) {
-  entries =
-    @entries.filter(each => peer.indexes.has(each.index) and last_hour - each.hour < 30 * 24)
+fn window_of(entries: [Entry], peer: Name, last_hour: Int) -> List<Entry> {
+  entries.filter(each => each.peer == peer and last_hour - each.hour < 30 * 24)
+}
+
+fn totals(entries: [Entry]) -> (i128, i128) {
   (entries.sum(each => each.inbound), entries.sum(each => each.outbound))
 }
 
 pub fn Model.advance(edit self, hour: Int) {
   if hour <= @hour { return }
   @hour = hour
-  for peer in Peer.all {
-    (inbound, outbound) = @totals(peer, hour - 1)
-    was_over = max(inbound, outbound) * 100 > min(inbound, outbound) * peer.hundredths
-    @evaluations.push(Evaluation { peer, was_over })
+  for peer, edit history in @histories {
+    (inbound, outbound) = totals(window_of(@entries, peer, hour - 1))
+    was_over = max(inbound, outbound) * 100 > min(inbound, outbound) * history.limit.units
+    history.evaluations.push(was_over)
+
+    is_hidden = not @roster.peers.any(each => each.name == peer)
+    if is_hidden and window_of(@entries, peer, hour).is_empty() { history.evaluations.clear() }
   }
 }
 
 pub fn Model.agrees_with(self, statuses: [PeerStatus]) -> Bool {
-  statuses.size == 2 and Peer.all.all(peer => {
-    status = statuses[Int(peer)]
-    (inbound, outbound) = @totals(peer, @hour)
-    latest = @evaluations.filter(each => each.peer == peer)
-    is_breach = latest.size >= 721 and latest.last_items(721).all(each => each.was_over)
-    status.name == peer.name
-      and "{status.in_bytes}/{status.out_bytes}" == "{inbound}/{outbound}"
-      and status.breach == is_breach
-  })
+  statuses.size == @roster.peers.size
+    and every at in 0..statuses.size { @describes(@roster.peers[at], statuses[at]) }
 }
 
-type Few = u8 where it < 4
-
-// The long ones are just under a window, so that a few short steps cross its edge.
-table Span      | hours: Int {
-  hour          | 1
-  half_window   | 360
-  almost_window | 719
-}
-
-type Step =
-  | arrive(index: Few, epoch: Few, sequence: u8, inbound: u64, outbound: u64)
-  | run(Span)
-  | skip(Span)
-  | turn_clock_back(Span)
-
-type Steps = List<Step> where it.size <= 24
-
-test "the monitor agrees with the model" (steps: Steps) {
-  var real = Monitor.new(), model = Model {}, clock = 100_000
-  _ = real.set_roster(two_peers())
-  first_steps: List<Step> = [:run(:hour), :arrive(0, 0, 0, 0, 0), :arrive(2, 0, 0, 0, 0)]
-  for step in first_steps + steps {
-    var hours = List<Int>()
-    match step {
-      :arrive(index, epoch, sequence, inbound, outbound) => {
-        arrival = sample(index, epoch, sequence, inbound, outbound)
-        _ = real.record(arrival, Moment.epoch())
-        model.record(arrival)
-      }
-      :run(span) => hours = List.filled_by(span.hours, passed => clock + passed + 1)
-      :skip(span) => hours = [clock + span.hours]
-      :turn_clock_back(span) => hours = [clock - span.hours]
-    }
-
-    for hour in hours {
-      _ = real.advance(hour)
-      model.advance(hour)
-      clock = hour
-    }
-
-    expect real.report(:all) is some(report) and model.agrees_with(report.peers)
-  }
+fn Model.describes(self, agreement: Agreement, status: PeerStatus) -> Bool {
+  (inbound, outbound) = totals(window_of(@entries, agreement.name, @hour))
+  latest = @histories[agreement.name].evaluations.reversed()
+  status.name == agreement.name
+    and status.limit == agreement.limit
+    and "{status.in_bytes}/{status.out_bytes}" == "{inbound}/{outbound}"
+    and status.hours_over_limit == (latest.find(false) else latest.size)
+    and status.breach == (latest.size >= 721 and not latest[..721].has(false))
+    and status.interfaces.map(each => (each.router, each.index, each.last_heard))
+      == agreement.interfaces.map(each => (each.router, each.index, @heard.get(each)))
 }

@@ -5,7 +5,7 @@ import json { Json }
 import u128 { U128 }
 import ./breach { Streak }
 import ./counters { Meter, Reading, Step }
-import ./roster { Agreement, Interface, Limit, Name, Roster }
+import ./roster { Agreement, has_unique_names, Interface, Limit, Name, Roster }
 import ./traffic { is_lopsided, Traffic }
 import ./window { Hour, Measure, Window }
 
@@ -26,6 +26,14 @@ pub type Monitor {
   // The meters of interfaces that have left the roster, in case they come back.
   retired: Map<Interface, Meter> = Map(),
 }
+  // Every listed peer has a window, and every listed interface has a link.
+  claim every agreement in @roster.peers {
+    @peers.has(agreement.name) and every interface in agreement.interfaces { @links.has(interface) }
+  }
+
+  // An interface only counts for a peer that the roster gives it to.
+  // allow(slow-guard): It's only tested as a snapshot is loaded, and a roster has quotas.
+  claim every interface, link in @links { @roster.gives(interface, link.peer) }
 
 pub Monitor is Bytes
 
@@ -62,28 +70,115 @@ fn changes_between(before: Set<Name>, after: Set<Name>) -> List<BreachChange> {
 }
 
 pub fn Monitor.set_roster(edit self, roster: Roster) -> List<BreachChange> {
-  were_flagged = @flagged()
-  var links = Map<Interface, Link>()
-  for agreement in roster.peers {
-    fresh = Peer { window: Window.new(), streak: Streak.new(agreement.limit) }
-    edit peer = @peers.get_or_insert(agreement.name, fresh)
-    peer.streak.set_limit(agreement.limit)
+  spec before = old self
 
-    for interface in agreement.interfaces {
-      // An interface that moves needs a new baseline, or its last peer's bytes would move with it.
-      links[interface] = if @links.get(interface) is some(link) and link.peer == agreement.name {
-        link
-      } else {
-        Link { peer: agreement.name, meter: @meter(interface).interrupted() }
-      }
+  claim @roster == roster and @hour == before.hour
+
+  // No total changes, and no interface forgets which samples it has had.
+  claim every name: Name { has_same_window(before.peers.get(name), @peers.get(name)) }
+  claim every interface: Interface { @newest(interface) == before.newest(interface) }
+
+  claim every name: Name {
+    if not roster.lists(name) { @peers.get(name) == before.peers.get(name) }
+  }
+
+  claim if has_unique_names(roster.peers) {
+    every agreement in roster.peers {
+      has_taken_limit(before.peers.get(agreement.name), @peers.get(agreement.name), agreement.limit)
     }
   }
 
-  for interface, link in @links { @retired[interface] = link.meter }
+  claim every interface, link in @links { is_kept_or_new(before.links.get(interface), link) }
+
+  were_flagged = @flagged()
+  links = @links_for(roster)
+  take_limits(edit @peers, roster.peers)
+  retire(edit @retired, @links)
   @retired.retain((interface, _) => not links.has(interface))
   @links = links
   @roster = roster
   changes_between(were_flagged, @flagged())
+}
+
+spec fn has_same_window(before: Peer?, after: Peer?) -> Bool {
+  match before {
+    some(earlier) => after is some(peer) and peer.window == earlier.window
+    none => if after is some(peer) { peer.window.is_empty() } else { true }
+  }
+}
+
+// The peer is judged by this limit now, and has kept its count unless that's a higher one.
+spec fn has_taken_limit(before: Peer?, after: Peer?, limit: Limit) -> Bool {
+  count = if before is some(earlier) and limit <= earlier.streak.limit {
+    earlier.streak.length
+  } else {
+    0
+  }
+
+  after is some(peer) and peer.streak.limit == limit and peer.streak.length == count
+}
+
+// A link that stays with its peer is untouched, and any other waits for a baseline.
+spec fn is_kept_or_new(before: Link?, link: Link) -> Bool {
+  if before is some(earlier) and earlier.peer == link.peer {
+    link == earlier
+  } else {
+    link.meter.is_interrupted and link.last_heard is none
+  }
+}
+
+fn take_limits(edit peers: Map<Name, Peer>, agreements: [Agreement]) {
+  spec before = old peers
+  for at, agreement in agreements {
+    invariant every name: Name { has_same_window(before.get(name), peers.get(name)) }
+    invariant every done in agreements[..at] { peers.has(done.name) }
+    invariant every name: Name {
+      if not agreements[..at].any(done => done.name == name) { peers.get(name) == before.get(name) }
+    }
+
+    invariant if has_unique_names(agreements) {
+      every done in agreements[..at] {
+        has_taken_limit(before.get(done.name), peers.get(done.name), done.limit)
+      }
+    }
+
+    fresh = Peer { window: Window.new(), streak: Streak.new(agreement.limit) }
+    edit peer = peers.get_or_insert(agreement.name, fresh)
+    peer.streak.set_limit(agreement.limit)
+  }
+}
+
+fn retire(edit retired: Map<Interface, Meter>, links: Map<Interface, Link>) {
+  claim every interface: Interface {
+    retired.get(interface) == (links.get(interface)?.meter else (old retired).get(interface))
+  }
+
+  for interface, link in links { retired[interface] = link.meter }
+}
+
+fn Monitor.links_for(self, roster: Roster) -> Map<Interface, Link> {
+  claim every agreement in roster.peers {
+    every interface in agreement.interfaces { result.has(interface) }
+  }
+
+  claim every interface, link in result {
+    roster.gives(interface, link.peer) and link == @link_for(interface, link.peer)
+  }
+
+  var links = Map<Interface, Link>()
+  for agreement in roster.peers {
+    for interface in agreement.interfaces {
+      links[interface] = @link_for(interface, agreement.name)
+    }
+  }
+
+  links
+}
+
+// An interface that moves needs a new baseline, or its last peer's bytes would move with it.
+fn Monitor.link_for(self, interface: Interface, peer: Name) -> Link {
+  if @links.get(interface) is some(link) and link.peer == peer { return link }
+  Link { peer, meter: @meter(interface).interrupted() }
 }
 
 fn Monitor.meter(self, interface: Interface) -> Meter {

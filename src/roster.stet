@@ -20,14 +20,48 @@ pub data Interface { router: u32, index: u32 }
 pub data Agreement { name: Name, limit: Limit, interfaces: List<Interface> }
 pub data Roster is Json, Bytes { peers: List<Agreement> }
 
+pub spec fn Roster.lists(self, name: Name) -> Bool { @peers.any(peer => peer.name == name) }
+
+pub spec fn Roster.gives(self, interface: Interface, name: Name) -> Bool {
+  @peers.any(peer => peer.name == name and peer.interfaces.has(interface))
+}
+
+pub spec fn has_unique_names(peers: [Agreement]) -> Bool {
+  every later in 0..peers.size {
+    every earlier in 0..later { peers[earlier].name != peers[later].name }
+  }
+}
+
+spec fn shares_no_interface(peers: [Agreement]) -> Bool {
+  every later in 0..peers.size {
+    every earlier in 0..later {
+      every interface in peers[earlier].interfaces { not peers[later].interfaces.has(interface) }
+    }
+  }
+}
+
 // Returns what's wrong with the roster as a whole, if anything is.
 fn Roster.problem(self) -> LogLine? {
+  claim if result is none { has_unique_names(@peers) and shares_no_interface(@peers) }
+
   if @peers.size > max_peers { return "there are over {max_peers} peers" }
 
   var names = Set<Name>(), interfaces = Set<Interface>()
-  for peer in @peers {
+  for at, peer in @peers {
+    invariant every done in @peers[..at] {
+      names.has(done.name) and every interface in done.interfaces { interfaces.has(interface) }
+    }
+
+    invariant has_unique_names(@peers[..at]) and shares_no_interface(@peers[..at])
+
     if not names.add(peer.name) { return "the peer {peer.name} is listed twice" }
-    for interface in peer.interfaces {
+    spec taken = interfaces
+    for position, interface in peer.interfaces {
+      invariant every each in taken { interfaces.has(each) }
+      invariant every each in peer.interfaces[..position] {
+        interfaces.has(each) and not taken.has(each)
+      }
+
       if not interfaces.add(interface) {
         return "interface {interface.index} of router {interface.router} is listed twice"
       }
@@ -39,6 +73,10 @@ fn Roster.problem(self) -> LogLine? {
 }
 
 pub fn load(file: Path) -> Roster {
+  claim if succeeds {
+    has_unique_names(result.peers) and shares_no_interface(result.peers)
+  }
+
   roster = settings.json_file<Roster>(file)
   if roster.problem() is some(problem) { fail settings.invalid("--peers", problem) }
   roster

@@ -45,9 +45,28 @@ pub fn Monitor.new() -> Monitor { Monitor {} }
 pub data BreachChange { peer: Name, is_breach: Bool }
 
 // A peer that isn't in the roster has no flag, whatever its streak.
+pub spec fn Monitor.is_flagged(self, name: Name) -> Bool {
+  @roster.lists(name) and @peers.get(name) is some(peer) and peer.streak.length >= 721
+}
+
+// `changes` has each flag that changed, and no other.
+pub spec fn are_changes_of(changes: [BreachChange], before: Monitor, after: Monitor) -> Bool {
+  every change: BreachChange {
+    changes.has(change)
+      == (after.is_flagged(change.peer) == change.is_breach
+        and before.is_flagged(change.peer) != change.is_breach)
+  }
+}
+
 fn Monitor.flagged(self) -> Set<Name> {
+  claim every name: Name { result.has(name) == @is_flagged(name) }
+
   var names = Set<Name>()
-  for agreement in @roster.peers {
+  for at, agreement in @roster.peers {
+    invariant every name: Name {
+      names.has(name) == (@roster.peers[..at].any(done => done.name == name) and @is_flagged(name))
+    }
+
     if @peers.get(agreement.name) is some(peer) and peer.streak.is_breach() {
       names.add(agreement.name)
     }
@@ -57,12 +76,36 @@ fn Monitor.flagged(self) -> Set<Name> {
 }
 
 fn changes_between(before: Set<Name>, after: Set<Name>) -> List<BreachChange> {
+  claim every change: BreachChange {
+    result.has(change)
+      == (after.has(change.peer) == change.is_breach
+        and before.has(change.peer) != change.is_breach)
+  }
+
   var changes = List<BreachChange>()
   for peer in before {
+    invariant every change: BreachChange {
+      changes.has(change)
+        == (not change.is_breach
+          and before.has(change.peer)
+          and not after.has(change.peer)
+          and not _rest.has(change.peer))
+    }
+
     if not after.has(peer) { changes.push(BreachChange { peer, is_breach: false }) }
   }
 
+  spec ended = changes
   for peer in after {
+    invariant every change: BreachChange {
+      changes.has(change)
+        == (ended.has(change)
+          or (change.is_breach
+            and after.has(change.peer)
+            and not before.has(change.peer)
+            and not _rest.has(change.peer)))
+    }
+
     if not before.has(peer) { changes.push(BreachChange { peer, is_breach: true }) }
   }
 
@@ -73,6 +116,7 @@ pub fn Monitor.set_roster(edit self, roster: Roster) -> List<BreachChange> {
   spec before = old self
 
   claim @roster == roster and @hour == before.hour
+  claim are_changes_of(result, before, self)
 
   // No total changes, and no interface forgets which samples it has had.
   claim every name: Name { has_same_window(before.peers.get(name), @peers.get(name)) }
@@ -195,10 +239,18 @@ pub fn Monitor.advance(edit self, hour: Hour) -> List<BreachChange> {
   spec before = old self
 
   claim @hour == max(hour, before.hour)
+  claim are_changes_of(result, before, self)
   claim if hour <= before.hour { identical(self, before) }
   claim if hour > before.hour {
     every name, peer in @peers {
       before.peers.get(name) is some(earlier) and has_begun_hour(earlier, peer, hour)
+    }
+  }
+
+  // No peer loses bytes that are still in its window, even one that has left the roster.
+  claim every name: Name {
+    every measure: Measure {
+      @after(name, @hour - 720, measure) == before.after(name, @hour - 720, measure)
     }
   }
 
@@ -271,6 +323,20 @@ pub fn Monitor.record(edit self, sample: Sample, arrived: Moment) -> Recorded? {
           }
   }
 
+  // A sample that's dropped leaves no trace, and any other is when its interface was last heard.
+  claim if result is some(recorded) and recorded.step is not :stale {
+    @links.get(sample.interface) is some(link)
+      and link.peer == recorded.peer
+      and link.last_heard == arrived
+      and not link.meter.is_interrupted
+  } else {
+    self == before
+  }
+
+  claim every other: Interface {
+    other == sample.interface or @links.get(other) == before.links.get(other)
+  }
+
   // Its delta goes to that peer, in the current hour, and nothing else is added anywhere.
   claim every name: Name {
     every hour: Int {
@@ -283,7 +349,7 @@ pub fn Monitor.record(edit self, sample: Sample, arrived: Moment) -> Recorded? {
   }
 
   // Only an evaluation can change a flag.
-  claim @hour == before.hour
+  claim @hour == before.hour and @roster == before.roster
   claim every name: Name { @peers.get(name)?.streak == before.peers.get(name)?.streak }
 
   edit link = @links.get(sample.interface) else return none
@@ -337,6 +403,18 @@ pub type Query = all | one(Name)
 
 // Returns none for a peer that isn't in the roster.
 pub fn Monitor.report(self, query: Query) -> Report? {
+  claim match query {
+    :all => result is some(shown)
+      and shown.peers.size == @roster.peers.size
+      and every at, agreement in @roster.peers { @shows(shown.peers[at], agreement) }
+    :one(name) => match result {
+      none => not @roster.lists(name)
+      some(shown) => shown.peers.size == 1 and any agreement in @roster.peers {
+        agreement.name == name and @shows(shown.peers[0], agreement)
+      }
+    }
+  }
+
   peers: List<PeerStatus> = match query {
     :all => @roster.peers.map(agreement => @status(agreement))
     :one(name) => [@status(try @roster.peers.first_where(agreement => agreement.name == name))]
@@ -345,10 +423,25 @@ pub fn Monitor.report(self, query: Query) -> Report? {
   Report { hour: window.start_of(@hour), peers }
 }
 
+// The status has this peer's own totals, limit, count, flag and interfaces.
+spec fn Monitor.shows(self, status: PeerStatus, agreement: Agreement) -> Bool {
+  status.name == agreement.name
+    and status.in_bytes.value() == @after(agreement.name, @hour - 720, :inbound)
+    and status.out_bytes.value() == @after(agreement.name, @hour - 720, :outbound)
+    and @peers.get(agreement.name) is some(peer)
+    and status.limit == peer.streak.limit
+    and status.hours_over_limit == peer.streak.length
+    and status.breach == (peer.streak.length >= 721)
+    and status.interfaces.size == agreement.interfaces.size
+    and every at, interface in agreement.interfaces {
+      status.interfaces[at].router == interface.router
+        and status.interfaces[at].index == interface.index
+        and status.interfaces[at].last_heard == @links.get(interface)?.last_heard
+    }
+}
+
 fn Monitor.status(self, agreement: Agreement) -> PeerStatus {
-  claim result.in_bytes.value() == @after(agreement.name, @hour - 720, :inbound)
-  claim result.out_bytes.value() == @after(agreement.name, @hour - 720, :outbound)
-  claim result.breach == (@peers[agreement.name].streak.length >= 721)
+  claim @shows(result, agreement)
 
   peer = @peers.get(agreement.name) else panic("every peer in the roster has a window")
   total = peer.window.total(@hour)

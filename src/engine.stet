@@ -4,8 +4,10 @@ import error
 import logging
 import tasks
 import server/state_machine
-import ./monitor { BreachChange, Monitor, Query, Recorded, Report, Sample }
-import ./roster { Roster }
+import ./monitor {
+  are_changes_of, BreachChange, has_gained, Monitor, Query, Recorded, Report, Sample,
+}
+import ./roster { Name, Roster }
 import ./window { Hour, hour_of }
 
 pub type Command =
@@ -24,6 +26,12 @@ pub data Unchanged { hour: Hour }
 pub shared port Engine = state_machine.Machine<Monitor, Command, Query, Answer, Unchanged, Report?>
 
 fn precheck(state: Monitor, command: Command) {
+  claim fails == match command {
+    :set_roster(roster) => state.roster == roster
+    :advance(hour) => state.hour >= hour
+    :record(_, _) => false
+  }
+
   match command {
     :set_roster(roster) => if roster == state.roster { fail Unchanged { hour: state.hour } }
     :advance(hour) => if hour <= state.hour { fail Unchanged { hour: state.hour } }
@@ -32,13 +40,37 @@ fn precheck(state: Monitor, command: Command) {
 }
 
 fn apply(edit state: Monitor, command: Command) -> Answer fails Unchanged {
+  spec before = old state
+
+  claim succeeds and result.hour == state.hour
+
+  // Whatever the command, no flag changes unreported, and only a sample's delta adds to a total.
+  claim succeeds and are_changes_of(result.changes, before, state)
+  claim succeeds and has_gained(before, state, result.recorded)
+
+  // The hour that a sample counts in is the one when it arrived, unless the clock has gone back.
+  claim succeeds and match command {
+    :set_roster(roster) =>
+      state.roster == roster and state.hour == before.hour and result.recorded.is_empty()
+    :advance(hour) => state.hour == max(before.hour, hour) and result.recorded.is_empty()
+    :record(arrived, samples) =>
+      state.hour == max(before.hour, hour_of(arrived)) and result.recorded.size == samples.size
+  }
+
   var changes = List<BreachChange>(), recorded = List<Recorded?>()
   match command {
     :set_roster(roster) => changes = state.set_roster(roster)
     :advance(hour) => changes = state.advance(hour)
     :record(arrived, samples) => {
       changes = state.advance(hour_of(arrived))
-      for sample in samples { recorded.push(state.record(sample, arrived)) }
+      spec advanced = state
+      for at, sample in samples {
+        invariant state.hour == advanced.hour and recorded.size == at
+        invariant every name: Name { state.is_flagged(name) == advanced.is_flagged(name) }
+        invariant has_gained(advanced, state, recorded)
+
+        recorded.push(state.record(sample, arrived))
+      }
     }
   }
 

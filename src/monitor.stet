@@ -119,6 +119,7 @@ pub fn Monitor.set_roster(edit self, roster: Roster) -> List<BreachChange> {
   claim are_changes_of(result, before, self)
 
   // No total changes, and no interface forgets which samples it has had.
+  claim has_gained(before, self, [])
   claim every name: Name { has_same_window(before.peers.get(name), @peers.get(name)) }
   claim every interface: Interface { @newest(interface) == before.newest(interface) }
 
@@ -248,11 +249,7 @@ pub fn Monitor.advance(edit self, hour: Hour) -> List<BreachChange> {
   }
 
   // No peer loses bytes that are still in its window, even one that has left the roster.
-  claim every name: Name {
-    every measure: Measure {
-      @after(name, @hour - 720, measure) == before.after(name, @hour - 720, measure)
-    }
-  }
+  claim has_gained(before, self, [])
 
   // No listed peer is forgotten, and no baseline changes.
   claim every agreement in before.roster.peers {
@@ -374,6 +371,21 @@ spec fn added(outcome: Recorded?, name: Name, measure: Measure) -> Int {
     window.amount(Traffic.of(delta), measure)
   } else {
     0
+  }
+}
+
+// Within the later state's window, each peer has gained just these deltas, all in its last hour.
+pub spec fn has_gained(before: Monitor, after: Monitor, outcomes: [Recorded?]) -> Bool {
+  every name: Name {
+    every hour: Int {
+      every measure: Measure {
+        if hour >= after.hour - 720 {
+          after.after(name, hour, measure)
+            == before.after(name, hour, measure)
+              + if after.hour > hour { outcomes.sum(each => added(each, name, measure)) } else { 0 }
+        }
+      }
+    }
   }
 }
 

@@ -8,7 +8,11 @@ pub const window_hours = 30 * 24
 // Whole hours since 1970, in UTC. The range is a Moment's.
 pub type Hour = Int where -160_127_987 <= it <= 160_127_986
 
-pub fn hour_of(moment: Moment) -> Hour { moment.micros().floor_div(3_600_000_000) }
+pub fn hour_of(moment: Moment) -> Hour {
+  claim 0 <= moment.micros() - result * 60 * 60 * 1_000_000 < 60 * 60 * 1_000_000
+
+  moment.micros().floor_div(3_600_000_000)
+}
 
 pub fn start_of(hour: Hour) -> Moment { Moment.epoch() + 1h * hour }
 

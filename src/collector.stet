@@ -10,7 +10,7 @@ import tasks
 import ./engine
 import ./monitor { Recorded, Sample }
 import ./roster { Interface }
-import ./wire
+import ./wire { Signed }
 
 // Samples wait in a queue while the disk syncs, since the socket's own buffer holds only a few
 // hundred. There's room for several from every interface at once.
@@ -21,7 +21,7 @@ const max_batch_size = 1_000
 const max_datagram_size = 65_535
 
 pub fn run(socket: net.Socket, key: keys.Key) {
-  _ = queue.Queue<Sample>.new(max_waiting).with_handle(
+  _ = queue.Queue<Signed>.new(max_waiting).with_handle(
     inbox => tasks.all(
       () => receive(socket, key, sample => queue.try_put(inbox, sample)),
       () => {
@@ -32,7 +32,7 @@ pub fn run(socket: net.Socket, key: keys.Key) {
   )
 }
 
-fn receive(socket: net.Socket, key: keys.Key, enqueue: fn(Sample) -> Bool) {
+fn receive(socket: net.Socket, key: keys.Key, enqueue: fn(Signed) -> Bool) {
   var drops = DropLog {}, datagram = List<u8>()
   datagram.reserve(max_datagram_size + 1)  // Receiving is twice as fast with room to spare.
   loop {
@@ -60,13 +60,16 @@ fn receive(socket: net.Socket, key: keys.Key, enqueue: fn(Sample) -> Bool) {
   }
 }
 
-fn record(batch: [Sample], edit drops: DropLog) {
-  outcomes = engine.record(copy batch) catch e {
+fn record(batch: [Signed], edit drops: DropLog) {
+  claim before engine.record(recorded) { recorded == batch.map(signed => signed.sample) }
+
+  samples = batch.map(signed => signed.sample)
+  outcomes = engine.record(samples) catch e {
     if not tasks.is_canceled() { drops.note(:not_saved, [("error", "{e}")]) }
     return
   }
 
-  for index, sample in batch {
+  for index, sample in samples {
     match outcomes[index] {
       some(recorded) => log_step(sample, recorded, edit drops)
       none => drops.note(:unlisted_interface, interface_fields(sample.interface))

@@ -75,8 +75,10 @@ pub spec fn follows_rule(meter: Meter, next: Reading, step: Step) -> Bool {
   } else if next.epoch > last.epoch {
     step is :reset(delta) and delta.inbound == next.inbound and delta.outbound == next.outbound
   } else {
-    step is :counted(delta, _, _)
+    step is :counted(delta, inbound_wrapped, outbound_wrapped)
       and delta.inbound == modulo_2_64(next.inbound - last.inbound)
       and delta.outbound == modulo_2_64(next.outbound - last.outbound)
+      and inbound_wrapped == (last.inbound + delta.inbound >= 1 << 64)
+      and outbound_wrapped == (last.outbound + delta.outbound >= 1 << 64)
   }
 }

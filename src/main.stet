@@ -15,6 +15,12 @@ import ./engine { Engine }
 import ./roster
 import ./wire
 
+// Samples only reach the state by way of the function that takes signed ones.
+claim never uses engine.record except [collector.record]
+
+// The key is only used to verify, so the server can't be made to sign a sample.
+claim never uses keys except [wire.load_key, keys.verify]
+
 data Options is cli.Cli {
   peers: cli.File,       // the JSON file that lists the peers
   data: cli.File,        // the folder that holds the saved state

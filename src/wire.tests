@@ -8,10 +8,12 @@ test "a datagram made by Python's struct and hmac is read" {
   body = "50524d3100000001000000020000000000000003000000000000000400000000000000050000000000000006"
   signature = "cd3c58b4fb2342bef3294565954547fbc00f88e1fea3b1e42f4565fd2f77f9a8"
   bytes = codec.from_hex(body + signature) else panic("that's hex")
-  expect open(load_key(), bytes) == sample(2, 3, 4, 5, 6)
+  expect open(load_key(), bytes).sample == sample(2, 3, 4, 5, 6)
 }
 
-test "every sample reads back" (sent: Sample) { expect open(load_key(), datagram(sent)) == sent }
+test "every sample reads back" (sent: Sample) {
+  expect open(load_key(), datagram(sent)).sample == sent
+}
 
 test "a datagram with any byte changed is rejected" {
   var bytes = datagram(sample(2, 3, 4, 5, 6))

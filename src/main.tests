@@ -20,10 +20,12 @@ const arguments = "--peers peers.json --data data --samples 127.0.0.1:9000 --sta
 const top: u64 = 0xffff_ffff_ffff_ffff
 const terabyte: u64 = 1_000_000_000_000
 
-fn with_server(scene: fn()) {
+fn with_server(scene: fn()) { with_key(shared_key, scene) }
+
+fn with_key(key: Str, scene: fn()) {
   scenarios.run(
     main,
-    settings: ["SAMPLE_KEY={shared_key}"] + arguments.words().list(),
+    settings: ["SAMPLE_KEY={key}"] + arguments.words().list(),
     files: [("peers.json", two_peers)],
     () => {
       udp_connect_to("router", 9000)
@@ -94,6 +96,38 @@ test "a roster that gives an interface to two peers stops the start" {
 
 test "a missing or short key stops the start" {
   expect_refused(two_peers, each("", "short"), "SAMPLE_KEY")
+}
+
+// Everything that's expected here is the same for both keys, so none of it can give one away.
+test "no reply or line in the log depends on the key" {
+  key = each(shared_key, "a longer secret, which has nothing in common with the other")
+  with_key(key, () => {
+    since = checkpoint()
+    send_bytes(datagram(sample(1, 1, 0, 0, 0), key))
+    send_bytes(datagram(sample(1, 1, 1, 5, 6), key: "not the operator's key"))
+    send_bytes("hello")
+    expect ask("status bolt").body.trim()
+      == `{"hour":"2027-03-01T09:00:00.000Z","peers":[`
+        + `{"name":"bolt","limit":1.50,"in_bytes":"0","out_bytes":"0","ratio":null,`
+        + `"hours_over_limit":0,"breach":false,`
+        + `"interfaces":[{"router":1,"index":2,"last_heard":null}]}]}`
+    expect ask("status nobody").body.trim() == `{"error":"unknown_peer"}`
+    expect ask("hello").body.trim() == `{"error":"bad_query"}`
+    expect since.log_lines() == [
+      `info: first sample peer="acme" router=1 index=1 epoch=1`,
+      `warn: dropped a sample reason=bad_signature from="127.0.0.1:40001"`,
+      `warn: dropped a sample reason=malformed from="127.0.0.1:40001"`,
+    ]
+  })
+}
+
+test "the refusal of a short key doesn't depend on it" {
+  settings = ["SAMPLE_KEY={each("short", "fifteen-letters")}"]
+  files: List<(Str, [u8])> = [("peers.json", two_peers)]
+  scenarios.run(main, autostart: false, settings: settings, files: files, () => {
+    result = run_command(arguments)
+    expect result.stdout == "" and result.stderr == "error: SAMPLE_KEY: it's under 16 bytes\n"
+  })
 }
 
 test "a shutdown doesn't wait for an idle dashboard" {
@@ -319,6 +353,47 @@ test "on a full disk queries go on, and the next sample makes up for those that 
     wait(1m)
     send(sample(1, 1, 3, 30, 3))
     expect totals("acme") == "30/3"
+  })
+}
+
+test "samples that wait for a slow disk are each counted and logged as their own" {
+  with_server(() => {
+    send(sample(1, 1, 0, top, 0))
+    send(sample(2, 1, 0, 0, 0))
+    since = checkpoint()
+    set_disk_fault(:slow(2s))
+    send(sample(2, 1, 1, 7, 8))
+    send(sample(9, 1, 0, 0, 0))
+    send(sample(1, 1, 1, 4, 3))
+    send(sample(2, 2, 0, 10, 20))
+    set_disk_fault(:ok)
+    wait(10s)
+    expect totals("acme") == "5/3" and totals("bolt") == "17/28"
+    expect since.log_lines() == [
+      `warn: dropped a sample reason=unlisted_interface router=1 index=9`,
+      `info: counter wrapped peer="acme" router=1 index=1 epoch=1 direction=in bytes=5`,
+      `info: counters reset peer="bolt" router=1 index=2 epoch=2`,
+    ]
+  })
+}
+
+test "a start on a full disk still answers with what was saved" {
+  with_server(() => {
+    for (contents, _) in history { send(contents) }
+    if each(true, false) { kill() } else { send_sigterm() }
+    set_disk_fault(:full)
+    move_clock(1h)
+    start([])
+    expect totals("acme") == "700/70"
+  })
+}
+
+test "a sample that can't be synced is never shown" {
+  with_server(() => {
+    for (contents, _) in history[..2] { send(contents) }
+    set_disk_fault(:error)
+    send(history[2].0)
+    expect status("acme").text_at("error") == "unavailable"
   })
 }
 

@@ -26,3 +26,4 @@
 - A sample that's malformed, wrongly signed, for an unlisted interface, a duplicate or older is dropped, and so is one that can't be queued or saved. Each reason is logged at most once a minute. A datagram of any size but 76 bytes is malformed.
 - A wrap, a reset or a breach change is logged after it's saved, so a stop at that moment can lose the line.
 - A roster has at most 1,000 peers and 10,000 interfaces, and lists none twice. A name is 1 to 64 letters, digits, hyphens, underscores or dots. A limit is at least 1, with at most two decimal places.
+- On a full disk the server starts and answers from what it saved, unless the roster has changed. Then it exits, and doesn't go on with the old one.

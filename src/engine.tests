@@ -82,6 +82,20 @@ test "a flag that a raised limit clears is logged, and one that stays isn't logg
   expect breach_lines() == [`warn: breach began peer="acme"`, `info: breach ended peer="acme"`]
 }
 
+test "peers whose flags change in the same hour are all logged" {
+  run("data", two_peers(), () => {
+    _ = record([sample(2, 1, 0, 0, 0), sample(2, 1, 1, 0, 9)])
+    run_lopsided(1)
+    _ = record([sample(2, 1, 2, 0, 10), sample(0, 1, 3, 30, 3)])
+    for _ in 0..720 {
+      _ = tasks.sleep(1h)
+      expect catch_up()
+    }
+  })
+
+  expect breach_lines() == [`warn: breach began peer="acme"`, `warn: breach began peer="bolt"`]
+}
+
 // ## The model
 
 type Few = u8 where it < 4

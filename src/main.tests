@@ -81,6 +81,15 @@ test "the dashboard can ask for every peer, or for one" {
   })
 }
 
+test "a peer with the longest name can be asked for" {
+  name = "x".repeat(64)
+  with_server(() => {
+    write_file("peers.json", two_peers.replace("bolt", name))
+    start([])
+    expect status(name).text_at("peers.0.name") == name
+  })
+}
+
 test "a line that isn't a query closes the connection" {
   with_server(() => {
     reply = ask(each("hello\nstatus", "status acme bolt", "x".repeat(300)))
@@ -98,9 +107,13 @@ test "a missing or short key stops the start" {
   expect_refused(two_peers, each("", "short"), "SAMPLE_KEY")
 }
 
-// Everything that's expected here is the same for both keys, so none of it can give one away.
+// Everything that's expected here is the same for each key, so none of it can give one away.
 test "no reply or line in the log depends on the key" {
-  key = each(shared_key, "a longer secret, which has nothing in common with the other")
+  key = each(
+    "just sixteen, ok",
+    shared_key,
+    "a longer secret, which has nothing in common with the other",
+  )
   with_key(key, () => {
     since = checkpoint()
     send_bytes(datagram(sample(1, 1, 0, 0, 0), key))
@@ -385,6 +398,17 @@ test "a start on a full disk still answers with what was saved" {
     move_clock(1h)
     start([])
     expect totals("acme") == "700/70"
+  })
+}
+
+test "a changed roster that can't be saved stops the start" {
+  with_server(() => {
+    send_sigterm()
+    write_file("peers.json", two_peers.replace("bolt", "crux"))
+    set_disk_fault(:full)
+    since = checkpoint()
+    expect run_command(arguments).exit_code == 1
+    expect not since.output().contains("listening")
   })
 }
 

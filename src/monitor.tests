@@ -48,6 +48,17 @@ test "bytes leave the totals after thirty days, and a silent interface keeps its
   expect monitor.totals("acme") == "1/2"
 }
 
+test "the ratio covers the same hours as the totals" {
+  var monitor = started()
+  monitor.send(1, 1, 100, 10)
+  _ = monitor.advance(1_001)
+  monitor.send(1, 2, 130, 20)
+  _ = monitor.advance(1_719)
+  expect monitor.status_of("acme").ratio == 6.5
+  _ = monitor.advance(1_720)
+  expect monitor.status_of("acme").ratio == 3.0
+}
+
 test "a clock that goes back loses nothing" {
   var monitor = started()
   _ = monitor.advance(0)

@@ -7,7 +7,7 @@ import server/state_machine
 import ./monitor {
   are_changes_of, BreachChange, has_gained, Monitor, Query, Recorded, Report, Sample,
 }
-import ./roster { Name, Roster }
+import ./roster { Roster }
 import ./window { Hour, hour_of }
 
 pub type Command =
@@ -63,14 +63,7 @@ fn apply(edit state: Monitor, command: Command) -> Answer fails Unchanged {
     :advance(hour) => changes = state.advance(hour)
     :record(arrived, samples) => {
       changes = state.advance(hour_of(arrived))
-      spec advanced = state
-      for at, sample in samples {
-        invariant state.hour == advanced.hour and recorded.size == at
-        invariant every name: Name { state.is_flagged(name) == advanced.is_flagged(name) }
-        invariant has_gained(advanced, state, recorded)
-
-        recorded.push(state.record(sample, arrived))
-      }
+      for sample in samples { recorded.push(state.record(sample, arrived)) }
     }
   }
 

@@ -1,7 +1,7 @@
 import concurrency_check { Call, Timing }
 import system { FakeDisk, FakeLog }
 import ./model { Model, two_peers }
-import ./roster { Agreement, Interface, Limit }
+import ./roster { Agreement, Interface, Limit, Name }
 import ./routers { sample }
 
 with Fs, Disk, FileInfo, FileControl = FakeDisk.new(), Log = FakeLog.new()

@@ -185,6 +185,20 @@ test "wraps, reboots, duplicates and late samples make no phantom terabyte" {
   })
 }
 
+test "a sample that was sent before its interface was listed adds nothing when it comes again" {
+  with_server(() => {
+    send(sample(9, 1, 1, 0, 0))
+    send(sample(9, 1, 2, terabyte, 0))
+    write_file("peers.json", two_peers.replace(`"index": 2`, `"index": 9`))
+    start([])
+
+    send(sample(9, 1, 1, 0, 0))
+    send(sample(9, 1, 3, terabyte + 10, 10))
+    send(sample(9, 1, 4, terabyte + 15, 16))
+    expect totals("bolt") == "5/6"
+  })
+}
+
 test "each wrap is logged with its own peer, direction and bytes" {
   with_server(() => {
     since = checkpoint()

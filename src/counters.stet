@@ -65,6 +65,11 @@ pub fn Meter.read(edit self, reading: Reading) -> Step {
 
 spec fn modulo_2_64(n: Int) -> Int { n.floor_mod(1 << 64) }
 
+// Whether this reading would now be known for a duplicate or an older one.
+pub spec fn Meter.has_passed(self, reading: Reading) -> Bool {
+  @newest is some(newest) and not was_taken_before(newest, reading)
+}
+
 // The spec's rule for two successive readings.
 pub spec fn follows_rule(meter: Meter, next: Reading, step: Step) -> Bool {
   last = meter.newest else return step is :baseline

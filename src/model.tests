@@ -54,9 +54,9 @@ fn difference(new_count: u64, old_count: u64) -> i128 {
 }
 
 pub fn Model.record(edit self, arrival: Sample, now: Moment) {
-  peer = owner(@roster, arrival.interface) else return
   earlier = @seen.filter(each => each.interface == arrival.interface).map(each => each.reading)
   @seen.push(arrival)
+  peer = owner(@roster, arrival.interface) else return
   next = arrival.reading
   if earlier.any(each => (each.epoch, each.sequence) >= (next.epoch, next.sequence)) { return }
 

@@ -309,6 +309,9 @@ pub fn Monitor.record(edit self, sample: Sample, arrived: Moment) -> Recorded? {
       and counters.follows_rule(link.meter, sample.reading, recorded.step)
   }
 
+  // Listed or not, no sample that has been seen can be taken for a new one later.
+  claim @meter(sample.interface).has_passed(sample.reading)
+
   claim every interface: Interface {
     @newest(interface)
       == if interface == sample.interface

@@ -4,7 +4,7 @@
 - **Does a limit apply in both directions?** The spec speaks of the "in/out ratio", and of traffic that's "too lopsided". Here a limit of 2 is exceeded when either direction carries more than twice the other.
 - **What makes a sample "older" when its epoch differs?** A late sample from before a reboot mustn't be taken for another reboot. Here epochs only grow, so a lower one is older. A router that can't keep to that, such as a replacement that counts its boots from 1, needs a new router number.
 - **Can a counter be cleared without a new epoch?** By the spec's rule that is a wrap, and adds nearly 2^64 bytes. The rule is followed as written, so a router has to raise an interface's epoch whenever it clears its counters. Each wrap is logged with the bytes that it added.
-- **Should a sample carry the time when it was taken?** It doesn't, so an interface's baseline is the first sample to arrive that's newer than any recorded for it. If that one is late or replayed, and was taken before the interface joined its peer, the peer is charged for the time between. Those bytes really passed, and are counted once.
+- **Should a sample carry the time when it was taken?** It doesn't, so an interface's baseline is the first sample to arrive that's newer than any seen from it. If that one is late or replayed, and was taken before the interface joined its peer, the peer is charged for the time between. That takes a sample which the collector never got, as when it was down or not yet installed. Those bytes really passed, and are counted once.
 - **What is the operator's binary format?** The spec doesn't give it, so README.md defines one.
 
 ## Rules that must always hold
@@ -16,7 +16,7 @@
 6. Only the operator's routers can change a total.
 
 ## Other rules
-- An interface's first sample only sets its baseline. So does its first newer one after it moves to another peer, or comes back to the roster. Its newest sample is remembered for good, so a duplicate or older one still adds nothing.
+- An interface's first sample only sets its baseline. So does its first newer one after it moves to another peer, or comes back to the roster. Its newest sample is remembered for good, even one that it sent while unlisted, so a duplicate or older one still adds nothing. Once 100,000 unlisted interfaces are remembered, a further one isn't until it has been listed.
 - A delta counts in the hour when its sample arrives, by the collector's clock. After an outage, all of the missed traffic lands in that one hour.
 - Traffic in only one direction exceeds every limit. No traffic exceeds none, and nor does a ratio that's exactly at the limit. A new peer is evaluated on the hours that it has.
 - Hours that the collector was down for get no evaluation. They neither count toward a breach nor clear one, and a single evaluation is made when it's back.

@@ -16,6 +16,10 @@ data Peer { window: Window, streak: Streak }
 // One of a peer's interfaces. `last_heard` is when its newest reading arrived.
 data Link { peer: Name, meter: Meter, last_heard: Moment? = none }
 
+// A router may number its interfaces afresh without end, so only this many are remembered just for
+// having sent a sample.
+const max_unlisted = 10 * roster.max_interfaces
+
 pub type Monitor {
   pub readonly roster: Roster = Roster { peers: [] },
   pub readonly hour: Hour = 0,
@@ -23,7 +27,7 @@ pub type Monitor {
   // name doesn't cost a month of history.
   peers: Map<Name, Peer> = Map(),
   links: Map<Interface, Link> = Map(),
-  // The meters of interfaces that have left the roster, in case they come back.
+  // The meters of interfaces that aren't in the roster, in case they join it.
   retired: Map<Interface, Meter> = Map(),
 }
   // Every listed peer has a window, and every listed interface has a link.
@@ -310,27 +314,32 @@ pub fn Monitor.record(edit self, sample: Sample, arrived: Moment) -> Recorded? {
   }
 
   // Listed or not, no sample that has been seen can be taken for a new one later.
-  claim @meter(sample.interface).has_passed(sample.reading)
+  claim if before.has_room_for(sample.interface) {
+    @meter(sample.interface).has_passed(sample.reading)
+  }
 
   claim every interface: Interface {
     @newest(interface)
       == if interface == sample.interface
-          and result is some(recorded)
-          and recorded.step is not :stale {
+          and before.has_room_for(interface)
+          and not before.meter(interface).has_passed(sample.reading) {
             sample.reading
           } else {
             before.newest(interface)
           }
   }
 
-  // A sample that's dropped leaves no trace, and any other is when its interface was last heard.
-  claim if result is some(recorded) and recorded.step is not :stale {
-    @links.get(sample.interface) is some(link)
+  claim @retired.size <= max(before.retired.size, 100_000)
+
+  // An unlisted sample is only remembered, a duplicate or older one leaves no trace, and any other
+  // is when its interface was last heard.
+  claim match result {
+    none => self == Monitor { ..before, retired: @retired }
+    some(recorded) if recorded.step is :stale => self == before
+    some(recorded) => @links.get(sample.interface) is some(link)
       and link.peer == recorded.peer
       and link.last_heard == arrived
       and not link.meter.is_interrupted
-  } else {
-    self == before
   }
 
   claim every other: Interface {
@@ -352,7 +361,14 @@ pub fn Monitor.record(edit self, sample: Sample, arrived: Moment) -> Recorded? {
   claim @hour == before.hour and @roster == before.roster
   claim every name: Name { @peers.get(name)?.streak == before.peers.get(name)?.streak }
 
-  edit link = @links.get(sample.interface) else return none
+  edit link = @links.get(sample.interface) else {
+    if @retired.has(sample.interface) or @retired.size < max_unlisted {
+      _ = @retired.get_or_insert(sample.interface, Meter.new()).read(sample.reading)
+    }
+
+    return none
+  }
+
   step = link.meter.read(sample.reading)
   if step is not :stale { link.last_heard = arrived }
   if step.delta() is some(delta) {
@@ -361,6 +377,10 @@ pub fn Monitor.record(edit self, sample: Sample, arrived: Moment) -> Recorded? {
   }
 
   Recorded { peer: link.peer, step }
+}
+
+spec fn Monitor.has_room_for(self, interface: Interface) -> Bool {
+  @links.has(interface) or @retired.has(interface) or @retired.size < 100_000
 }
 
 spec fn Monitor.newest(self, interface: Interface) -> Reading? { @meter(interface).newest }

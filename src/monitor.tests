@@ -104,6 +104,24 @@ test "an interface that leaves the roster counts nothing, and nothing twice when
   expect monitor.totals("acme") == "101/12"
 }
 
+test "unlisted interfaces are remembered up to a quota, which costs a known one nothing" {
+  var monitor = started()
+  for index in 4..100_010 { monitor.send(u32(index), 0, 0, 0) }
+  expect monitor.retired.size == 100_000
+
+  monitor.list([agreement("acme", [1])])
+  for index in [2, 100_003] { monitor.send(u32(index), 2, 500, 50) }
+  monitor.list([agreement("acme", [1, 2, 100_003, 100_009])])
+  for index in [2, 100_003] {
+    monitor.send(u32(index), 1, 0, 0)
+    monitor.send(u32(index), 3, 600, 60)
+  }
+
+  monitor.send(100_009, 1, 0, 0)
+  monitor.send(100_009, 2, 1, 2)
+  expect monitor.totals("acme") == "1/2"
+}
+
 test "a peer that's left out of the roster gets its history back, until that has expired" {
   var monitor = started()
   monitor.send(1, 1, 100, 10)

@@ -435,6 +435,29 @@ test "a sample that can't be synced is never shown" {
   })
 }
 
+// Leaves acme one evaluation short of a breach.
+fn run_to_brink_of_breach() {
+  send(sample(1, 1, 0, 0, 0))
+  for hour in 1..=720 {
+    if hour % 100 == 1 { send(sample(1, 1, u64(hour), u64(hour) * 3, u64(hour))) }
+    skip_hour()
+  }
+}
+
+test "a breach that begins while a sync fails is logged once the disk works" {
+  with_server(() => {
+    run_to_brink_of_breach()
+    since = checkpoint()
+    set_disk_fault(:error)
+    skip_hour()
+    set_disk_fault(:ok)
+    wait(1m)
+    expect status("acme").json_at("peers.0.breach") == "true"
+    expect since.log_lines().filter(line => line.contains("breach"))
+      == [`warn: breach began peer="acme"`]
+  })
+}
+
 test "a clock that's set back is logged, and loses no traffic" {
   with_server(() => {
     since = checkpoint()

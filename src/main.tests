@@ -364,6 +364,22 @@ test "whatever fails, nothing that was shown is lost and nothing is counted twic
   })
 }
 
+test "whatever fails, a wrap or a reset is logged just if it was counted" {
+  with_server(() => {
+    send(history[0].0)
+    since = checkpoint()
+    simulate(() => {
+      for (contents, _) in history[1..3] { send(contents) }
+    })
+
+    start([])
+    wait(5s)
+    wrapped = if since.was_logged("counter wrapped") { 1 } else { 0 }
+    reset = if since.was_logged("counters reset") { 1 } else { 0 }
+    expect totals("acme") == "{100 * wrapped + 200 * reset}/{10 * wrapped + 20 * reset}"
+  })
+}
+
 test "on a full disk queries go on, and the next sample makes up for those that weren't saved" {
   with_server(() => {
     since = checkpoint()
@@ -452,6 +468,27 @@ test "a breach that begins while a sync fails is logged once the disk works" {
     skip_hour()
     set_disk_fault(:ok)
     wait(1m)
+    expect status("acme").json_at("peers.0.breach") == "true"
+    expect since.log_lines().filter(line => line.contains("breach"))
+      == [`warn: breach began peer="acme"`]
+  })
+}
+
+test "a breach that's being saved as the server stops is logged once" {
+  set_time_limit(120s)
+  with_server(() => {
+    run_to_brink_of_breach()
+    since = checkpoint()
+    set_disk_fault(:slow(3s))
+    skip_hour()
+    match each(0..3) {
+      0 => send_sigterm()
+      1 => kill()
+      else => power_loss()
+    }
+
+    set_disk_fault(:ok)
+    start([])
     expect status("acme").json_at("peers.0.breach") == "true"
     expect since.log_lines().filter(line => line.contains("breach"))
       == [`warn: breach began peer="acme"`]

@@ -1,4 +1,4 @@
-// Receives the routers' datagrams, has the engine record them, and logs what they showed.
+// Receives the routers' datagrams, has the engine record them, and logs those that are dropped.
 //
 // Counters are cumulative, so the next sample makes up for one that's dropped anywhere here.
 import keys
@@ -8,8 +8,8 @@ import queue
 import rate_limit
 import tasks
 import ./engine
-import ./monitor { Recorded, Sample }
-import ./roster { Interface }
+import ./peer_log { Fields, interface_fields, sample_fields }
+import ./roster
 import ./wire { Signed }
 
 // Samples wait in a queue while the disk syncs, since the socket's own buffer holds only a few
@@ -71,39 +71,15 @@ fn record(batch: [Signed], edit drops: DropLog) {
 
   for index, sample in samples {
     match outcomes[index] {
-      some(recorded) => log_step(sample, recorded, edit drops)
+      some(recorded) => if recorded.step is :stale {
+        drops.note(:duplicate_or_older, sample_fields(sample, recorded.peer))
+      }
       none => drops.note(:unlisted_interface, interface_fields(sample.interface))
     }
   }
 }
 
 // ## The log
-
-type Fields = List<(LogLine, LogLine)>
-
-fn interface_fields(interface: Interface) -> Fields {
-  [("router", "{interface.router}"), ("index", "{interface.index}")]
-}
-
-fn log_step(sample: Sample, recorded: Recorded, edit drops: DropLog) {
-  var fields: Fields = [("peer", "{recorded.peer}")]
-  fields.append(interface_fields(sample.interface))
-  fields.push(("epoch", "{sample.reading.epoch}"))
-  match recorded.step {
-    :baseline => logging.info("first sample", fields)
-    :stale => drops.note(:duplicate_or_older, fields)
-    :reset(_) => logging.info("counters reset", fields)
-    :counted(delta, inbound_wrapped, outbound_wrapped) => {
-      if inbound_wrapped { log_wrap(fields, "in", delta.inbound) }
-      if outbound_wrapped { log_wrap(fields, "out", delta.outbound) }
-    }
-  }
-}
-
-fn log_wrap(take fields: Fields, direction: LogLine, bytes: u64) {
-  fields.append([("direction", direction), ("bytes", "{bytes}")])
-  logging.info("counter wrapped", fields)
-}
 
 type DropReason =
   | malformed

@@ -25,6 +25,14 @@ pub fn Step.delta(self) -> Delta? {
   }
 }
 
+pub fn Step.is_notable(self) -> Bool {
+  match self {
+    :baseline | :reset(_) => true
+    :stale => false
+    :counted(_, inbound_wrapped, outbound_wrapped) => inbound_wrapped or outbound_wrapped
+  }
+}
+
 pub type Meter { pub readonly newest: Reading? = none, pub readonly is_interrupted: Bool = false }
 
 pub Meter is Bytes

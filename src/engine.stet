@@ -7,6 +7,8 @@ import server/state_machine
 import ./monitor {
   are_changes_of, BreachChange, has_gained, Monitor, Query, Recorded, Report, Sample,
 }
+import ./outbox { Entry, Notable }
+import ./peer_log
 import ./roster { Roster }
 import ./window { Hour, hour_of }
 
@@ -14,28 +16,40 @@ pub type Command =
   | set_roster(Roster)
   | advance(Hour)
   | record(arrived: Moment, samples: List<Sample>)
+  | logged(before_number: Int)
 
 pub Command is Bytes
 
 // `hour` is the windows' hour afterward, and `recorded` has an item for each sample in the command.
-pub data Answer { hour: Hour, changes: List<BreachChange> = [], recorded: List<Recorded?> = [] }
+pub data Answer { hour: Hour, recorded: List<Recorded?> = [] }
 
 // The refusal of a command that would change nothing. It then needs no room on the disk.
 pub data Unchanged { hour: Hour }
 
-pub shared port Engine = state_machine.Machine<Monitor, Command, Query, Answer, Unchanged, Report?>
+pub type Question = status(Query) | unlogged
+pub type Finding = status(Report?) | unlogged(List<Entry>)
+
+pub shared port Engine =
+  state_machine.Machine<Monitor, Command, Question, Answer, Unchanged, Finding>
+
+pub fn look_up(state: Monitor, question: Question) -> Finding {
+  match question {
+    :status(query) => :status(state.report(query))
+    :unlogged => :unlogged(state.outbox.entries)
+  }
+}
 
 fn precheck(state: Monitor, command: Command) {
   claim fails == match command {
     :set_roster(roster) => state.roster == roster
     :advance(hour) => state.hour >= hour
-    :record(_, _) => false
+    :record(_, _) | :logged(_) => false
   }
 
   match command {
     :set_roster(roster) => if roster == state.roster { fail Unchanged { hour: state.hour } }
     :advance(hour) => if hour <= state.hour { fail Unchanged { hour: state.hour } }
-    :record(_, _) => {}
+    :record(_, _) | :logged(_) => {}
   }
 }
 
@@ -45,7 +59,7 @@ fn apply(edit state: Monitor, command: Command) -> Answer fails Unchanged {
   claim succeeds and result.hour == state.hour
 
   // Whatever the command, no flag changes unreported, and only a sample's delta adds to a total.
-  claim succeeds and are_changes_of(result.changes, before, state)
+  claim succeeds and are_changes_of(state.outbox.changes_since(before.outbox), before, state)
   claim succeeds and has_gained(before, state, result.recorded)
 
   // The hour that a sample counts in is the one when it arrived, unless the clock has gone back.
@@ -55,19 +69,34 @@ fn apply(edit state: Monitor, command: Command) -> Answer fails Unchanged {
     :advance(hour) => state.hour == max(before.hour, hour) and result.recorded.is_empty()
     :record(arrived, samples) =>
       state.hour == max(before.hour, hour_of(arrived)) and result.recorded.size == samples.size
+    :logged(_) => state.hour == before.hour and result.recorded.is_empty()
   }
 
-  var changes = List<BreachChange>(), recorded = List<Recorded?>()
+  // Nothing leaves the outbox until it has been logged.
+  claim every entry in before.outbox.entries {
+    state.outbox.entries.has(entry) or (command is :logged(number) and entry.number < number)
+  }
+
+  var changes = List<BreachChange>(), notable = List<Notable>(), recorded = List<Recorded?>()
   match command {
     :set_roster(roster) => changes = state.set_roster(roster)
     :advance(hour) => changes = state.advance(hour)
     :record(arrived, samples) => {
       changes = state.advance(hour_of(arrived))
-      for sample in samples { recorded.push(state.record(sample, arrived)) }
+      for sample in samples {
+        outcome = state.record(sample, arrived)
+        if outcome is some(taken) and taken.step.is_notable() {
+          notable.push(Notable { sample, recorded: taken })
+        }
+
+        recorded.push(outcome)
+      }
     }
+    :logged(number) => state.outbox.forget_before(number)
   }
 
-  Answer { hour: state.hour, changes, recorded }
+  state.outbox.add(changes, notable)
+  Answer { hour: state.hour, recorded }
 }
 
 // Loads the state from `folder`, brings it up to date, and keeps it while `serve` runs.
@@ -77,28 +106,18 @@ pub fn run(folder: Path, roster: Roster, serve: concurrent fn() fails error.Erro
     folder,
     Monitor.new,
     execute: apply,
-    look_up: Monitor.report,
+    look_up: look_up,
     precheck: precheck,
     serve: () => {
       _ = execute(:set_roster(roster))
       _ = catch_up()
-      serve()
+      tasks.cancel_when(() => serve(), keep_log)
     },
   )
 }
 
-// Any command may flag a peer or clear one, so that's logged here.
 fn execute(take command: Command) -> Answer {
-  answer = state_machine.execute(Engine, command) catch Unchanged { hour } { Answer { hour } }
-  for change in answer.changes {
-    if change.is_breach {
-      logging.warn("breach began", [("peer", "{change.peer}")])
-    } else {
-      logging.info("breach ended", [("peer", "{change.peer}")])
-    }
-  }
-
-  answer
+  state_machine.execute(Engine, command) catch Unchanged { hour } { Answer { hour } }
 }
 
 // Returns what became of each sample, once that's on disk.
@@ -106,7 +125,11 @@ pub fn record(take samples: List<Sample>) -> List<Recorded?> {
   execute(:record(Clock.now(), samples)).recorded
 }
 
-pub fn report(query: Query) -> Report? { state_machine.look_up(Engine, query) }
+pub fn report(query: Query) -> Report? {
+  :status(found) =
+    state_machine.look_up(Engine, :status(query)) else panic("a finding matches its question")
+  found
+}
 
 // Moves the windows to the current hour. If it can't, it logs why and returns false.
 fn catch_up() -> Bool {
@@ -131,4 +154,27 @@ pub fn keep_time() {
   while tasks.sleep(pause) is :woke {
     pause = if catch_up() { 1s } else { 30s }
   }
+}
+
+// Empties the outbox into the log after each command, and once more as the server stops.
+fn keep_log() {
+  var next_number = 0
+  while not tasks.is_canceled() {
+    state_machine.on_change().watch(watch => {
+      _ = if flush_outbox(edit next_number) { watch.wait() } else { tasks.sleep(1s) }
+    })
+  }
+
+  _ = as_cleanup(() => flush_outbox(edit next_number))
+}
+
+// Logs the entries from `next_number` on. Returns false if the disk's trouble leaves more to do.
+fn flush_outbox(edit next_number: Int) -> Bool {
+  finding = state_machine.look_up(Engine, :unlogged) catch _ { return false }
+  :unlogged(entries) = finding else panic("a finding matches its question")
+  last = entries.last() else return true
+  peer_log.write(entries.filter(entry => entry.number >= next_number))
+  next_number = last.number + 1
+  _ = execute(:logged(next_number)) catch _ { return false }
+  true
 }

@@ -17,7 +17,10 @@ fn restart(roster: Roster, inbound: Str) {
   }
 }
 
-fn breach_lines() -> List<Text> { Log.lines.filter(line => line.contains("breach")) }
+fn breach_lines() -> List<Text> {
+  _ = tasks.sleep(1ms)  // The log has a task of its own.
+  Log.lines.filter(line => line.contains("breach"))
+}
 
 fn acme_inbound() -> Text {
   "{(report(:one("acme")) else panic("acme is listed")).peers[0].in_bytes}"
@@ -160,10 +163,15 @@ data Trial { real: Monitor, model: Model, clock: Int, logged: Set<Name> = Set() 
 
 fn Trial.send(edit self, command: Command) {
   precheck(@real, command) catch _ { return }
-  for change in apply(edit @real, command).changes {
+  _ = apply(edit @real, command)
+  entry = @real.outbox.entries.last() else return
+  for change in entry.changes {
     expect @logged.has(change.peer) != change.is_breach
     if change.is_breach { @logged.add(change.peer) } else { @logged.swap_remove(change.peer) }
   }
+
+  _ = apply(edit @real, :logged(entry.number + 1))
+  expect @real.outbox.entries.is_empty()
 }
 
 fn Trial.tick(edit self, hours: Int) {

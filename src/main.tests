@@ -380,6 +380,24 @@ test "whatever fails, a wrap or a reset is logged just if it was counted" {
   })
 }
 
+test "a wrap is logged once, whichever sync fails, and not again after a restart" {
+  with_server(() => {
+    send(history[0].0)
+    since = checkpoint()
+    set_disk_fault(:error_after(each(0, 1)))
+    send(history[1].0)
+    wait(5s)
+    set_disk_fault(:ok)
+    wait(1m)
+    expect since.log_lines().count(line => line.contains("counter wrapped")) == 1
+
+    kill()
+    start([])
+    expect totals("acme") == "100/10"
+    expect since.log_lines().count(line => line.contains("counter wrapped")) == 1
+  })
+}
+
 test "on a full disk queries go on, and the next sample makes up for those that weren't saved" {
   with_server(() => {
     since = checkpoint()

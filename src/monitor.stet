@@ -5,6 +5,7 @@ import json { Json }
 import u128 { U128 }
 import ./breach { Streak }
 import ./counters { Meter, Reading, Step }
+import ./outbox { Outbox }
 import ./roster { Agreement, has_unique_names, Interface, Limit, Name, Roster }
 import ./traffic { is_lopsided, Traffic }
 import ./window { Hour, Measure, Window }
@@ -29,6 +30,7 @@ pub type Monitor {
   links: Map<Interface, Link> = Map(),
   // The meters of interfaces that aren't in the roster, in case they join it.
   retired: Map<Interface, Meter> = Map(),
+  pub outbox: Outbox = Outbox.new(),
 }
   // Every listed peer has a window, and every listed interface has a link.
   claim every agreement in @roster.peers {
@@ -119,7 +121,7 @@ fn changes_between(before: Set<Name>, after: Set<Name>) -> List<BreachChange> {
 pub fn Monitor.set_roster(edit self, roster: Roster) -> List<BreachChange> {
   spec before = old self
 
-  claim @roster == roster and @hour == before.hour
+  claim @roster == roster and @hour == before.hour and @outbox == before.outbox
   claim are_changes_of(result, before, self)
 
   // No total changes, and no interface forgets which samples it has had.
@@ -358,7 +360,7 @@ pub fn Monitor.record(edit self, sample: Sample, arrived: Moment) -> Recorded? {
   }
 
   // Only an evaluation can change a flag.
-  claim @hour == before.hour and @roster == before.roster
+  claim @hour == before.hour and @roster == before.roster and @outbox == before.outbox
   claim every name: Name { @peers.get(name)?.streak == before.peers.get(name)?.streak }
 
   edit link = @links.get(sample.interface) else {

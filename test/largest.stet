@@ -58,7 +58,7 @@ fn save_history() {
       "data",
       () => aged_monitor(now),
       execute: refuse,
-      look_up: Monitor.report,
+      look_up: engine.look_up,
       serve: () => {},
     )
   }

@@ -85,6 +85,19 @@ test "a flag that a raised limit clears is logged, and one that stays isn't logg
   expect breach_lines() == [`warn: breach began peer="acme"`, `info: breach ended peer="acme"`]
 }
 
+test "a start logs no breach for a peer that returns after its traffic has expired" {
+  run("data", two_peers(), () => run_lopsided(721))
+  with Engine = state_machine.new() {
+    run("data", Roster { peers: [] }, () => {})
+  }
+
+  expect breach_lines().size == 2
+
+  _ = tasks.sleep(60 * 24h)
+  restart(two_peers(), inbound: "0")
+  expect breach_lines().size == 2
+}
+
 test "peers whose flags change in the same hour are all logged" {
   run("data", two_peers(), () => {
     _ = record([sample(2, 1, 0, 0, 0), sample(2, 1, 1, 0, 9)])

@@ -98,6 +98,38 @@ test "a start logs no breach for a peer that returns after its traffic has expir
   expect breach_lines().size == 2
 }
 
+// Starts again, and expects a line just if the dashboard's flag for acme differs from the log's.
+fn expect_start_logged(roster: Roster) {
+  earlier = breach_lines()
+  was_flagged = earlier.last() is some(line) and line.contains("began")
+  with Engine = state_machine.new() {
+    run("data", roster, () => {
+      is_flagged = report(:one("acme")) is some(shown) and shown.peers[0].breach
+      line = if is_flagged {
+        `warn: breach began peer="acme"`
+      } else {
+        `info: breach ended peer="acme"`
+      }
+
+      expect breach_lines()[earlier.size..]
+        == if is_flagged == was_flagged { [] } else { [Text(line)] }
+    })
+  }
+}
+
+test "whatever has changed meanwhile, a start logs just how the dashboard's flags differ" {
+  set_time_limit(120s)
+  run("data", two_peers(), () => run_lopsided(each(720, 721)))
+  rosters = [
+    two_peers(),
+    edited(two_peers(), :remove(:acme)),
+    edited(two_peers(), :agree(:acme, :lax)),
+  ]
+  expect_start_logged(rosters[each(0..2)])
+  _ = tasks.sleep(each(0h, 1h, 721h))
+  expect_start_logged(rosters[each(0..3)])
+}
+
 test "peers whose flags change in the same hour are all logged" {
   run("data", two_peers(), () => {
     _ = record([sample(2, 1, 0, 0, 0), sample(2, 1, 1, 0, 9)])

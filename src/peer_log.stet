@@ -1,6 +1,6 @@
 // The log's lines about peers: first samples, wraps, resets and breach changes.
 import logging
-import ./monitor { Sample }
+import ./monitor { BreachChange, Sample }
 import ./outbox { Entry, Notable }
 import ./roster { Interface, Name }
 
@@ -18,17 +18,31 @@ pub fn sample_fields(sample: Sample, peer: Name) -> Fields {
 }
 
 pub fn write(entries: [Entry]) {
-  for entry in entries {
-    for change in entry.changes {
-      if change.is_breach {
-        logging.warn("breach began", [("peer", "{change.peer}")])
-      } else {
-        logging.info("breach ended", [("peer", "{change.peer}")])
-      }
+  for change in net_changes(entries.flat_map(entry => entry.changes)) {
+    if change.is_breach {
+      logging.warn("breach began", [("peer", "{change.peer}")])
+    } else {
+      logging.info("breach ended", [("peer", "{change.peer}")])
     }
+  }
 
+  for entry in entries {
     for notable in entry.samples { log_sample(notable) }
   }
+}
+
+// Leaves out each change that a later one undid. A start takes up the roster before the hour, and
+// in between, a peer may have a flag that expired long ago.
+fn net_changes(changes: [BreachChange]) -> List<BreachChange> {
+  var net = List<BreachChange>()
+  for change in changes {
+    match net.find(BreachChange { ..change, is_breach: not change.is_breach }) {
+      some(undone) => _ = net.remove(undone)
+      none => net.push(change)
+    }
+  }
+
+  net
 }
 
 fn log_sample(notable: Notable) {

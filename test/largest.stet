@@ -138,6 +138,15 @@ fn send_until(port: net.Port, sequence: u64, count: u64, extra: i128) {
   panic("the totals are wrong")
 }
 
+// Several dashboards each ask again as soon as they have a reply, until they're canceled.
+fn keep_asking(port: net.Port) {
+  _ = tasks.map_index(8, _ => {
+    while not tasks.is_canceled() {
+      _ = ask(port) catch _ {}
+    }
+  })
+}
+
 fn main() {
   port = settings.port("PORT") else panic("PORT isn't set")
   io.save("peers.json", json.encode(largest_roster()))
@@ -147,9 +156,10 @@ fn main() {
   first = start_server(port)
   send_until(port, 0, 1_000, extra: 1_000)
   send_until(port, 1, 1_500, extra: 6_000)
+  tasks.cancel_when(() => send_until(port, 2, 2_000, extra: 11_000), () => keep_asking(port))
 
   _ = exec.stop(first, :kill, 10s)
   second = start_server(port)
-  if not has_totals(ask(port), 6_000) { panic("a kill changed the totals") }
+  if not has_totals(ask(port), 11_000) { panic("a kill changed the totals") }
   if exec.stop(second, :term, 30s) is not :exited(0) { panic("the server didn't stop cleanly") }
 }

@@ -3,6 +3,7 @@
 import cli
 import keys
 import net
+import semaphore
 import serving
 import system
 import tasks
@@ -20,6 +21,11 @@ claim never uses engine.record except [collector.record]
 
 // The key is only used to verify, so the server can't be made to sign a sample.
 claim never uses keys except [wire.load_key, keys.verify]
+
+// A report is large and slow to make, so each waits for its turn, and for the memory that it needs.
+claim before engine.report(_) inside semaphore.with_permit {
+  listener.Connection.reserve_memory returned _
+}
 
 data Options is cli.Cli {
   peers: cli.File,       // the JSON file that lists the peers

@@ -2,12 +2,22 @@
 import json
 import logging
 import net
+import semaphore
+import tasks
 import server/listener
 import ./engine
 import ./monitor { Query }
 import ./roster { Name }
 
 const max_line_size = 256
+
+// The largest roster's reply is about 1 MB, and making it takes a few times that.
+const max_reply_memory = 4 << 20
+const max_rest = 10ms
+
+// Replies are made one at a time. They share a core with the collector, whose socket overflows if
+// it waits behind several.
+pub shared port Turns = semaphore.Semaphore
 
 pub const options: listener.Options = listener.Options {
   files_per_connection: 0,
@@ -33,6 +43,20 @@ fn respond(query: Query) -> Text {
   json.encode(report else return error_reply("unknown_peer"))
 }
 
+fn respond_in_turn(edit connection: listener.Connection, query: Query) -> Text {
+  semaphore.with_permit(Turns, () => {
+    connection.reserve_memory(max_reply_memory)
+    began = Clock.monotonic()
+    reply = respond(query)
+
+    // The collector gets as long as that took, to catch up.
+    _ = tasks.sleep(min(Clock.monotonic() - began, max_rest))
+    reply
+  }) catch tasks.CancelReason(_) {
+    error_reply("unavailable")
+  }
+}
+
 pub fn handle_connection(edit connection: listener.Connection) {
   loop {
     connection.mark_idle()
@@ -40,7 +64,9 @@ pub fn handle_connection(edit connection: listener.Connection) {
 
     // A bad line closes the connection, since the client may be speaking some other protocol.
     query = parse_query(line) else return connection.send("{error_reply("bad_query")}\n")
-    connection.send("{respond(query)}\n")
+    var reply = respond_in_turn(edit connection, query)
+    reply.push('\n')
+    connection.send(reply)
   }
 }
 

@@ -11,7 +11,7 @@ import server/config
 import server/listener
 import server/state_machine
 import ./collector
-import ./dashboard
+import ./dashboard { Turns }
 import ./engine { Engine }
 import ./roster
 import ./wire
@@ -56,7 +56,7 @@ fn main() {
   options = cli.read<Options>("peering-monitor")
   peers = roster.load(options.peers.path())
   key = wire.load_key()
-  with Engine = state_machine.new() {
+  with Engine = state_machine.new(), Turns = semaphore.Semaphore.new(1) {
     engine.run(options.data.path(), peers, () => serve(options, key))
   }
 }

@@ -19,6 +19,10 @@ pub type Step =
   | reset(delta: Delta)
 
 pub fn Step.delta(self) -> Delta? {
+  // Other claims say what's added in terms of this, so it mustn't lose or invent a delta.
+  claim (result is none) == (self is :baseline | :stale)
+  claim if self is :counted(delta, _, _) | :reset(delta) { result == delta }
+
   match self {
     :baseline | :stale => none
     :counted(delta, _, _) | :reset(delta) => delta

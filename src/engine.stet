@@ -72,6 +72,13 @@ fn apply(edit state: Monitor, command: Command) -> Answer fails Unchanged {
     :logged(_) => state.hour == before.hour and result.recorded.is_empty()
   }
 
+  // No sample in a batch is skipped, or taken for another peer's.
+  claim if command is :record(_, samples) {
+    succeeds and result.recorded.size == samples.size and every at, sample in samples {
+      result.recorded[at]?.peer == before.peer_of(sample.interface)
+    }
+  }
+
   // Nothing leaves the outbox until it has been logged.
   claim every entry in before.outbox.entries {
     state.outbox.entries.has(entry) or (command is :logged(number) and entry.number < number)

@@ -18,6 +18,7 @@ import ./wire
 
 // Samples only reach the state by way of the function that takes signed ones.
 claim never uses engine.record except [collector.record]
+claim never uses Engine except [engine.run, engine.record, engine.report, engine.keep_time]
 
 // The key is only used to verify, so the server can't be made to sign a sample.
 claim never uses keys except [wire.load_key, keys.verify]

@@ -381,6 +381,8 @@ pub fn Monitor.record(edit self, sample: Sample, arrived: Moment) -> Recorded? {
   Recorded { peer: link.peer, step }
 }
 
+pub spec fn Monitor.peer_of(self, interface: Interface) -> Name? { @links.get(interface)?.peer }
+
 spec fn Monitor.has_room_for(self, interface: Interface) -> Bool {
   @links.has(interface) or @retired.has(interface) or @retired.size < 100_000
 }

@@ -88,5 +88,7 @@ pub fn Window.forget_expired(edit self, now: Hour) {
     }
   }
 
+  claim every bucket in @buckets { bucket.hour > now - 720 }
+
   @buckets.retain(bucket => bucket.hour > now - window_hours)
 }

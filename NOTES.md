@@ -1,14 +1,8 @@
 # Notes
 
 ## Open questions
-- **Does a limit apply in both directions?** The spec speaks of the "in/out ratio", and of traffic that's "too lopsided". Here a limit of 2 is exceeded when either direction carries more than twice the other.
-- **What makes a sample "older" when its epoch differs?** A late sample from before a reboot mustn't be taken for another reboot. Here epochs only grow, so a lower one is older. A router that can't keep to that, such as a replacement that counts its boots from 1, needs a new router number.
-- **Can a counter be cleared without a new epoch?** By the spec's rule that is a wrap, and adds nearly 2^64 bytes. The rule is followed as written, so a router has to raise an interface's epoch whenever it clears its counters. Each wrap is logged with the bytes that it added.
-- **Should a sample carry the time when it was taken?** It doesn't, so an interface's baseline is the first sample to arrive that's newer than any seen from it. If that one is late or replayed, and was taken before the interface joined its peer, the peer is charged for the time between. That takes a sample which the collector never got, as when it was down or not yet installed. Those bytes really passed, and are counted once.
 - **Should raising a limit clear a flag that the new limit still earns?** Here it does. A peer at 3 to 1 whose limit goes from 2 to 2.01 loses its flag for thirty days. The alternative is to save each hour's ratio, and judge them all again.
 - **Should a peer be judged while its data is missing?** Here it is, on whatever the window has. Two lopsided hours and then a silent router make a flag thirty days later. The evaluation that ends an outage comes before the missed traffic, so it can raise a flag that the next hour clears. The alternative is to skip a peer whose interfaces haven't been heard lately.
-- **What should the dashboard show when the windows can't follow the clock?** On a full disk, or after a clock that was set ahead is corrected, it shows the last flags, however old. Only `hour` and the log give that away. The alternative is to answer `unavailable`, and to refuse a large jump of the clock until the operator confirms it.
-- **What is the operator's binary format?** The spec doesn't give it, so README.md defines one.
 
 ## Rules that must always hold
 1. No phantom traffic: whatever reboots, wraps, or arrives late or twice, a peer is never charged more bytes than its interfaces carried.
@@ -19,6 +13,10 @@
 6. Only the operator's routers can change a total.
 
 ## Other rules
+- A limit applies in both directions, so a limit of 2 is exceeded when either carries more than twice the other.
+- Epochs only grow, and a sample with a lower one is older. A router that can't keep to that, such as a replacement that counts its boots from 1, needs a new router number.
+- A counter that's cleared with no new epoch is a wrap, and adds nearly 2^64 bytes. So a router has to raise an interface's epoch whenever it clears its counters. Each wrap is logged with the bytes that it added.
+- A sample has the format in README.md, and carries no time. So an interface's baseline is the first sample to arrive that's newer than any seen from it. If that one is late or replayed, and was taken before the interface joined its peer, the peer is charged for the time between. That takes a sample which the collector never got. Those bytes really passed, and are counted once.
 - An interface's first sample only sets its baseline. So does its first newer one after it moves to another peer, or comes back to the roster. Its newest sample is remembered for good, even one that it sent while unlisted, so a duplicate or older one still adds nothing. Once 100,000 unlisted interfaces are remembered, a further one isn't until it has been listed.
 - A sample's arrival is when it leaves the queue to be saved, by the collector's clock, so a slow disk makes it later. Its delta counts in that hour. After an outage, all of the missed traffic lands in that one hour, even if it's more than thirty days' worth.
 - Traffic in only one direction exceeds every limit. No traffic exceeds none, and nor does a ratio that's exactly at the limit. A new peer is evaluated on the hours that it has.
@@ -26,6 +24,7 @@
 - Raising a peer's limit clears its flag and starts its count again. Lowering it doesn't.
 - A peer that's taken out of the roster is hidden, and gets its history back if it returns before that has expired. It's still evaluated meanwhile, but the log follows the dashboard: a flag ends when its peer leaves, and begins if the peer returns in breach. A renamed peer is a new one.
 - The windows never move back. If the clock does, they wait for it with a warning, and count new samples in their latest hour. So a clock that's wrongly set ahead expires history for good. If it was over thirty days ahead, nothing is left to keep, so correct it and start with an empty data folder.
+- When the windows can't follow the clock, as on a full disk or after a clock that was set ahead is corrected, the dashboard still gets the last figures, however old. Only `hour` and the log give that away.
 - A sample that's malformed, wrongly signed, for an unlisted interface, a duplicate or older is dropped, and so is one that can't be queued or saved. Each reason is logged at most once a minute. One that overflows the socket's buffer, or is still queued at a stop, is dropped with no line. A datagram of any size but 76 bytes is malformed.
 - A first sample, a wrap, a reset or a breach change is saved along with its line for the log. If a failing disk or a stop holds the line up, it's written later. A stop just after it was written may repeat it. A flag that has changed back by the time its line is due, as can happen during a start, gets no line.
 - Queries are answered one at a time, in order, and leave the collector about half of the core. When memory is short they wait for it, and a dashboard that stops reading a large reply is cut off after 2 seconds. A connection that's silent for a minute is closed.

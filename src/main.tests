@@ -529,3 +529,66 @@ test "a clock that's set back is logged, and loses no traffic" {
     expect status("acme").int_at("peers.0.hours_over_limit") == 1
   })
 }
+
+// ## When a peer is flagged
+
+// The counters of acme's interface.
+data Feed { sequence: u64 = 0, inbound: u64 = 0, outbound: u64 = 0 }
+
+fn send_baseline() -> Feed {
+  send(sample(1, 1, 0, 0, 0))
+  Feed {}
+}
+
+fn Feed.add(edit self, inbound: u64, outbound: u64) {
+  @sequence += 1
+  @inbound += inbound
+  @outbound += outbound
+  send(sample(1, 1, @sequence, @inbound, @outbound))
+}
+
+// Adds these bytes and then begins the next hour, this many times.
+fn Feed.run_steady(edit self, hours: Int, inbound: u64, outbound: u64) {
+  for _ in 0..hours {
+    @add(inbound, outbound)
+    skip_hour()
+  }
+}
+
+// acme's `hours_over_limit` and `breach`.
+fn standing() -> (Int, Bool) {
+  reply = status("acme")
+  (reply.int_at("peers.0.hours_over_limit"), reply.json_at("peers.0.breach") == "true")
+}
+
+test "two lopsided hours and then a silent router never make a flag" {
+  with_server(() => {
+    since = checkpoint()
+    var feed = send_baseline()
+    feed.run_steady(2, 3_000, 1_000)
+    for _ in 2..=721 {
+      expect standing() == (2, false)
+      skip_hour()
+    }
+
+    expect standing() == (0, false)
+    expect not since.was_logged("breach")
+  })
+}
+
+test "the evaluation that ends an outage raises no flag, but one after a sample of no bytes does" {
+  with_server(() => {
+    var feed = send_baseline()
+    feed.run_steady(720, 3_000, 1_000)
+    feed.add(3_000, 1_000)
+    expect standing() == (720, false)
+
+    send_sigterm()
+    move_clock(10h)
+    start([])
+    expect standing() == (720, false)
+
+    feed.run_steady(1, 0, 0)
+    expect standing() == (721, true)
+  })
+}

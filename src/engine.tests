@@ -151,7 +151,13 @@ type Few = u8 where it < 4
 data Arrival { index: Few, epoch: Few, sequence: u8, inbound: u64, outbound: u64 }
 type Batch = List<Arrival> where 1 <= it.size <= 3
 
-type Peer = acme | bolt | crux
+// Each peer has an interface that only `:report` steps use, so that they make no arrival stale. In
+// each of those, acme has a ratio of 3 and bolt of 1.5, which each lie between two of the limits.
+table Peer | index: u32 | inbound: u64 | outbound: u64 {
+  acme     | 10         | 3            | 1
+  bolt     | 11         | 2            | 3
+  crux     | 12         | 0            | 0
+}
 
 table Terms | limit: Limit {
   strict    | 1.25
@@ -169,6 +175,7 @@ table Span      | hours: Int {
 type Step =
   | arrive(Batch)
   | run(Span)
+  | report(Span)  // It's a run with a sample for each peer in every hour.
   | skip(Span)
   | pass_unnoticed(Span)  // The next step is the first to see the new hour.
   | turn_clock_back(Span)
@@ -204,7 +211,7 @@ fn edited(take roster: Roster, step: Step) -> Roster {
 }
 
 // `logged` has the peers whose last line in the log would say that a breach began.
-data Trial { real: Monitor, model: Model, clock: Int, logged: Set<Name> = Set() }
+data Trial { real: Monitor, model: Model, clock: Int, logged: Set<Name> = Set(), reports: u64 = 0 }
 
 fn Trial.send(edit self, command: Command) {
   precheck(@real, command) catch _ { return }
@@ -225,56 +232,65 @@ fn Trial.tick(edit self, hours: Int) {
   @model.advance(@clock)
 }
 
+fn Trial.deliver(edit self, samples: List<Sample>, minute: Int) {
+  now = Moment.epoch() + 1h * @clock + 1m * minute
+  @send(:record(now, samples))
+  @model.advance(@clock)
+  for arrival in samples { @model.record(arrival, now) }
+}
+
+fn Trial.set_roster(edit self, take roster: Roster) {
+  for edit agreement in roster.peers {
+    peer = Peer.from_name(agreement.name) else panic("every listed peer is a Peer")
+    agreement.interfaces.push_unique(Interface { router: 1, index: peer.index })
+  }
+
+  @send(:set_roster(roster))
+  @model.set_roster(roster)
+}
+
 fn Trial.perform(edit self, step: Step, minute: Int) {
   match step {
-    :arrive(batch) => {
-      now = Moment.epoch() + 1h * @clock + 1m * minute
-      samples = batch.map(a => sample(a.index, a.epoch, a.sequence, a.inbound, a.outbound))
-      @send(:record(now, samples))
-      @model.advance(@clock)
-      for arrival in samples { @model.record(arrival, now) }
-    }
+    :arrive(batch) =>
+      @deliver(batch.map(a => sample(a.index, a.epoch, a.sequence, a.inbound, a.outbound)), minute)
     :run(span) => for _ in 0..span.hours { @tick(1) }
+    :report(span) => for _ in 0..span.hours {
+      @reports += 1
+      n = @reports
+      @deliver(Peer.all.map(p => sample(p.index, 0, n, n * p.inbound, n * p.outbound)), minute)
+      @tick(1)
+    }
     :skip(span) => @tick(span.hours)
     :pass_unnoticed(span) => @clock += span.hours
     :turn_clock_back(span) => @tick(-span.hours)
-    :agree(_, _) | :remove(_) | :connect(_, _) => {
-      roster = edited(@model.roster, step)
-      @send(:set_roster(roster))
-      @model.set_roster(roster)
-    }
+    :agree(_, _) | :remove(_) | :connect(_, _) => @set_roster(edited(@model.roster, step))
     :save_and_load => {
       @real = bytes.try_decode<Monitor>(bytes.encode(@real)) else panic("a snapshot can't be read")
     }
   }
 }
 
-// A ratio of 3 for acme and of 1.5 for bolt, which each lie between two of the limits.
-fn lopsided(sequence: u8) -> Step {
-  count = u64(sequence)
-  :arrive([
-    Arrival { index: 0, epoch: 0, sequence, inbound: 3 * count, outbound: count },
-    Arrival { index: 2, epoch: 0, sequence, inbound: 2 * count, outbound: 3 * count },
-  ])
-}
-
 // Random steps seldom make a breach, so a run may begin one evaluation short of one, or in one.
 type Opening = quiet | near_breach | in_breach
 
 fn Opening.steps(self) -> List<Step> {
-  quiet: List<Step> = [:run(:hour), lopsided(0)]
-  near_breach = quiet + [lopsided(1), :run(:half_window), :run(:half_window), lopsided(2)]
+  baselines: Batch = [0, 2].map(index => {
+    Arrival { index: u8(index), epoch: 0, sequence: 0, inbound: 0, outbound: 0 }
+  })
+
+  quiet: List<Step> = [:run(:hour), :arrive(baselines), :report(:hour)]
+  near_breach = quiet + [Step.report(:half_window), :report(:half_window)]
   match self {
     :quiet => quiet
     :near_breach => near_breach
-    :in_breach => near_breach + [Step.run(:hour)]
+    :in_breach => near_breach + [Step.report(:hour)]
   }
 }
 
 test "the state and its changes of flag agree with the model" (opening: Opening, steps: Steps) {
   set_time_limit(120s)
   var trial = Trial { real: Monitor.new(), model: Model.new(), clock: 100_000 }
-  trial.send(:set_roster(two_peers()))
+  trial.set_roster(two_peers())
   for minute, step in opening.steps() + steps {
     trial.perform(step, minute)
     shown = trial.real.report(:all) else panic("there's always a report of all peers")

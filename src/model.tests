@@ -16,7 +16,8 @@ pub fn two_peers() -> Roster {
 
 data Entry { hour: Int, peer: Name, inbound: i128, outbound: i128 }
 
-// A peer's latest limit, and whether each evaluation since that was last raised exceeded it.
+// A peer's latest limit, and whether each evaluation since that was last raised exceeded it. A
+// blind one that did is left out.
 data History { limit: Limit, evaluations: List<Bool> = [] }
 
 pub data Model {
@@ -88,7 +89,8 @@ pub fn Model.advance(edit self, hour: Int) {
   for peer, edit history in @histories {
     (inbound, outbound) = totals(window_of(@entries, peer, hour - 1))
     was_over = max(inbound, outbound) * 100 > min(inbound, outbound) * history.limit.units
-    history.evaluations.push(was_over)
+    is_blind = not @entries.any(each => each.peer == peer and each.hour == hour - 1)
+    if not (was_over and is_blind) { history.evaluations.push(was_over) }
 
     is_hidden = not @roster.peers.any(each => each.name == peer)
     if is_hidden and window_of(@entries, peer, hour).is_empty() { history.evaluations.clear() }

@@ -254,6 +254,13 @@ pub fn Monitor.advance(edit self, hour: Hour) -> List<BreachChange> {
     }
   }
 
+  // An hour in which nothing was counted for a peer never brings it closer to a flag.
+  claim every name, peer in @peers {
+    if not before.was_measured(name, hour - 1) {
+      before.peers.get(name) is some(earlier) and peer.streak.length <= earlier.streak.length
+    }
+  }
+
   // No peer loses bytes that are still in its window, even one that has left the roster.
   claim has_gained(before, self, [])
 
@@ -391,6 +398,11 @@ spec fn Monitor.newest(self, interface: Interface) -> Reading? { @meter(interfac
 
 spec fn Monitor.after(self, name: Name, hour: Int, measure: Measure) -> Int {
   if @peers.get(name) is some(peer) { peer.window.after(hour, measure) } else { 0 }
+}
+
+// Whether any sample was counted for the peer in this hour.
+spec fn Monitor.was_measured(self, name: Name, hour: Int) -> Bool {
+  @after(name, hour - 1, :samples) > @after(name, hour, :samples)
 }
 
 spec fn added(outcome: Recorded?, name: Name, measure: Measure) -> Int {

@@ -2,15 +2,15 @@
 
 ## Open questions
 - **Should raising a limit clear a flag that the new limit still earns?** Here it does. A peer at 3 to 1 whose limit goes from 2 to 2.01 loses its flag for thirty days. The alternative is to save each hour's ratio, and judge them all again.
-- **Should a peer be judged while its data is missing?** Here it is, on whatever the window has. Two lopsided hours and then a silent router make a flag thirty days later. The evaluation that ends an outage comes before the missed traffic, so it can raise a flag that the next hour clears. The alternative is to skip a peer whose interfaces haven't been heard lately.
 
 ## Rules that must always hold
 1. No phantom traffic: whatever reboots, wraps, or arrives late or twice, a peer is never charged more bytes than its interfaces carried.
 2. A newer sample adds the new count minus the old, modulo 2^64, or after a reboot the new count alone. A duplicate or older sample adds nothing.
 3. A peer's totals are exactly the bytes counted for it in the last thirty days, and never overflow.
-4. A peer is flagged only if every evaluation for a whole window exceeded its limit. Then it is flagged, unless that limit was raised meanwhile.
-5. A restart or a crash loses nothing that the dashboard has shown, and counts nothing twice.
-6. Only the operator's routers can change a total.
+4. A peer is flagged only if 721 or more evaluations that weren't blind have been made since the last that was within its limit. Then it is flagged, unless that limit was raised meanwhile.
+5. An hour in which nothing was counted for a peer never brings it closer to a flag.
+6. A restart or a crash loses nothing that the dashboard has shown, and counts nothing twice.
+7. Only the operator's routers can change a total.
 
 ## Other rules
 - A limit applies in both directions, so a limit of 2 is exceeded when either carries more than twice the other.
@@ -20,9 +20,9 @@
 - An interface's first sample only sets its baseline. So does its first newer one after it moves to another peer, or comes back to the roster. Its newest sample is remembered for good, even one that it sent while unlisted, so a duplicate or older one still adds nothing. Once 100,000 unlisted interfaces are remembered, a further one isn't until it has been listed.
 - A sample's arrival is when it leaves the queue to be saved, by the collector's clock, so a slow disk makes it later. Its delta counts in that hour. After an outage, all of the missed traffic lands in that one hour, even if it's more than thirty days' worth.
 - Traffic in only one direction exceeds every limit. No traffic exceeds none, and nor does a ratio that's exactly at the limit. A new peer is evaluated on the hours that it has.
-- Hours that the collector was down for get no evaluation. They neither count toward a breach nor clear one, and a single evaluation is made when it's back.
+- Hours that the collector was down for get no evaluation. They neither count toward a breach nor clear one, and a single evaluation is made when it's back. That one is blind, unless a sample was counted in the hour just before.
 - Raising a peer's limit clears its flag and starts its count again. Lowering it doesn't.
-- A peer that's taken out of the roster is hidden, and gets its history back if it returns before that has expired. It's still evaluated meanwhile, but the log follows the dashboard: a flag ends when its peer leaves, and begins if the peer returns in breach. A renamed peer is a new one.
+- A peer that's taken out of the roster is hidden, and gets its history back if it returns before that has expired. It's still evaluated meanwhile, with nothing counted for it, but the log follows the dashboard: a flag ends when its peer leaves, and begins if the peer returns in breach. A renamed peer is a new one.
 - The windows never move back. If the clock does, they wait for it with a warning, and count new samples in their latest hour. So a clock that's wrongly set ahead expires history for good. If it was over thirty days ahead, nothing is left to keep, so correct it and start with an empty data folder.
 - When the windows can't follow the clock, as on a full disk or after a clock that was set ahead is corrected, the dashboard still gets the last figures, however old. Only `hour` and the log give that away.
 - A sample that's malformed, wrongly signed, for an unlisted interface, a duplicate or older is dropped, and so is one that can't be queued or saved. Each reason is logged at most once a minute. One that overflows the socket's buffer, or is still queued at a stop, is dropped with no line. A datagram of any size but 76 bytes is malformed.

@@ -6,7 +6,11 @@ import ./roster { Limit }
 import ./traffic { is_lopsided, Traffic }
 import ./window { window_hours }
 
-// `length` is how many evaluations in a row, up to the latest, have exceeded `limit`.
+// It's blind if no sample was counted for the peer in the hour that had just ended.
+pub data Evaluation { total: Traffic, is_blind: Bool }
+
+// `length` is how many evaluations that weren't blind have been made since the last one, blind or
+// not, that was within `limit`.
 pub type Streak { pub readonly limit: Limit, pub readonly length: Size = 0 }
 
 pub Streak is Bytes
@@ -17,8 +21,17 @@ pub fn Streak.new(limit: Limit) -> Streak { Streak { limit } }
 // than any single hour's traffic is part of.
 pub fn Streak.is_breach(self) -> Bool { @length > window_hours }
 
-pub fn Streak.evaluate(edit self, total: Traffic) {
-  @length = if total.exceeds(@limit) { @length + 1 } else { 0 }
+// What one evaluation does to a count.
+pub spec fn next_count(count: Int, was_over: Bool, is_blind: Bool) -> Int {
+  if not was_over { 0 } else if is_blind { count } else { count + 1 }
+}
+
+pub fn Streak.evaluate(edit self, evaluation: Evaluation) {
+  if not evaluation.total.exceeds(@limit) {
+    @length = 0
+  } else if not evaluation.is_blind {
+    @length += 1
+  }
 }
 
 // Whatever exceeded a limit also exceeded a lower one, but maybe not a higher one.

@@ -1,9 +1,11 @@
 import ./counters { Delta }
 
-fn ratio_of(inbound: u64) -> Traffic { Traffic.of(Delta { inbound, outbound: 1 }) }
+fn ratio_of(inbound: u64, is_blind: Bool = false) -> Evaluation {
+  Evaluation { total: Traffic.of(Delta { inbound, outbound: 1 }), is_blind }
+}
 
-fn Streak.evaluate_times(edit self, count: Int, total: Traffic) {
-  for _ in 0..count { @evaluate(total) }
+fn Streak.evaluate_times(edit self, count: Int, evaluation: Evaluation) {
+  for _ in 0..count { @evaluate(evaluation) }
 }
 
 test "it takes 721 evaluations in a row, and one within the limit ends it" {
@@ -17,6 +19,17 @@ test "it takes 721 evaluations in a row, and one within the limit ends it" {
   expect not streak.is_breach()
   streak.evaluate_times(720, ratio_of(3))
   expect not streak.is_breach()
+}
+
+test "a blind evaluation leaves the count and the flag alone, unless it's within the limit" {
+  var streak = Streak.new(2)
+  count = each(720, 721)
+  streak.evaluate_times(count, ratio_of(3))
+  streak.evaluate(ratio_of(3, is_blind: true))
+  expect streak.length == count and streak.is_breach() == (count == 721)
+
+  streak.evaluate(ratio_of(2, is_blind: true))
+  expect streak.length == 0 and not streak.is_breach()
 }
 
 test "raising the limit starts the count again, and keeping or lowering it doesn't" {

@@ -132,10 +132,9 @@ test "whatever has changed meanwhile, a start logs just how the dashboard's flag
 
 test "peers whose flags change in the same hour are all logged" {
   run("data", two_peers(), () => {
-    _ = record([sample(2, 1, 0, 0, 0), sample(2, 1, 1, 0, 9)])
-    run_lopsided(1)
-    _ = record([sample(2, 1, 2, 0, 10), sample(0, 1, 3, 30, 3)])
-    for _ in 0..720 {
+    _ = record([sample(0, 1, 0, 0, 0), sample(2, 1, 0, 0, 0)])
+    for n in u64(1)..=721 {
+      _ = record([sample(2, 1, n, 0, n), sample(0, 1, n, 3 * n, n)])
       _ = tasks.sleep(1h)
       expect catch_up()
     }

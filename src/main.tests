@@ -302,7 +302,7 @@ test "a month over the limit is flagged and logged, across a crash, until the tr
         start([])
       }
 
-      if hour % 100 == 1 { send(sample(1, 1, u64(hour), u64(hour) * 3, u64(hour))) }
+      send(sample(1, 1, u64(hour), u64(hour) * 3, u64(hour)))
       skip_hour()
     }
 
@@ -471,11 +471,9 @@ test "a sample that can't be synced is never shown" {
 
 // Leaves acme one evaluation short of a breach.
 fn run_to_brink_of_breach() {
-  send(sample(1, 1, 0, 0, 0))
-  for hour in 1..=720 {
-    if hour % 100 == 1 { send(sample(1, 1, u64(hour), u64(hour) * 3, u64(hour))) }
-    skip_hour()
-  }
+  var feed = send_baseline()
+  feed.run_steady(720, 3, 1)
+  feed.add(3, 1)
 }
 
 test "a breach that begins while a sync fails is logged once the disk works" {

@@ -3,7 +3,7 @@
 import bytes { Bytes }
 import json { Json }
 import u128 { U128 }
-import ./breach { Streak }
+import ./breach { Evaluation, Streak }
 import ./counters { Meter, Reading, Step }
 import ./outbox { Outbox }
 import ./roster { Agreement, has_unique_names, Interface, Limit, Name, Roster }
@@ -285,7 +285,12 @@ pub fn Monitor.advance(edit self, hour: Hour) -> List<BreachChange> {
 fn Peer.begin_hour(edit self, hour: Hour) {
   claim has_begun_hour(old self, self, hour)
 
-  @streak.evaluate(@window.total(hour - 1))
+  ended = hour - 1
+  @streak.evaluate(Evaluation {
+    total: @window.total(ended),
+    is_blind: not @window.has_samples_in(ended),
+  })
+
   @window.forget_expired(hour)
 }
 
@@ -297,8 +302,9 @@ spec fn has_begun_hour(before: Peer, after: Peer, hour: Hour) -> Bool {
     before.window.after(hour - 721, :outbound),
     before.streak.limit,
   )
+  is_blind = before.window.after(hour - 2, :samples) == before.window.after(hour - 1, :samples)
   after.streak.limit == before.streak.limit
-    and after.streak.length == (if was_over { before.streak.length + 1 } else { 0 })
+    and after.streak.length == breach.next_count(before.streak.length, was_over, is_blind)
     and every start: Int {
       every measure: Measure {
         if start >= hour - 720 {

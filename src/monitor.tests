@@ -166,10 +166,28 @@ test "one lopsided hour is never a breach, however large" {
   for hour in 1_001..2_000 { expect monitor.advance(hour).is_empty() }
 }
 
+test "an hour is blind unless a sample was counted in it, on any of the peer's interfaces" {
+  var monitor = started()
+  monitor.list([agreement("acme", [1, 2, 4]), agreement("bolt", [3])])
+  monitor.send(1, 5, 300, 100)
+  _ = monitor.advance(1_001)
+
+  monitor.send(1, 5, 300, 100)  // a duplicate
+  monitor.send(1, 4, 200, 100)  // an older one
+  monitor.send(4, 1, 300, 100)  // a baseline
+  monitor.send(3, 1, 300, 100)  // another peer's
+  _ = monitor.advance(1_002)
+  expect monitor.status_of("acme").hours_over_limit == 1
+
+  monitor.send(2, 1, 0, 0)
+  _ = monitor.advance(1_003)
+  expect monitor.status_of("acme").hours_over_limit == 2
+}
+
 test "downtime neither counts toward a breach nor clears a streak" {
   var monitor = started()
   expect monitor.run_lopsided(1_000, 1_700).is_empty()
-  expect monitor.run_lopsided(1_801, 1_900) == [1_821]
+  expect monitor.run_lopsided(1_801, 1_900) == [1_822]
 }
 
 test "downtime that outlasts the window leaves no breach" {
@@ -189,9 +207,9 @@ test "a higher limit clears a breach" {
 
 test "a peer that comes back flagged is reported, even if that began while it was hidden" {
   var monitor = started()
-  _ = monitor.run_lopsided(1_000, 1_719)
+  _ = monitor.run_lopsided(1_000, 1_720)
   expect monitor.set_roster(Roster { peers: [] }).is_empty()
-  for hour in 1_720..1_730 { expect monitor.advance(hour).is_empty() }
+  for hour in 1_721..1_730 { expect monitor.advance(hour).is_empty() }
   expect monitor.set_roster(Roster { peers: [agreement("acme", [1])] })
     == [BreachChange { peer: "acme", is_breach: true }]
   expect monitor.status_of("acme").breach
@@ -221,6 +239,7 @@ test "a lowered limit is the one that the next evaluation uses" {
   expect monitor.status_of("acme").hours_over_limit == 0
 
   monitor.list([agreement("acme", [1, 2], limit: 1.5)])
+  monitor.send(1, 2, 360, 200)
   _ = monitor.advance(1_002)
   expect monitor.status_of("acme").hours_over_limit == 1
 }

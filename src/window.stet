@@ -46,6 +46,13 @@ pub spec fn Window.after(self, hour: Int, measure: Measure) -> Int {
   sum_after(@buckets, hour, measure)
 }
 
+// Whether any sample was counted in this hour, even one that added no bytes.
+pub fn Window.has_samples_in(self, hour: Hour) -> Bool {
+  claim result == (@after(hour - 1, :samples) > @after(hour, :samples))
+
+  @buckets.any(bucket => bucket.hour == hour and bucket.traffic.samples > 0)
+}
+
 pub fn Window.add(edit self, now: Hour, delta: Delta) {
   // The delta is added once, and in its own hour.
   claim every hour: Int {

@@ -1,48 +1,66 @@
 // Proves the rule for breaches over a peer's whole history. The server doesn't call any of this.
 part of breach
 
-pub type Event = evaluated(Traffic) | limit_changed(Limit)
+pub type Event = evaluated(Evaluation) | limit_changed(Limit)
 
-spec fn were_all_over(totals: [Traffic], count: Int, limit: Limit) -> Bool {
-  0 <= count <= totals.size and every index in (totals.size - count)..totals.size {
-    is_lopsided(totals[index].inbound.value(), totals[index].outbound.value(), limit)
+spec fn was_over(evaluation: Evaluation, limit: Limit) -> Bool {
+  is_lopsided(evaluation.total.inbound.value(), evaluation.total.outbound.value(), limit)
+}
+
+// How many evaluations that weren't blind have been made since the last that was within the limit.
+spec fn count_since_within(evaluations: [Evaluation], limit: Limit) -> Int {
+  claim result >= 0
+
+  last = evaluations.last() else return 0
+  if not was_over(last, limit) { return 0 }
+  count_since_within(evaluations[..evaluations.size - 1], limit) + if last.is_blind { 0 } else { 1 }
+}
+
+// A lower limit never has a lower count.
+proof fn lower_counts_no_less(evaluations: [Evaluation], lower: Limit, higher: Limit) {
+  require lower <= higher
+  claim count_since_within(evaluations, lower) >= count_since_within(evaluations, higher)
+
+  if evaluations.size > 0 {
+    lower_counts_no_less(evaluations[..evaluations.size - 1], lower, higher)
   }
 }
 
-// However its limit has changed, a peer is flagged only if the last 721 evaluations all exceeded
-// the limit that it has now.
+// However its limit has changed, a peer is flagged only if that count is 721 or more for the limit
+// that it has now.
 pub fn is_never_flagged_unfairly(first_limit: Limit, events: [Event]) -> ProofOnly<Bool> {
   claim result
 
-  var streak = Streak.new(first_limit), limit = first_limit, totals = List<Traffic>()
+  var streak = Streak.new(first_limit), limit = first_limit, evaluations = List<Evaluation>()
   for event in events {
-    invariant streak.limit == limit and were_all_over(totals, streak.length, limit)
+    invariant streak.limit == limit and streak.length <= count_since_within(evaluations, limit)
 
     match event {
-      :evaluated(total) => {
-        streak.evaluate(total)
-        totals.push(total)
+      :evaluated(evaluation) => {
+        streak.evaluate(evaluation)
+        evaluations.push(evaluation)
       }
       :limit_changed(next) => {
+        proof lower_counts_no_less(evaluations, min(next, limit), limit)
         streak.set_limit(next)
         limit = next
       }
     }
   }
 
-  proof_only(if streak.is_breach() { were_all_over(totals, 721, limit) })
+  proof_only(if streak.is_breach() { count_since_within(evaluations, limit) >= 721 })
 }
 
-// Under one limit, it's flagged exactly when they did.
-pub fn is_flagged_after(limit: Limit, totals: [Traffic]) -> Bool {
-  claim result == were_all_over(totals, 721, limit)
+// Under one limit, it's flagged exactly when it is.
+pub fn is_flagged_after(limit: Limit, evaluations: [Evaluation]) -> Bool {
+  claim result == (count_since_within(evaluations, limit) >= 721)
 
   var streak = Streak.new(limit)
-  for index, total in totals {
-    invariant streak.limit == limit and were_all_over(totals[..index], streak.length, limit)
-    invariant not were_all_over(totals[..index], streak.length + 1, limit)
+  for index, evaluation in evaluations {
+    invariant streak.limit == limit
+    invariant streak.length == count_since_within(evaluations[..index], limit)
 
-    streak.evaluate(total)
+    streak.evaluate(evaluation)
   }
 
   streak.is_breach()

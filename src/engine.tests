@@ -235,7 +235,7 @@ fn Trial.deliver(edit self, samples: List<Sample>, minute: Int) {
   now = Moment.epoch() + 1h * @clock + 1m * minute
   @send(:record(now, samples))
   @model.advance(@clock)
-  for arrival in samples { @model.record(arrival, now) }
+  for arrival in samples { _ = @model.record(arrival, now) }
 }
 
 fn Trial.set_roster(edit self, take roster: Roster) {
@@ -286,8 +286,7 @@ fn Opening.steps(self) -> List<Step> {
   }
 }
 
-test "the state and its changes of flag agree with the model" (opening: Opening, steps: Steps) {
-  set_time_limit(120s)
+fn expect_agreement(opening: Opening, steps: List<Step>) {
   var trial = Trial { real: Monitor.new(), model: Model.new(), clock: 100_000 }
   trial.set_roster(two_peers())
   for minute, step in opening.steps() + steps {
@@ -300,6 +299,21 @@ test "the state and its changes of flag agree with the model" (opening: Opening,
       expect trial.real.report(:one(status.name))?.peers == [status]
     }
   }
+}
+
+test "the state and its changes of flag agree with the model" (opening: Opening, steps: Steps) {
+  set_time_limit(120s)
+  expect_agreement(opening, steps)
+}
+
+// Weeks of reports are slow, so this gets through many more runs than the test above.
+test "the state agrees with the model when samples are few" (steps: Steps) {
+  set_time_limit(120s)
+  expect_agreement(:quiet, steps.map(step => if step is :report(_) {
+    :report(:hour)
+  } else {
+    step
+  }))
 }
 
 // ## Concurrent callers
@@ -329,11 +343,7 @@ fn undated(take seen: Report) -> Report {
 
 fn fits(edit expected: Model, call: Call<Request, Response>) -> Bool {
   match call.request {
-    :send(arrival) => {
-      entries = expected.entries.size
-      expected.record(arrival, Moment.epoch())
-      call.result == :took(expected.entries.size > entries)
-    }
+    :send(arrival) => call.result == :took(expected.record(arrival, Moment.epoch()))
     :ask => call.result is some(:reported(seen)) and expected.agrees_with(undated(seen).peers)
   }
 }

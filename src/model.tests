@@ -1,5 +1,6 @@
 // A slow, plain monitor that's written from SPEC.md and NOTES.md, and calls none of the real rules.
 // It keeps every sample, delta and evaluation, and works everything out again when it's asked.
+import ./counters { Reading }
 import ./monitor { PeerStatus, Sample }
 import ./roster { Agreement, Interface, Limit, Name, Roster }
 
@@ -14,19 +15,18 @@ pub fn two_peers() -> Roster {
   }
 }
 
-data Entry { hour: Int, peer: Name, inbound: i128, outbound: i128 }
+data Entry { hour: Int, inbound: i128, outbound: i128 }
 
-// A peer's latest limit, and whether each evaluation since that was last raised exceeded it. A
-// blind one that did is left out.
-data History { limit: Limit, evaluations: List<Bool> = [] }
+// A peer's latest limit, its deltas, and whether each evaluation since that limit was last raised
+// exceeded it. A blind one that did is left out.
+data History { limit: Limit, entries: List<Entry> = [], evaluations: List<Bool> = [] }
 
 pub data Model {
   roster: Roster = Roster { peers: [] },
   hour: Int = 0,
-  seen: List<Sample> = [],
+  seen: Map<Interface, List<Reading>> = Map(),
   // When each interface last sent a newer sample, if it has since it joined its peer.
   heard: Map<Interface, Moment> = Map(),
-  entries: List<Entry> = [],
   histories: Map<Name, History> = Map(),
 }
 
@@ -54,29 +54,34 @@ fn difference(new_count: u64, old_count: u64) -> i128 {
   (i128(new_count) - old_count + (i128(1) << 64)) % (i128(1) << 64)
 }
 
-pub fn Model.record(edit self, arrival: Sample, now: Moment) {
-  earlier = @seen.filter(each => each.interface == arrival.interface).map(each => each.reading)
-  @seen.push(arrival)
-  peer = owner(@roster, arrival.interface) else return
+// Returns whether the sample was counted.
+pub fn Model.record(edit self, arrival: Sample, now: Moment) -> Bool {
   next = arrival.reading
-  if earlier.any(each => (each.epoch, each.sequence) >= (next.epoch, next.sequence)) { return }
+  edit seen = @seen.get_or_insert(arrival.interface, [])
+  is_stale = seen.any(each => (each.epoch, each.sequence) >= (next.epoch, next.sequence))
+  newest = seen.min_by(each => (~each.epoch, ~each.sequence))
+  seen.push(next)
+  peer = owner(@roster, arrival.interface) else return false
+  if is_stale { return false }
 
   has_baseline = @heard.has(arrival.interface)
   @heard[arrival.interface] = now
-  if not has_baseline { return }
+  if not has_baseline { return false }
 
-  last = earlier.sorted_by(each => (~each.epoch, ~each.sequence))[0]
+  last = newest else panic("the baseline was seen")
   is_same_boot = next.epoch == last.epoch
-  @entries.push(Entry {
+  @histories[peer].entries.push(Entry {
     hour: @hour,
-    peer,
     inbound: difference(next.inbound, if is_same_boot { last.inbound } else { 0 }),
     outbound: difference(next.outbound, if is_same_boot { last.outbound } else { 0 }),
   })
+
+  true
 }
 
-fn window_of(entries: [Entry], peer: Name, last_hour: Int) -> List<Entry> {
-  entries.filter(each => each.peer == peer and last_hour - each.hour < 30 * 24)
+// The entries are in order of their hours.
+fn window_of(entries: [Entry], last_hour: Int) -> [Entry] {
+  entries[entries.partition_point(each => last_hour - each.hour >= 30 * 24)..]
 }
 
 fn totals(entries: [Entry]) -> (i128, i128) {
@@ -87,13 +92,13 @@ pub fn Model.advance(edit self, hour: Int) {
   if hour <= @hour { return }
   @hour = hour
   for peer, edit history in @histories {
-    (inbound, outbound) = totals(window_of(@entries, peer, hour - 1))
+    (inbound, outbound) = totals(window_of(history.entries, hour - 1))
     was_over = max(inbound, outbound) * 100 > min(inbound, outbound) * history.limit.units
-    is_blind = not @entries.any(each => each.peer == peer and each.hour == hour - 1)
+    is_blind = history.entries.last()?.hour != hour - 1
     if not (was_over and is_blind) { history.evaluations.push(was_over) }
 
     is_hidden = not @roster.peers.any(each => each.name == peer)
-    if is_hidden and window_of(@entries, peer, hour).is_empty() { history.evaluations.clear() }
+    if is_hidden and window_of(history.entries, hour).is_empty() { history.evaluations.clear() }
   }
 }
 
@@ -103,8 +108,9 @@ pub fn Model.agrees_with(self, statuses: [PeerStatus]) -> Bool {
 }
 
 fn Model.describes(self, agreement: Agreement, status: PeerStatus) -> Bool {
-  (inbound, outbound) = totals(window_of(@entries, agreement.name, @hour))
-  latest = @histories[agreement.name].evaluations.reversed()
+  history = @histories[agreement.name]
+  (inbound, outbound) = totals(window_of(history.entries, @hour))
+  latest = history.evaluations.reversed()
   status.name == agreement.name
     and status.limit == agreement.limit
     and "{status.in_bytes}/{status.out_bytes}" == "{inbound}/{outbound}"

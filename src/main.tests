@@ -1,4 +1,5 @@
 // These tests run the real main on a simulated network, disk and clock.
+import codec
 import server/scenarios {
   Reply, checkpoint, close, kill, move_clock, power_loss, run_command, send_sigterm, set_disk_fault,
   start, udp_connect_to, wait, write_bytes, write_file,
@@ -587,6 +588,109 @@ test "the evaluation that ends an outage raises no flag, but one after a sample 
     expect standing() == (720, false)
 
     feed.run_steady(1, 0, 0)
+    expect standing() == (721, true)
+  })
+}
+
+fn restart_with_limit(limit: Str) {
+  send_sigterm()
+  write_file("peers.json", two_peers.replace(`"limit": 2`, "\"limit\": {limit}"))
+  start([])
+}
+
+const began = `warn: breach began peer="acme"`
+const ended = `info: breach ended peer="acme"`
+
+fn breach_lines(since: scenarios.Checkpoint) -> List<Text> {
+  since.log_lines().filter(line => line.contains("breach"))
+}
+
+test "a real breach outlasts a limit that's a little higher, and is back after a mistyped one" {
+  with_server(() => {
+    since = checkpoint()
+    var feed = send_baseline()
+    feed.run_steady(800, 3_000, 1_000)
+    expect standing() == (800, true)
+    restart_with_limit("1.5")
+    expect standing() == (800, true)
+    restart_with_limit("2.01")
+    expect standing() == (721, true)
+    feed.run_steady(1, 3_000, 1_000)
+    expect standing() == (722, true) and breach_lines(since) == [began]
+
+    restart_with_limit("20")
+    expect standing() == (0, false) and breach_lines(since) == [began, ended]
+    feed.run_steady(2, 3_000, 1_000)
+    restart_with_limit("2")
+    expect standing() == (721, true) and breach_lines(since) == [began, ended, began]
+    restart_with_limit("3")
+    expect standing() == (0, false)
+  })
+}
+
+test "a lowered limit flags a peer that has been over it all month" {
+  with_server(() => {
+    since = checkpoint()
+    var feed = send_baseline()
+    feed.run_steady(800, 1_500, 1_000)
+    expect standing() == (0, false)
+    restart_with_limit("1.2")
+    expect standing() == (721, true) and breach_lines(since) == [began]
+  })
+}
+
+test "a raised limit keeps the evaluations since the latest one that's within it" {
+  with_server(() => {
+    var feed = send_baseline()
+    feed.run_steady(1, 5_000, 2_000)
+    feed.run_steady(4, 4_000, 1_000)
+    expect standing() == (5, false)
+    restart_with_limit("3")
+    expect standing() == (3, false)
+  })
+}
+
+test "a blind evaluation only ends the run for the limits that it's within" {
+  with_server(() => {
+    restart_with_limit("4")
+    var feed = send_baseline()
+    feed.run_steady(1, 9_000, 1_000)
+    feed.run_steady(1, 3_000, 1_000)
+    for _ in 2..720 { skip_hour() }
+    expect standing() == (2, false)
+    skip_hour()
+    expect standing() == (0, false)
+    restart_with_limit("2")
+    expect standing() == (2, false)
+  })
+}
+
+// What a build that saved no ratios left in its data folder, in the hour when a scene begins. acme
+// has a limit of 2 and a count of 800.
+const old_snapshot = """
+  0a0a0a0a0a0a0a0a0a0a0a0a0a0a0a0a0a0a0a0a0a0a0a0a0a0a0a0a0a0a0a0a0a0a0a0a0a0a0a0a0a0a0a0a0a0a3334
+  3335393831383630202332203333360a0a343439363637323034203020538624730c9a189d26a51df168fbbb64821f1b
+  a1a0010183a09f5cb783da1e0004083ea168064461636d6582dc1ea23684bf16b2762bd3bdf419b80b19282303010082
+  1f1ba1a0010283a09f5cb783dae044626f6c7482dc1ea236e0011a59a507825fe9abed00608168fbbba203df30a493ee
+  eb4461636d65a1021f1ba1a0010118c844626f6c74a1021f1ba1a00102189660644461636d6582af169c3a81c502a202
+  44330c9a83bf16b2769aaf620019e803620019b80b011ac9a30783bf16b2769aaf620019e803620019b80b011a59a507
+  82c5b5eeeb19200318c844626f6c7482af169c3a81c5026082c5b5eeeb0018960a0a323138343231333439362031200a
+  """
+
+test "data that was saved without ratios keeps its count, for the saved limit and any lower one" {
+  snapshot = codec.from_hex(old_snapshot.replace("\n", "")) else panic("it's hex")
+  spare = "\n{"-".repeat(62)}\n"
+  files: List<(Str, [u8])> = [
+    ("peers.json", two_peers),
+    ("data/state_machine.0", spare),
+    ("data/state_machine.1", snapshot),
+  ]
+  settings = ["SAMPLE_KEY={shared_key}"] + arguments.words().list()
+  scenarios.run(main, settings: settings, files: files, () => {
+    expect standing() == (800, true) and totals("acme") == "6000/2000"
+    restart_with_limit("2.01")
+    expect standing() == (0, false)
+    restart_with_limit(each("2", "1.5"))
     expect standing() == (721, true)
   })
 }

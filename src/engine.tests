@@ -151,7 +151,7 @@ data Arrival { index: Few, epoch: Few, sequence: u8, inbound: u64, outbound: u64
 type Batch = List<Arrival> where 1 <= it.size <= 3
 
 // Each peer has an interface that only `:report` steps use, so that they make no arrival stale. In
-// each of those, acme has a ratio of 3 and bolt of 1.5, which each lie between two of the limits.
+// each of those, acme has a ratio of 3 and bolt of 1.5, so some limits are exceeded and some not.
 table Peer | index: u32 | inbound: u64 | outbound: u64 {
   acme     | 10         | 3            | 1
   bolt     | 11         | 2            | 3
@@ -161,6 +161,8 @@ table Peer | index: u32 | inbound: u64 | outbound: u64 {
 table Terms | limit: Limit {
   strict    | 1.25
   usual     | 2
+  close     | 2.99
+  exact     | 3
   lax       | 4
 }
 

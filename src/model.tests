@@ -17,9 +17,25 @@ pub fn two_peers() -> Roster {
 
 data Entry { hour: Int, inbound: i128, outbound: i128 }
 
-// A peer's latest limit, its deltas, and whether each evaluation since that limit was last raised
-// exceeded it. A blind one that did is left out.
-data History { limit: Limit, entries: List<Entry> = [], evaluations: List<Bool> = [] }
+data Evaluation { inbound: i128, outbound: i128, is_blind: Bool }
+
+// `count` is what the dashboard shows.
+data History {
+  limit: Limit,
+  entries: List<Entry> = [],
+  evaluations: List<Evaluation> = [],
+  count: Int = 0,
+}
+
+fn Evaluation.is_within(self, limit: Limit) -> Bool {
+  max(@inbound, @outbound) * 100 <= min(@inbound, @outbound) * limit.units
+}
+
+// The evaluations that weren't blind, since the latest one that was within the limit.
+fn History.run(self) -> Int {
+  start = (@evaluations.find_last_where(each => each.is_within(@limit)) else -1) + 1
+  @evaluations[start..].count(each => not each.is_blind)
+}
 
 pub data Model {
   roster: Roster = Roster { peers: [] },
@@ -45,8 +61,9 @@ pub fn Model.set_roster(edit self, roster: Roster) {
   @heard.retain((interface, _) => owner(roster, interface) == owner(earlier, interface))
   for agreement in roster.peers {
     edit history = @histories.get_or_insert(agreement.name, History { limit: agreement.limit })
-    if agreement.limit > history.limit { history.evaluations.clear() }
+    kept = if agreement.limit <= history.limit { history.count } else { 0 }
     history.limit = agreement.limit
+    history.count = max(kept, min(history.run(), 721))
   }
 }
 
@@ -93,12 +110,16 @@ pub fn Model.advance(edit self, hour: Int) {
   @hour = hour
   for peer, edit history in @histories {
     (inbound, outbound) = totals(window_of(history.entries, hour - 1))
-    was_over = max(inbound, outbound) * 100 > min(inbound, outbound) * history.limit.units
     is_blind = history.entries.last()?.hour != hour - 1
-    if not (was_over and is_blind) { history.evaluations.push(was_over) }
+    evaluation = Evaluation { inbound, outbound, is_blind }
+    history.evaluations.push(evaluation)
+    if not is_blind { history.count += 1 }
+    if evaluation.is_within(history.limit) { history.count = 0 }
 
     is_hidden = not @roster.peers.any(each => each.name == peer)
-    if is_hidden and window_of(history.entries, hour).is_empty() { history.evaluations.clear() }
+    if is_hidden and window_of(history.entries, hour).is_empty() {
+      history = History { limit: history.limit }
+    }
   }
 }
 
@@ -110,12 +131,11 @@ pub fn Model.agrees_with(self, statuses: [PeerStatus]) -> Bool {
 fn Model.describes(self, agreement: Agreement, status: PeerStatus) -> Bool {
   history = @histories[agreement.name]
   (inbound, outbound) = totals(window_of(history.entries, @hour))
-  latest = history.evaluations.reversed()
   status.name == agreement.name
     and status.limit == agreement.limit
     and "{status.in_bytes}/{status.out_bytes}" == "{inbound}/{outbound}"
-    and status.hours_over_limit == (latest.find(false) else latest.size)
-    and status.breach == (latest.size >= 721 and not latest[..721].has(false))
+    and status.hours_over_limit == history.count
+    and status.breach == (history.run() >= 721)
     and status.interfaces.map(each => (each.router, each.index, each.last_heard))
       == agreement.interfaces.map(each => (each.router, each.index, @heard.get(each)))
 }

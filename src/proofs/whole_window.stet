@@ -26,14 +26,15 @@ proof fn lower_counts_no_less(evaluations: [Evaluation], lower: Limit, higher: L
   }
 }
 
-// However its limit has changed, a peer is flagged only if that count is 721 or more for the limit
-// that it has now.
-pub fn is_never_flagged_unfairly(first_limit: Limit, events: [Event]) -> ProofOnly<Bool> {
+// However its limit has changed, a peer is flagged exactly when that count is 721 or more for the
+// limit that it has now. The count that it shows is exact up to there, and is never too high.
+pub fn is_judged_by_latest_limit(first_limit: Limit, events: [Event]) -> ProofOnly<Bool> {
   claim result
 
   var streak = Streak.new(first_limit), limit = first_limit, evaluations = List<Evaluation>()
   for event in events {
     invariant streak.limit == limit and streak.length <= count_since_within(evaluations, limit)
+    invariant streak.length >= min(count_since_within(evaluations, limit), 721)
 
     match event {
       :evaluated(evaluation) => {
@@ -48,20 +49,6 @@ pub fn is_never_flagged_unfairly(first_limit: Limit, events: [Event]) -> ProofOn
     }
   }
 
-  proof_only(if streak.is_breach() { count_since_within(evaluations, limit) >= 721 })
-}
-
-// Under one limit, it's flagged exactly when it is.
-pub fn is_flagged_after(limit: Limit, evaluations: [Evaluation]) -> Bool {
-  claim result == (count_since_within(evaluations, limit) >= 721)
-
-  var streak = Streak.new(limit)
-  for index, evaluation in evaluations {
-    invariant streak.limit == limit
-    invariant streak.length == count_since_within(evaluations[..index], limit)
-
-    streak.evaluate(evaluation)
-  }
-
-  streak.is_breach()
+  spec count = count_since_within(evaluations, limit)
+  proof_only(streak.is_breach() == (count >= 721) and min(count, 721) <= streak.length <= count)
 }

@@ -1,13 +1,13 @@
 # Notes
 
 ## Open questions
-- **Should raising a limit clear a flag that the new limit still earns?** Here it does. A peer at 3 to 1 whose limit goes from 2 to 2.01 loses its flag for thirty days. The alternative is to save each hour's ratio, and judge them all again.
+None.
 
 ## Rules that must always hold
 1. No phantom traffic: whatever reboots, wraps, or arrives late or twice, a peer is never charged more bytes than its interfaces carried.
 2. A newer sample adds the new count minus the old, modulo 2^64, or after a reboot the new count alone. A duplicate or older sample adds nothing.
 3. A peer's totals are exactly the bytes counted for it in the last thirty days, and never overflow.
-4. A peer is flagged only if 721 or more evaluations that weren't blind have been made since the last that was within its limit. Then it is flagged, unless that limit was raised meanwhile.
+4. A peer is flagged exactly when 721 or more evaluations that weren't blind have been made since the last that was within the limit it has now. The limits that it had before make no difference.
 5. An hour in which nothing was counted for a peer never brings it closer to a flag.
 6. A restart or a crash loses nothing that the dashboard has shown, and counts nothing twice.
 7. Only the operator's routers can change a total.
@@ -21,8 +21,9 @@
 - A sample's arrival is when it leaves the queue to be saved, by the collector's clock, so a slow disk makes it later. Its delta counts in that hour. After an outage, all of the missed traffic lands in that one hour, even if it's more than thirty days' worth.
 - Traffic in only one direction exceeds every limit. No traffic exceeds none, and nor does a ratio that's exactly at the limit. A new peer is evaluated on the hours that it has.
 - Hours that the collector was down for get no evaluation. They neither count toward a breach nor clear one, and a single evaluation is made when it's back. That one is blind, unless a sample was counted in the hour just before.
-- Raising a peer's limit clears its flag and starts its count again. Lowering it doesn't.
-- A peer that's taken out of the roster is hidden, and gets its history back if it returns before that has expired. It's still evaluated meanwhile, with nothing counted for it, but the log follows the dashboard: a flag ends when its peer leaves, and begins if the peer returns in breach. A renamed peer is a new one.
+- A start takes up a changed limit before it begins a new hour. So a count that the change leaves at 721 may first be shown as 722.
+- A count that an earlier build saved has no ratios. Its evaluations are taken to exceed the saved limit and any lower one, and no higher one. Earlier ones exceed none.
+- A peer that's taken out of the roster is hidden, and gets its history back if it returns before that has expired. It's still evaluated meanwhile, with nothing counted for it, but the log follows the dashboard: a flag ends when its peer leaves, and begins if the peer returns in breach. A peer that returns later is a new one, and so is a renamed one.
 - The windows never move back. If the clock does, they wait for it with a warning, and count new samples in their latest hour. So a clock that's wrongly set ahead expires history for good. If it was over thirty days ahead, nothing is left to keep, so correct it and start with an empty data folder.
 - When the windows can't follow the clock, as on a full disk or after a clock that was set ahead is corrected, the dashboard still gets the last figures, however old. Only `hour` and the log give that away.
 - A sample that's malformed, wrongly signed, for an unlisted interface, a duplicate or older is dropped, and so is one that can't be queued or saved. Each reason is logged at most once a minute. One that overflows the socket's buffer, or is still queued at a stop, is dropped with no line. A datagram of any size but 76 bytes is malformed.

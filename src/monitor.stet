@@ -7,7 +7,7 @@ import ./breach { Evaluation, Streak }
 import ./counters { Meter, Reading, Step }
 import ./outbox { Outbox }
 import ./roster { Agreement, has_unique_names, Interface, Limit, Name, Roster }
-import ./traffic { is_lopsided, Traffic }
+import ./traffic { Traffic }
 import ./window { Hour, Measure, Window }
 
 pub data Sample { interface: Interface, reading: Reading }
@@ -158,15 +158,12 @@ spec fn has_same_window(before: Peer?, after: Peer?) -> Bool {
   }
 }
 
-// The peer is judged by this limit now, and has kept its count unless that's a higher one.
+// The peer's past is judged by this limit now. A new peer has none.
 spec fn has_taken_limit(before: Peer?, after: Peer?, limit: Limit) -> Bool {
-  count = if before is some(earlier) and limit <= earlier.streak.limit {
-    earlier.streak.length
-  } else {
-    0
+  after is some(peer) and match before {
+    some(earlier) => breach.was_rejudged(earlier.streak, peer.streak, limit)
+    none => peer.streak == Streak.new(limit)
   }
-
-  after is some(peer) and peer.streak.limit == limit and peer.streak.length == count
 }
 
 // A link that stays with its peer is untouched, and any other waits for a baseline.
@@ -254,10 +251,15 @@ pub fn Monitor.advance(edit self, hour: Hour) -> List<BreachChange> {
     }
   }
 
-  // An hour in which nothing was counted for a peer never brings it closer to a flag.
+  // An hour in which nothing was counted for a peer never brings it closer to a flag, under the
+  // limit that it has or any other.
   claim every name, peer in @peers {
     if not before.was_measured(name, hour - 1) {
-      before.peers.get(name) is some(earlier) and peer.streak.length <= earlier.streak.length
+      before.peers.get(name) is some(earlier)
+        and peer.streak.length <= earlier.streak.length
+        and every limit: Limit {
+          peer.streak.count_under(limit) <= earlier.streak.count_under(limit)
+        }
     }
   }
 
@@ -297,14 +299,13 @@ fn Peer.begin_hour(edit self, hour: Hour) {
 // The peer was evaluated once, on the 720 hours before this one, and its window lost nothing that
 // is still in it.
 spec fn has_begun_hour(before: Peer, after: Peer, hour: Hour) -> Bool {
-  was_over = is_lopsided(
-    before.window.after(hour - 721, :inbound),
-    before.window.after(hour - 721, :outbound),
-    before.streak.limit,
+  breach.was_evaluated(
+    before.streak,
+    after.streak,
+    inbound: before.window.after(hour - 721, :inbound),
+    outbound: before.window.after(hour - 721, :outbound),
+    is_blind: before.window.after(hour - 2, :samples) == before.window.after(hour - 1, :samples),
   )
-  is_blind = before.window.after(hour - 2, :samples) == before.window.after(hour - 1, :samples)
-  after.streak.limit == before.streak.limit
-    and after.streak.length == breach.next_count(before.streak.length, was_over, is_blind)
     and every start: Int {
       every measure: Measure {
         if start >= hour - 720 {

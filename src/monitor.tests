@@ -232,14 +232,16 @@ test "adding a peer, or lowering a limit, leaves each count, flag and total alon
   expect before.breach and monitor.status_of("acme") == PeerStatus { ..before, limit }
 }
 
-test "a lowered limit is the one that the next evaluation uses" {
+test "a lowered limit judges the last evaluation at once, and the next one too" {
   var monitor = started()
   monitor.send(1, 1, 180, 100)
   _ = monitor.advance(1_001)
   expect monitor.status_of("acme").hours_over_limit == 0
 
   monitor.list([agreement("acme", [1, 2], limit: 1.5)])
+  expect monitor.status_of("acme").hours_over_limit == 1
+
   monitor.send(1, 2, 360, 200)
   _ = monitor.advance(1_002)
-  expect monitor.status_of("acme").hours_over_limit == 1
+  expect monitor.status_of("acme").hours_over_limit == 2
 }

@@ -2,10 +2,12 @@
 import bytes { Bytes }
 import u128 { U128 }
 import ./counters { Delta }
-import ./roster { Limit }
+import ./roster { Limit, Ratio }
 
 // The most deltas that a total can hold. That's 27 billion a second for thirty days.
 pub const max_samples = 1 << 56
+
+const highest_limit = Ratio.units(Int.max_value())
 
 // The sum of `samples` deltas. Each is under 2^64, so a total stays under 2^120.
 pub type Traffic {
@@ -50,13 +52,17 @@ pub spec fn is_lopsided(inbound: Int, outbound: Int, limit: Limit) -> Bool {
   inbound * 100 > outbound * limit.units or outbound * 100 > inbound * limit.units
 }
 
-// Whether one direction carried more than `limit` times as much as the other.
-pub fn Traffic.exceeds(self, limit: Limit) -> Bool {
+// A limit is exceeded if one direction carried more than that many times as much as the other.
+// Limits are whole hundredths, so the highest one says exactly which were. It's under 1 if none
+// was.
+pub fn Traffic.highest_limit_exceeded(self) -> Ratio {
   claim never panics
-  claim result == is_lopsided(@inbound.value(), @outbound.value(), limit)
+  claim every limit: Limit {
+    (limit <= result) == is_lopsided(@inbound.value(), @outbound.value(), limit)
+  }
 
   // No limit is exceeded by even traffic, or by none at all.
-  claim if @inbound == @outbound { not result }
+  claim if @inbound == @outbound { result < 1 }
 
   (lighter, heavier) = if @inbound < @outbound {
     (@inbound, @outbound)
@@ -64,10 +70,14 @@ pub fn Traffic.exceeds(self, limit: Limit) -> Bool {
     (@outbound, @inbound)
   }
 
+  // The result's units are the most that keep `units * lighter` under `carried`.
   carried = heavier.checked_mul(U128 { low: 100 }) else panic("a total is under 2^120")
-  match lighter.checked_mul(U128 { low: u64(limit.units) }) {
-    some(allowed) => allowed < carried
-    none => false  // What's allowed is 2^128 or more.
+  just_under = carried.checked_sub(U128 { low: 1 }) else return 0
+  (units, _) = just_under.divmod(lighter) else return highest_limit
+  if units < U128 { low: u64(highest_limit.units) } {
+    Ratio.units(Int(units.low))
+  } else {
+    highest_limit
   }
 }
 

@@ -2,6 +2,8 @@ const top: u64 = 0xffff_ffff_ffff_ffff
 
 fn traffic(inbound: u64, outbound: u64) -> Traffic { Traffic.of(Delta { inbound, outbound }) }
 
+fn Traffic.exceeds(self, limit: Limit) -> Bool { limit <= @highest_limit_exceeded() }
+
 test "a total goes past 64 bits" {
   total = traffic(top, 1).plus(traffic(top, 2)).plus(traffic(2, 3))
   expect "{total.inbound}" == "36893488147419103232" and "{total.outbound}" == "6"
@@ -21,6 +23,13 @@ test "one byte decides it, even where a float can't tell" {
 test "one-way traffic exceeds any limit, and silence exceeds none" {
   expect traffic(1, 0).exceeds(1_000_000) and traffic(0, 1).exceeds(1_000_000)
   expect not Traffic.new().exceeds(1)
+}
+
+test "the highest limit that can be written is judged exactly" {
+  most: Limit = 92_233_720_368_547_758.07
+  expect not traffic(u64(most.units), 100).exceeds(most)
+  expect traffic(u64(most.units) + 1, 100).exceeds(most)
+  expect traffic(top, 1).exceeds(most) and traffic(0, 1).exceeds(most)
 }
 
 test "the largest totals can be judged" {

@@ -34,7 +34,9 @@ pub fn is_judged_by_latest_limit(first_limit: Limit, events: [Event]) -> ProofOn
   var streak = Streak.new(first_limit), limit = first_limit, evaluations = List<Evaluation>()
   for event in events {
     invariant streak.limit == limit and streak.length <= count_since_within(evaluations, limit)
-    invariant streak.length >= min(count_since_within(evaluations, limit), 721)
+    invariant every other: Limit {
+      streak.count_under(other) == min(count_since_within(evaluations, other), 721)
+    }
 
     match event {
       :evaluated(evaluation) => {

@@ -11,7 +11,7 @@ import server/state_machine
 import ../src/counters { Reading }
 import ../src/engine { Answer, Command, Engine, Unchanged }
 import ../src/monitor { Monitor, Sample }
-import ../src/roster { Agreement, Interface, Roster }
+import ../src/roster { Agreement, Interface, Limit, Roster }
 import ../src/window
 
 const key = "0123456789abcdef0123456789abcdef"
@@ -19,10 +19,10 @@ const peer_count = 1_000
 const history_hours = 725
 const outbound_step: u64 = 1 << 60  // The counters wrap every few hours.
 
-fn largest_roster() -> Roster {
+fn largest_roster(limit: Limit = 2) -> Roster {
   peers = List.filled_by(peer_count, peer => Agreement {
     name: "as{peer}",
-    limit: 2,
+    limit,
     interfaces: List.filled_by(10, index => Interface { router: u32(peer), index: u32(index) }),
   })
 
@@ -69,10 +69,18 @@ fn start_server(port: net.Port) -> exec.Child {
   address = "127.0.0.1:{port}"
   arguments = "--peers peers.json --data data --samples {address} --status {address}"
   command = exec.any_program(program, arguments.words().map(word => Text(word)))
-  start = exec.Start { output: :pipe, settings: [exec.EnvVar { name: "SAMPLE_KEY", value: key }] }
+  variables: List<exec.EnvVar> = [
+    exec.EnvVar { name: "SAMPLE_KEY", value: key },
+    exec.EnvVar { name: "STET_MEMORY", value: "512M" },  // It's what README.md asks for.
+  ]
+  start = exec.Start { output: :pipe, settings: variables }
   :started(server) = exec.start(command, start) else panic("the server didn't start")
   if Exec.stream(server, :output)?.next() is none { panic("the server didn't listen") }
   server
+}
+
+fn stop_cleanly(take server: exec.Child) {
+  if exec.stop(server, :term, 30s) is not :exited(0) { panic("the server didn't stop cleanly") }
 }
 
 fn datagram(peer: Int, index: Int, sequence: u64, count: u64) -> List<u8> {
@@ -161,5 +169,16 @@ fn main() {
   _ = exec.stop(first, :kill, 10s)
   second = start_server(port)
   if not has_totals(ask(port), 11_000) { panic("a kill changed the totals") }
-  if exec.stop(second, :term, 30s) is not :exited(0) { panic("the server didn't stop cleanly") }
+  stop_cleanly(second)
+
+  // Every flag ends under a limit of 20, and is back under one of 2.5.
+  io.save("peers.json", json.encode(largest_roster(limit: 20)))
+  third = start_server(port)
+  if ask(port).contains(`"breach":true`) { panic("a flag outlasted a lax limit") }
+  stop_cleanly(third)
+
+  io.save("peers.json", json.encode(largest_roster(limit: 2.5)))
+  fourth = start_server(port)
+  if not has_totals(ask(port), 11_000) { panic("a changed limit lost a flag") }
+  stop_cleanly(fourth)
 }

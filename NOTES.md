@@ -1,7 +1,7 @@
 # Notes
 
 ## Open questions
-None.
+- Should there be a way to recover from a clock that was set far ahead, and keep the statements? The only cure is still an empty data folder, which now costs up to thirteen months of them. For now, save their replies first.
 
 ## Rules that must always hold
 1. No phantom traffic: whatever reboots, wraps, or arrives late or twice, a peer is never charged more bytes than its interfaces carried.
@@ -9,8 +9,10 @@ None.
 3. A peer's totals are exactly the bytes counted for it in the last thirty days, and never overflow.
 4. A peer is flagged exactly when 721 or more evaluations that weren't blind have been made since the last that was within the limit it has now. The limits that it had before make no difference.
 5. An hour in which nothing was counted for a peer never brings it closer to a flag.
-6. A restart or a crash loses nothing that the dashboard has shown, and counts nothing twice.
+6. A restart or a crash loses nothing that a status or a statement has shown, and counts nothing twice.
 7. Only the operator's routers can change a total.
+8. Each byte counted for a peer is in just one of its statements, and there in one day and one interface. So the days add up exactly to the totals, and so do the interfaces.
+9. A final statement never changes until it's dropped, whatever happens to the roster or the clock.
 
 ## Other rules
 - A limit applies in both directions, so a limit of 2 is exceeded when either carries more than twice the other.
@@ -23,9 +25,12 @@ None.
 - Hours that the collector was down for get no evaluation. They neither count toward a breach nor clear one, and a single evaluation is made when it's back. That one is blind, unless a sample was counted in the hour just before.
 - A start takes up a changed limit before it begins a new hour. So a count that the change leaves at 721 may first be shown as 722.
 - A count that an earlier build saved has no ratios. Its evaluations are taken to exceed the saved limit and any lower one, and no higher one. Earlier ones exceed none.
-- A peer that's taken out of the roster is hidden, and gets its history back if it returns before that has expired. It's still evaluated meanwhile, with nothing counted for it, but the log follows the dashboard: a flag ends when its peer leaves, and begins if the peer returns in breach. A peer that returns later is a new one, and so is a renamed one.
-- The windows never move back. If the clock does, they wait for it with a warning, and count new samples in their latest hour. So a clock that's wrongly set ahead expires history for good. If it was over thirty days ahead, nothing is left to keep, so correct it and start with an empty data folder.
+- A peer that's taken out of the roster is hidden, and gets its history back if it returns before that has expired. It's still evaluated meanwhile, with nothing counted for it, but the log follows the dashboard: a flag ends when its peer leaves, and begins if the peer returns in breach. A peer that returns later is a new one, apart from its statements, which go by name. A renamed one is new altogether.
+- The windows never move back. If the clock does, they wait for it with a warning, and count new samples in their latest hour. So a clock that's wrongly set ahead expires history for good, and makes months final or drops them early. If it was over thirty days ahead, nothing is left to keep but statements, so save their replies, correct it and start with an empty data folder.
 - When the windows can't follow the clock, as on a full disk or after a clock that was set ahead is corrected, the dashboard still gets the last figures, however old. Only `hour` and the log give that away.
+- A statement's `limit` and `breach` stand still while its peer is out of the roster, and follow `status` again if it returns in that month, even with no further sample. A start is in a later month if its clock says so.
+- The month of the upgrade has only the samples counted since, and nothing marks it as partial but its `days` and `hours_measured`.
+- In either query, a word that couldn't be a peer's name is a `bad_query`, and so is an extra word.
 - A sample that's malformed, wrongly signed, for an unlisted interface, a duplicate or older is dropped, and so is one that can't be queued or saved. Each reason is logged at most once a minute. One that overflows the socket's buffer, or is still queued at a stop, is dropped with no line. A datagram of any size but 76 bytes is malformed.
 - A first sample, a wrap, a reset or a breach change is saved along with its line for the log. If a failing disk or a stop holds the line up, it's written later. A stop just after it was written may repeat it. A flag that has changed back by the time its line is due, as can happen during a start, gets no line.
 - Queries are answered one at a time, in order, and leave the collector about half of the core. When memory is short they wait for it, and a dashboard that stops reading a large reply is cut off after 2 seconds. A connection that's silent for a minute is closed.

@@ -5,14 +5,20 @@ import json { Json }
 import u128 { U128 }
 import ./breach { Evaluation, Streak }
 import ./counters { Meter, Reading, Step }
+import ./ledger { Ledger, StatementQuery, Statements }
 import ./outbox { Outbox }
 import ./roster { Agreement, has_unique_names, Interface, Limit, Name, Roster }
+import ./statement { Standing }
 import ./traffic { Traffic }
 import ./window { Hour, Measure, Window }
 
 pub data Sample { interface: Interface, reading: Reading }
 
 data Peer { window: Window, streak: Streak }
+
+fn Peer.standing(self) -> Standing {
+  Standing { limit: @streak.limit, is_breach: @streak.is_breach() }
+}
 
 // One of a peer's interfaces. `last_heard` is when its newest reading arrived.
 data Link { peer: Name, meter: Meter, last_heard: Moment? = none }
@@ -31,6 +37,7 @@ pub type Monitor {
   // The meters of interfaces that aren't in the roster, in case they join it.
   retired: Map<Interface, Meter> = Map(),
   pub outbox: Outbox = Outbox.new(),
+  ledger: Ledger = Ledger.new(),
 }
   // Every listed peer has a window, and every listed interface has a link.
   claim every agreement in @roster.peers {
@@ -148,7 +155,17 @@ pub fn Monitor.set_roster(edit self, roster: Roster) -> List<BreachChange> {
   @retired.retain((interface, _) => not links.has(interface))
   @links = links
   @roster = roster
+  @update_standings()
   changes_between(were_flagged, @flagged())
+}
+
+// Gives this month's statements the limits and flags that `status` has now. It has none for a peer
+// that has left the roster.
+fn Monitor.update_standings(edit self) {
+  for agreement in @roster.peers {
+    peer = @peers.get(agreement.name) else panic("every peer in the roster has a window")
+    @ledger.set_standing(@hour, agreement.name, peer.standing())
+  }
 }
 
 spec fn has_same_window(before: Peer?, after: Peer?) -> Bool {
@@ -271,7 +288,7 @@ pub fn Monitor.advance(edit self, hour: Hour) -> List<BreachChange> {
     if before.peers.has(agreement.name) { @peers.has(agreement.name) }
   }
 
-  claim identical(self, Monitor { ..before, hour: @hour, peers: @peers })
+  claim identical(self, Monitor { ..before, hour: @hour, peers: @peers, ledger: @ledger })
 
   if hour <= @hour { return [] }
   @hour = hour
@@ -281,6 +298,8 @@ pub fn Monitor.advance(edit self, hour: Hour) -> List<BreachChange> {
 
   listed = Set.of(@roster.peers.map(agreement => agreement.name))
   @peers.retain((name, peer) => listed.has(name) or not peer.window.is_empty())
+  @ledger.forget_expired(hour)
+  @update_standings()
   changes_between(were_flagged, @flagged())
 }
 
@@ -390,6 +409,7 @@ pub fn Monitor.record(edit self, sample: Sample, arrived: Moment) -> Recorded? {
   if step.delta() is some(delta) {
     edit peer = @peers.get(link.peer) else panic("a link's peer is in the roster")
     peer.window.add(@hour, delta)
+    @ledger.add(@hour, link.peer, peer.standing(), sample.interface, step)
   }
 
   Recorded { peer: link.peer, step }
@@ -479,6 +499,10 @@ pub fn Monitor.report(self, query: Query) -> Report? {
   }
 
   Report { hour: window.start_of(@hour), peers }
+}
+
+pub fn Monitor.statements(self, query: StatementQuery) -> Statements? {
+  @ledger.report(@hour, query)
 }
 
 // The status has this peer's own totals, limit, count, flag and interfaces.

@@ -1,3 +1,6 @@
+import ./calendar { month_of }
+import ./statement { Summary }
+
 fn agreement(name: Name, indexes: [u32], limit: Limit = 2) -> Agreement {
   Agreement { name, limit, interfaces: indexes.map(index => Interface { router: 1, index }) }
 }
@@ -244,4 +247,52 @@ test "a lowered limit judges the last evaluation at once, and the next one too" 
   monitor.send(1, 2, 360, 200)
   _ = monitor.advance(1_002)
   expect monitor.status_of("acme").hours_over_limit == 2
+}
+
+// ## Statements
+// February 1970 is hours 744 to 1,415, March is 1,416 to 2,159, and April begins with 2,160.
+
+fn Monitor.summary_at(self, hour: Hour, name: Name) -> Summary {
+  found = @statements(StatementQuery { month: month_of(hour), peer: name })
+  (found else panic("there's a statement")).peers[0].summary.value
+}
+
+test "a statement's flag follows each evaluation, except the one that begins a later month" {
+  var monitor = started()
+  _ = monitor.run_lopsided(1_000, 1_720)
+  expect not monitor.summary_at(1_416, "acme").breach
+  _ = monitor.advance(1_721)
+  expect monitor.summary_at(1_416, "acme").breach and not monitor.summary_at(1_000, "acme").breach
+
+  monitor.send(2, 1, 0, 1_000)
+  expect monitor.advance(2_160) == [BreachChange { peer: "acme", is_breach: false }]
+  expect monitor.summary_at(1_416, "acme").breach
+}
+
+test "a statement's limit and flag stand still while its peer is out of the roster" {
+  var monitor = started()
+  _ = monitor.run_lopsided(1_000, 1_800)
+  monitor.send(2, 1, 0, 1_000)
+  monitor.list([])
+  _ = monitor.advance(1_801)
+  hidden = monitor.summary_at(1_800, "acme")
+  expect hidden.breach and hidden.limit == 2
+
+  monitor.list([agreement("acme", [1], limit: 2.5)])
+  expect monitor.summary_at(1_800, "acme") == Summary { ..hidden, breach: false, limit: 2.5 }
+}
+
+test "a name that returns after its window has expired goes on with its statement" {
+  var monitor = started()
+  _ = monitor.advance(1_416)
+  monitor.send(1, 1, 100, 10)
+  monitor.list([])
+  _ = monitor.advance(2_159)
+  expect monitor.peers.is_empty()
+
+  monitor.list([agreement("acme", [1])])
+  monitor.send(1, 2, 500, 50)
+  monitor.send(1, 3, 501, 52)
+  march = monitor.summary_at(1_416, "acme")
+  expect monitor.totals("acme") == "1/2" and "{march.in_bytes}/{march.out_bytes}" == "101/12"
 }

@@ -4,8 +4,10 @@ import logging
 import net
 import semaphore
 import tasks
+import time { YearMonth }
 import server/listener
 import ./engine
+import ./ledger { StatementQuery }
 import ./monitor { Query }
 import ./roster { Name }
 
@@ -24,30 +26,37 @@ pub const options: listener.Options = listener.Options {
   shutdown_timeout: 4s,
 }
 
-fn parse_query(line: [u8]) -> Query? {
+type Request = status(Query) | statement(StatementQuery)
+
+fn parse_query(line: [u8]) -> Request? {
   match (try line.utf8()).words().list() {
-    ["status"] => :all
-    ["status", name] => :one(try Name.of(name))
+    ["status"] => :status(:all)
+    ["status", name] => :status(:one(try Name.of(name)))
+    ["statement", month] => :statement(StatementQuery { month: try YearMonth.parse(month) })
+    ["statement", month, name] =>
+      :statement(StatementQuery { month: try YearMonth.parse(month), peer: try Name.of(name) })
     else => none
   }
 }
 
 fn error_reply(code: Str) -> Text { json.object().put("error", code).finish() }
 
-fn respond(query: Query) -> Text {
-  report = engine.report(query) catch e {
+fn respond(request: Request) -> Text {
+  match request {
+    :status(query) => json.encode(engine.report(query) else return error_reply("unknown_peer"))
+    :statement(query) =>
+      json.encode(engine.statements(query) else return error_reply("no_statement"))
+  } catch e {
     logging.error("can't answer a query", [("reason", "{e}")])
-    return error_reply("unavailable")
+    error_reply("unavailable")
   }
-
-  json.encode(report else return error_reply("unknown_peer"))
 }
 
-fn respond_in_turn(edit connection: listener.Connection, query: Query) -> Text {
+fn respond_in_turn(edit connection: listener.Connection, request: Request) -> Text {
   semaphore.with_permit(Turns, () => {
     connection.reserve_memory(max_reply_memory)
     began = Clock.monotonic()
-    reply = respond(query)
+    reply = respond(request)
 
     // The collector gets as long as that took, to catch up.
     _ = tasks.sleep(min(Clock.monotonic() - began, max_rest))
@@ -63,8 +72,8 @@ pub fn handle_connection(edit connection: listener.Connection) {
     line = connection.read_line(max_line_size)
 
     // A bad line closes the connection, since the client may be speaking some other protocol.
-    query = parse_query(line) else return connection.send("{error_reply("bad_query")}\n")
-    var reply = respond_in_turn(edit connection, query)
+    request = parse_query(line) else return connection.send("{error_reply("bad_query")}\n")
+    var reply = respond_in_turn(edit connection, request)
     reply.push('\n')
     connection.send(reply)
   }

@@ -4,6 +4,7 @@ import error
 import logging
 import tasks
 import server/state_machine
+import ./ledger { StatementQuery, Statements }
 import ./monitor {
   are_changes_of, BreachChange, has_gained, Monitor, Query, Recorded, Report, Sample,
 }
@@ -26,8 +27,8 @@ pub data Answer { hour: Hour, recorded: List<Recorded?> = [] }
 // The refusal of a command that would change nothing. It then needs no room on the disk.
 pub data Unchanged { hour: Hour }
 
-pub type Question = status(Query) | unlogged
-pub type Finding = status(Report?) | unlogged(List<Entry>)
+pub type Question = status(Query) | statements(StatementQuery) | unlogged
+pub type Finding = status(Report?) | statements(Statements?) | unlogged(List<Entry>)
 
 pub shared port Engine =
   state_machine.Machine<Monitor, Command, Question, Answer, Unchanged, Finding>
@@ -35,6 +36,7 @@ pub shared port Engine =
 pub fn look_up(state: Monitor, question: Question) -> Finding {
   match question {
     :status(query) => :status(state.report(query))
+    :statements(query) => :statements(state.statements(query))
     :unlogged => :unlogged(state.outbox.entries)
   }
 }
@@ -135,6 +137,12 @@ pub fn record(take samples: List<Sample>) -> List<Recorded?> {
 pub fn report(query: Query) -> Report? {
   :status(found) =
     state_machine.look_up(Engine, :status(query)) else panic("a finding matches its question")
+  found
+}
+
+pub fn statements(query: StatementQuery) -> Statements? {
+  finding = state_machine.look_up(Engine, :statements(query))
+  :statements(found) = take finding else panic("a finding matches its question")
   found
 }
 

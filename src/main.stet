@@ -18,13 +18,24 @@ import ./wire
 
 // Samples only reach the state by way of the function that takes signed ones.
 claim never uses engine.record except [collector.record]
-claim never uses Engine except [engine.run, engine.record, engine.report, engine.keep_time]
+
+claim never uses Engine except [
+  engine.run,
+  engine.record,
+  engine.report,
+  engine.statements,
+  engine.keep_time,
+]
 
 // The key is only used to verify, so the server can't be made to sign a sample.
 claim never uses keys except [wire.load_key, keys.verify]
 
 // A report is large and slow to make, so each waits for its turn, and for the memory that it needs.
 claim before engine.report(_) inside semaphore.with_permit {
+  listener.Connection.reserve_memory returned _
+}
+
+claim before engine.statements(_) inside semaphore.with_permit {
   listener.Connection.reserve_memory returned _
 }
 

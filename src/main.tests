@@ -1,11 +1,15 @@
 // These tests run the real main on a simulated network, disk and clock.
 import codec
+import json
 import server/scenarios {
   Reply, checkpoint, close, kill, move_clock, power_loss, run_command, send_sigterm, set_disk_fault,
   start, udp_connect_to, wait, write_bytes, write_file,
 }
 
+import ./calendar { moment_at }
+import ./counters { Reading }
 import ./monitor { Sample }
+import ./roster { Interface }
 import ./routers { datagram, sample, shared_key }
 
 with scenarios
@@ -531,19 +535,25 @@ test "a clock that's set back is logged, and loses no traffic" {
 
 // ## When a peer is flagged
 
-// The counters of acme's interface.
-data Feed { sequence: u64 = 0, inbound: u64 = 0, outbound: u64 = 0 }
+// The counters of one of acme's interfaces.
+data Feed { interface: Interface, sequence: u64 = 0, inbound: u64 = 0, outbound: u64 = 0 }
 
-fn send_baseline() -> Feed {
-  send(sample(1, 1, 0, 0, 0))
-  Feed {}
+fn Feed.send_counts(self) {
+  reading = Reading { epoch: 1, sequence: @sequence, inbound: @inbound, outbound: @outbound }
+  send(Sample { interface: @interface, reading })
+}
+
+fn send_baseline(interface: Interface = Interface { router: 1, index: 1 }) -> Feed {
+  feed = Feed { interface }
+  feed.send_counts()
+  feed
 }
 
 fn Feed.add(edit self, inbound: u64, outbound: u64) {
   @sequence += 1
   @inbound += inbound
   @outbound += outbound
-  send(sample(1, 1, @sequence, @inbound, @outbound))
+  @send_counts()
 }
 
 // Adds these bytes and then begins the next hour, this many times.
@@ -692,5 +702,169 @@ test "data that was saved without ratios keeps its count, for the saved limit an
     expect standing() == (0, false)
     restart_with_limit(each("2", "1.5"))
     expect standing() == (721, true)
+  })
+}
+
+// ## Statements
+
+const port_a = Interface { router: 1, index: 7 }
+const port_b = Interface { router: 2, index: 3 }
+
+const acme_alone = `{"peers": [{"name": "acme", "limit": 2, "interfaces": [`
+  + `{"router": 1, "index": 7}, {"router": 2, "index": 3}]}]}`
+
+const no_statement = `{"error":"no_statement"}`
+
+fn set_clock(minute: Str) { move_clock(moment_at(minute) - Clock.now()) }
+
+// Lets the running server notice the time.
+fn go_to(minute: Str) {
+  set_clock(minute)
+  wait(2s)
+}
+
+// Starts the server at this time, with acme alone in its roster.
+fn with_acme(minute: Str, scene: fn()) {
+  settings = ["SAMPLE_KEY={shared_key}"] + arguments.words().list()
+  files: List<(Str, [u8])> = [("peers.json", acme_alone)]
+  scenarios.run(main, autostart: false, settings: settings, files: files, () => {
+    set_clock(minute)
+    start([])
+    udp_connect_to("router", 9000)
+    scene()
+  })
+}
+
+fn restart_at(minute: Str, peers: Str) {
+  send_sigterm()
+  set_clock(minute)
+  write_file("peers.json", peers)
+  start([])
+}
+
+// The reply to `statement` and these words.
+fn statement(words: Str) -> Text {
+  reply = write_bytes("visitor", "statement {words}\n", 5s)
+  close("visitor")
+  reply.body.trim()
+}
+
+// These fields of each item in one of a reply's lists, such as "2027-01-30 3500 1500".
+fn columns(list: json.Node, names: Str) -> List<Text> {
+  list.items().map(item => {
+    names.words().map(name => item.at(name).json().replace(`"`, "")).join(" ")
+  })
+}
+
+fn peer_columns(words: Str, names: Str) -> List<Text> {
+  reply = json.parse(statement(words))
+  columns(reply.at("peers"), names)
+}
+
+fn days(words: Str) -> List<Text> {
+  reply = json.parse(statement(words))
+  columns(reply.at("peers").item(0).at("days"), "day in_bytes out_bytes hours_measured")
+}
+
+fn interfaces(words: Str) -> List<Text> {
+  reply = json.parse(statement(words))
+  columns(
+    reply.at("peers").item(0).at("interfaces"),
+    "router index in_bytes out_bytes wraps resets",
+  )
+}
+
+test "a month is given by day and by interface, and once it's final the clock can't reopen it" {
+  with_acme("2027-01-30 10:00", () => {
+    var a = send_baseline(port_a), b = send_baseline(port_b)
+    go_to("2027-01-30 10:10")
+    b.add(500, 500)
+    go_to("2027-01-30 10:40")
+    a.add(3_000, 1_000)
+    go_to("2027-01-31 23:59")
+    a.add(1_500, 500)
+
+    summary = `{"month":"2027-01","final":false,"peers":[{"name":"acme","limit":2.00,`
+      + `"breach":false,"in_bytes":"5000","out_bytes":"2000","ratio":2.5,"over_limit":true,`
+      + `"hours_measured":2`
+    january = summary
+      + `,"days":[{"day":"2027-01-30","in_bytes":"3500","out_bytes":"1500","hours_measured":1},`
+      + `{"day":"2027-01-31","in_bytes":"1500","out_bytes":"500","hours_measured":1}],`
+      + `"interfaces":[`
+      + `{"router":1,"index":7,"in_bytes":"4500","out_bytes":"1500","wraps":0,"resets":0},`
+      + `{"router":2,"index":3,"in_bytes":"500","out_bytes":"500","wraps":0,"resets":0}]}]}`
+    expect statement("2027-01 acme") == january and statement("2027-01") == summary + `}]}`
+
+    set_clock("2027-02-01 00:00")
+    a.add(100, 400)
+    final = january.replace(`"final":false`, `"final":true`)
+    expect statement("2027-01 acme") == final
+    expect peer_columns("2027-02", "in_bytes out_bytes ratio over_limit") == ["100 400 0.25 true"]
+
+    go_to("2027-01-31 23:30")
+    b.add(300, 0)
+    expect statement("2027-01 acme") == final
+    expect peer_columns("2027-02", "in_bytes out_bytes hours_measured over_limit")
+      == ["400 400 1 false"]
+    expect days("2027-02 acme") == ["2027-02-01 400 400 1"] and totals("acme") == "5400/2400"
+  })
+}
+
+test "an interface that moves is in each peer's statement, with that peer's bytes" {
+  with_acme("2027-03-05 10:00", () => {
+    var a = send_baseline(port_a)
+    a.add(1_000, 1_000)
+    peers = `{"peers": [{"name": "acme", "limit": 2, "interfaces": [{"router": 2, "index": 3}]},`
+      + `{"name": "Zeta", "limit": 2, "interfaces": [{"router": 1, "index": 7}]}]}`
+    restart_at("2027-03-05 14:00", peers)
+    a.add(700, 700)
+    a.add(200, 100)
+
+    expect peer_columns("2027-03", "name in_bytes out_bytes over_limit")
+      == ["Zeta 200 100 false", "acme 1000 1000 false"]
+    expect interfaces("2027-03 Zeta") == ["1 7 200 100 0 0"]
+    expect interfaces("2027-03 acme") == ["1 7 1000 1000 0 0"]
+  })
+}
+
+test "a statement counts wraps and resets, and no duplicate" {
+  with_acme("2027-03-05 09:00", () => {
+    send(sample(7, 1, 0, top - 99, top - 49))
+    go_to("2027-03-05 10:10")
+    for _ in 0..2 { send(sample(7, 1, 1, 200, 50)) }
+    go_to("2027-03-05 10:20")
+    send(sample(7, 2, 0, 40, 10))
+    for minute in ["11:10", "12:10"] {
+      go_to("2027-03-05 {minute}")
+      send(sample(7, 2, 1, 40, 10))
+    }
+
+    expect peer_columns("2027-03", "in_bytes out_bytes hours_measured") == ["340 110 2"]
+    expect interfaces("2027-03 acme") == ["1 7 340 110 1 1"]
+  })
+}
+
+test "a missing statement leaves the connection open, and a kept month may have no peers" {
+  with_acme("2027-01-10 12:00", () => {
+    for port in [port_a, port_b] { _ = send_baseline(port) }
+    for words in ["2027-01 acme", "2027-01 nobody", "2027-02", "2025-12", "0000-01", "9999-12"] {
+      reply = ask("statement {words}")
+      expect reply.body.trim() == no_statement and not reply.is_closed()
+    }
+
+    expect ask("statement 2026-01").body.trim() == `{"month":"2026-01","final":true,"peers":[]}`
+    expect ask("statement 2027-01").body.trim() == `{"month":"2027-01","final":false,"peers":[]}`
+  })
+}
+
+test "a statement needs a well-formed month, and at most one name" {
+  months = ["", " acme", " 2027-1", " 2027-13", " 2027-00", " 2027-01-10", " +027-01", " 2027-+1"]
+  others = [" 02027-01", " 2027/01", " acme 2027-01", " 2027-01 acme bolt", " 2027-01 a/b"]
+  with_server(() => {
+    for words in months[..] + others[..] {
+      reply = ask("statement{words}")
+      expect reply.body.trim() == `{"error":"bad_query"}` and reply.is_closed()
+      close("dashboard")
+    }
   })
 }

@@ -14,7 +14,8 @@ import ./roster { Roster }
 import ./window { Hour, hour_of }
 
 pub type Command =
-  | set_roster(Roster)
+  | set_roster(Roster)  // Earlier builds saved this in place of `start`.
+  | start(roster: Roster, hour: Hour)
   | advance(Hour)
   | record(arrived: Moment, samples: List<Sample>)
   | logged(before_number: Int)
@@ -43,13 +44,15 @@ pub fn look_up(state: Monitor, question: Question) -> Finding {
 
 fn precheck(state: Monitor, command: Command) {
   claim fails == match command {
-    :set_roster(roster) => state.roster == roster
+    :set_roster(roster) | :start(roster, _) => state.roster == roster
     :advance(hour) => state.hour >= hour
     :record(_, _) | :logged(_) => false
   }
 
   match command {
-    :set_roster(roster) => if roster == state.roster { fail Unchanged { hour: state.hour } }
+    :set_roster(roster) | :start(roster, _) => if roster == state.roster {
+      fail Unchanged { hour: state.hour }
+    }
     :advance(hour) => if hour <= state.hour { fail Unchanged { hour: state.hour } }
     :record(_, _) | :logged(_) => {}
   }
@@ -66,7 +69,7 @@ fn apply(edit state: Monitor, command: Command) -> Answer fails Unchanged {
 
   // The hour that a sample counts in is the one when it arrived, unless the clock has gone back.
   claim succeeds and match command {
-    :set_roster(roster) =>
+    :set_roster(roster) | :start(roster, _) =>
       state.roster == roster and state.hour == before.hour and result.recorded.is_empty()
     :advance(hour) => state.hour == max(before.hour, hour) and result.recorded.is_empty()
     :record(arrived, samples) =>
@@ -88,7 +91,8 @@ fn apply(edit state: Monitor, command: Command) -> Answer fails Unchanged {
 
   var changes = List<BreachChange>(), notable = List<Notable>(), recorded = List<Recorded?>()
   match command {
-    :set_roster(roster) => changes = state.set_roster(roster)
+    :set_roster(roster) => changes = state.set_roster(roster, state.hour)
+    :start(roster, hour) => changes = state.set_roster(roster, hour)
     :advance(hour) => changes = state.advance(hour)
     :record(arrived, samples) => {
       changes = state.advance(hour_of(arrived))
@@ -118,7 +122,7 @@ pub fn run(folder: Path, roster: Roster, serve: concurrent fn() fails error.Erro
     look_up: look_up,
     precheck: precheck,
     serve: () => {
-      _ = execute(:set_roster(roster))
+      _ = execute(:start(roster, hour_of(Clock.now())))
       _ = catch_up()
       tasks.cancel_when(() => serve(), keep_log)
     },

@@ -246,7 +246,7 @@ fn Trial.set_roster(edit self, take roster: Roster) {
     agreement.interfaces.push_unique(Interface { router: 1, index: peer.index })
   }
 
-  @send(:set_roster(roster))
+  @send(:start(roster, @clock))
   @model.set_roster(roster)
 }
 

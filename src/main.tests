@@ -868,3 +868,44 @@ test "a statement needs a well-formed month, and at most one name" {
     }
   })
 }
+
+const acme_at_4 = acme_alone.replace(`"limit": 2`, `"limit": 4`)
+
+test "a final statement outlasts a later start's limit, and its peer, for twelve months" {
+  set_time_limit(120s)
+  with_acme("2027-01-01 00:00", () => {
+    var a = send_baseline(port_a)
+    a.run_steady(743, 3_000, 1_000)
+    a.add(3_000, 1_000)
+    restart_at("2027-02-02 09:00", acme_at_4)
+    expect status("acme").json_at("peers.0.breach") == "false"
+    expect peer_columns("2027-01", "in_bytes out_bytes hours_measured limit breach over_limit")
+      == ["2232000 744000 744 2.00 true true"]
+    expect days("2027-01 acme")
+      == List.filled_by(31, day => "2027-01-{(day + 1).zero_pad(2)} 72000 24000 24")
+    expect statement("2027-02 acme") == no_statement
+
+    january = [statement("2027-01"), statement("2027-01 acme")]
+    expect every reply in january { reply.contains(`"final":true`) }
+    restart_at("2027-02-03 09:00", `{"peers": []}`)
+    expect status("acme").text_at("error") == "unknown_peer"
+    go_to("2028-01-31 23:59")
+    expect [statement("2027-01"), statement("2027-01 acme")] == january
+    wait(1m)
+    expect statement("2027-01") == no_statement and statement("2027-01 acme") == no_statement
+  })
+}
+
+test "a start changes the limit of the current month, unless its clock is in a later one" {
+  with_acme("2027-01-31 23:00", () => {
+    var a = send_baseline(port_a)
+    a.add(3_000, 1_000)
+    (minute, expected) = each(
+      ("2026-12-15 12:00", "4.00 false"),
+      ("2027-01-31 23:59", "4.00 false"),
+      ("2027-02-01 00:00", "2.00 true"),
+    )
+    restart_at(minute, acme_at_4)
+    expect peer_columns("2027-01", "limit over_limit") == [Text(expected)]
+  })
+}

@@ -4,6 +4,7 @@ import bytes { Bytes }
 import json { Json }
 import u128 { U128 }
 import ./breach { Evaluation, Streak }
+import ./calendar { month_of }
 import ./counters { Meter, Reading, Step }
 import ./ledger { Ledger, StatementQuery, Statements }
 import ./outbox { Outbox }
@@ -125,7 +126,8 @@ fn changes_between(before: Set<Name>, after: Set<Name>) -> List<BreachChange> {
   changes
 }
 
-pub fn Monitor.set_roster(edit self, roster: Roster) -> List<BreachChange> {
+// `now` is the clock's hour, which the windows may not have reached yet.
+pub fn Monitor.set_roster(edit self, roster: Roster, now: Hour) -> List<BreachChange> {
   spec before = old self
 
   claim @roster == roster and @hour == before.hour and @outbox == before.outbox
@@ -155,7 +157,9 @@ pub fn Monitor.set_roster(edit self, roster: Roster) -> List<BreachChange> {
   @retired.retain((interface, _) => not links.has(interface))
   @links = links
   @roster = roster
-  @update_standings()
+
+  // If the windows' month has ended, this roster was no part of it.
+  if month_of(now) <= month_of(@hour) { @update_standings() }
   changes_between(were_flagged, @flagged())
 }
 

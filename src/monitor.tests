@@ -5,7 +5,9 @@ fn agreement(name: Name, indexes: [u32], limit: Limit = 2) -> Agreement {
   Agreement { name, limit, interfaces: indexes.map(index => Interface { router: 1, index }) }
 }
 
-fn Monitor.list(edit self, peers: [Agreement]) { _ = @set_roster(Roster { peers: copy peers }) }
+fn Monitor.list(edit self, peers: [Agreement]) {
+  _ = @set_roster(Roster { peers: copy peers }, @hour)
+}
 
 fn Monitor.send(edit self, index: u32, sequence: u64, inbound: u64, outbound: u64) {
   reading = Reading { epoch: 1, sequence, inbound, outbound }
@@ -203,7 +205,7 @@ test "downtime that outlasts the window leaves no breach" {
 test "a higher limit clears a breach" {
   var monitor = started()
   _ = monitor.run_lopsided(1_000, 1_800)
-  expect monitor.set_roster(Roster { peers: [agreement("acme", [1], limit: 4)] })
+  expect monitor.set_roster(Roster { peers: [agreement("acme", [1], limit: 4)] }, monitor.hour)
     == [BreachChange { peer: "acme", is_breach: false }]
   expect monitor.status_of("acme").limit == 4
 }
@@ -211,9 +213,9 @@ test "a higher limit clears a breach" {
 test "a peer that comes back flagged is reported, even if that began while it was hidden" {
   var monitor = started()
   _ = monitor.run_lopsided(1_000, 1_720)
-  expect monitor.set_roster(Roster { peers: [] }).is_empty()
+  expect monitor.set_roster(Roster { peers: [] }, monitor.hour).is_empty()
   for hour in 1_721..1_730 { expect monitor.advance(hour).is_empty() }
-  expect monitor.set_roster(Roster { peers: [agreement("acme", [1])] })
+  expect monitor.set_roster(Roster { peers: [agreement("acme", [1])] }, monitor.hour)
     == [BreachChange { peer: "acme", is_breach: true }]
   expect monitor.status_of("acme").breach
 }
@@ -221,7 +223,7 @@ test "a peer that comes back flagged is reported, even if that began while it wa
 test "a flagged peer that leaves the roster is reported as cleared" {
   var monitor = started()
   _ = monitor.run_lopsided(1_000, 1_800)
-  expect monitor.set_roster(Roster { peers: [] })
+  expect monitor.set_roster(Roster { peers: [] }, monitor.hour)
     == [BreachChange { peer: "acme", is_breach: false }]
 }
 
@@ -231,7 +233,7 @@ test "adding a peer, or lowering a limit, leaves each count, flag and total alon
   before = monitor.status_of("acme")
   limit: Limit = each(2, 1.5)
   peers = [agreement("crux", [4]), agreement("acme", [1, 2], limit)]
-  expect monitor.set_roster(Roster { peers: copy peers }).is_empty()
+  expect monitor.set_roster(Roster { peers: copy peers }, monitor.hour).is_empty()
   expect before.breach and monitor.status_of("acme") == PeerStatus { ..before, limit }
 }
 

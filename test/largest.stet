@@ -32,7 +32,7 @@ fn largest_roster(limit: Limit = 2) -> Roster {
 // In each hour, an odd peer's first interface takes in three times what it sends out.
 fn aged_monitor(now: Moment) -> Monitor {
   var state = Monitor.new()
-  _ = state.set_roster(largest_roster())
+  _ = state.set_roster(largest_roster(), state.hour)
   for age in 0..=history_hours {
     arrived = now - 1h * (history_hours - age)
     _ = state.advance(window.hour_of(arrived))

@@ -178,6 +178,7 @@ type Step =
   | run(Span)
   | report(Span)  // It's a run with a sample for each peer in every hour.
   | skip(Span)
+  | skip_most_of_year
   | pass_unnoticed(Span)  // The next step is the first to see the new hour.
   | turn_clock_back(Span)
   | agree(Peer, Terms)  // The peer is added if it isn't listed.
@@ -247,7 +248,7 @@ fn Trial.set_roster(edit self, take roster: Roster) {
   }
 
   @send(:start(roster, @clock))
-  @model.set_roster(roster)
+  @model.set_roster(roster, @clock)
 }
 
 fn Trial.perform(edit self, step: Step, minute: Int) {
@@ -262,6 +263,7 @@ fn Trial.perform(edit self, step: Step, minute: Int) {
       @tick(1)
     }
     :skip(span) => @tick(span.hours)
+    :skip_most_of_year => @tick(350 * 24)
     :pass_unnoticed(span) => @clock += span.hours
     :turn_clock_back(span) => @tick(-span.hours)
     :agree(_, _) | :remove(_) | :connect(_, _) => @set_roster(edited(@model.roster, step))
@@ -295,6 +297,10 @@ fn expect_agreement(opening: Opening, steps: List<Step>) {
     trial.perform(step, minute)
     shown = trial.real.report(:all) else panic("there's always a report of all peers")
     expect trial.model.agrees_with(shown.peers)
+    trial.model.expect_statements(
+      Peer.all.map(peer => Name(peer.name)),
+      query => trial.real.statements(query),
+    )
     expect shown.hour == Moment.epoch() + 1h * trial.model.hour
     expect trial.logged == Set.of(shown.peers.filter(each => each.breach).map(each => each.name))
     for status in shown.peers {

@@ -1,8 +1,12 @@
-// A slow, plain monitor that's written from SPEC.md and NOTES.md, and calls none of the real rules.
-// It keeps every sample, delta and evaluation, and works everything out again when it's asked.
+// A slow, plain monitor that's written from SPEC.md, README.md and NOTES.md, and calls none of the
+// real rules. It keeps every sample, delta and evaluation, and works everything out again when it's
+// asked.
+import time { YearMonth }
 import ./counters { Reading }
+import ./ledger { StatementQuery, Statements }
 import ./monitor { PeerStatus, Sample }
 import ./roster { Agreement, Interface, Limit, Name, Roster }
+import ./statement { PeerStatement }
 
 // acme has interfaces 0 and 1, and bolt has 2. Any other is unlisted.
 pub fn two_peers() -> Roster {
@@ -15,7 +19,14 @@ pub fn two_peers() -> Roster {
   }
 }
 
-data Entry { hour: Int, inbound: i128, outbound: i128 }
+data Entry {
+  hour: Int,
+  interface: Interface,
+  inbound: i128,
+  outbound: i128,
+  has_wrapped: Bool,
+  is_reset: Bool,
+}
 
 data Evaluation { inbound: i128, outbound: i128, is_blind: Bool }
 
@@ -44,11 +55,14 @@ pub data Model {
   // When each interface last sent a newer sample, if it has since it joined its peer.
   heard: Map<Interface, Moment> = Map(),
   histories: Map<Name, History> = Map(),
+  counted: Map<(YearMonth, Name), List<Entry>> = Map(),
+  // The last limit and flag that `status` had for each peer in each month.
+  standings: Map<(YearMonth, Name), (Limit, Bool)> = Map(),
 }
 
 pub fn Model.new() -> Model {
   var model = Model {}
-  model.set_roster(two_peers())
+  model.set_roster(two_peers(), clock: 0)
   model
 }
 
@@ -56,7 +70,7 @@ fn owner(roster: Roster, interface: Interface) -> Name? {
   (try roster.peers.first_where(each => each.interfaces.has(interface))).name
 }
 
-pub fn Model.set_roster(edit self, roster: Roster) {
+pub fn Model.set_roster(edit self, roster: Roster, clock: Int) {
   earlier = replace(edit @roster, roster)
   @heard.retain((interface, _) => owner(roster, interface) == owner(earlier, interface))
   for agreement in roster.peers {
@@ -65,6 +79,18 @@ pub fn Model.set_roster(edit self, roster: Roster) {
     history.limit = agreement.limit
     history.count = max(kept, min(history.run(), 721))
   }
+
+  if month_of(clock) > month_of(@hour) { return }
+  for agreement in roster.peers { @note_standing(agreement.name) }
+}
+
+fn date_of(hour: Int) -> time.Date { time.date(Moment.epoch() + 1h * hour) }
+
+fn month_of(hour: Int) -> YearMonth { date_of(hour).year_month() }
+
+fn Model.note_standing(edit self, peer: Name) {
+  history = @histories[peer]
+  @standings[(month_of(@hour), peer)] = (history.limit, history.count >= 721)
 }
 
 fn difference(new_count: u64, old_count: u64) -> i128 {
@@ -87,12 +113,18 @@ pub fn Model.record(edit self, arrival: Sample, now: Moment) -> Bool {
 
   last = newest else panic("the baseline was seen")
   is_same_boot = next.epoch == last.epoch
-  @histories[peer].entries.push(Entry {
+  entry = Entry {
     hour: @hour,
+    interface: arrival.interface,
     inbound: difference(next.inbound, if is_same_boot { last.inbound } else { 0 }),
     outbound: difference(next.outbound, if is_same_boot { last.outbound } else { 0 }),
-  })
+    has_wrapped: is_same_boot and (next.inbound < last.inbound or next.outbound < last.outbound),
+    is_reset: not is_same_boot,
+  }
 
+  @histories[peer].entries.push(entry)
+  @counted.get_or_insert((month_of(@hour), peer), []).push(entry)
+  @note_standing(peer)
   true
 }
 
@@ -121,6 +153,8 @@ pub fn Model.advance(edit self, hour: Int) {
       history = History { limit: history.limit }
     }
   }
+
+  for agreement in copy @roster.peers { @note_standing(agreement.name) }
 }
 
 pub fn Model.agrees_with(self, statuses: [PeerStatus]) -> Bool {
@@ -138,4 +172,64 @@ fn Model.describes(self, agreement: Agreement, status: PeerStatus) -> Bool {
     and status.breach == (history.run() >= 721)
     and status.interfaces.map(each => (each.router, each.index, each.last_heard))
       == agreement.interfaces.map(each => (each.router, each.index, @heard.get(each)))
+}
+
+// ## Statements
+
+// Asks about each kept month and one on either side, for every peer and for each of these, which
+// have to be in byte order.
+pub fn Model.expect_statements(self, names: [Name], ask: fn(StatementQuery) -> Statements?) {
+  for age in -1..=13 {
+    month = month_of(@hour).plus_months(-age) else panic("the year has four digits")
+    present = names.filter(name => 0 <= age <= 12 and @counted.has((month, name)))
+    listing = ask(StatementQuery { month })
+    expect (listing is not none) == (0 <= age <= 12)
+    for name in names {
+      expect (ask(StatementQuery { month, peer: name }) is not none) == present.has(name)
+    }
+
+    brief = listing else continue
+    expect brief.month == month and brief.final == (age > 0) and brief.peers.size == present.size
+    for at, name in present {
+      full = ask(StatementQuery { month, peer: name }) else panic("it was there just now")
+      expect full.month == month and full.final == (age > 0) and full.peers.size == 1
+      expect brief.peers[at] == PeerStatement { summary: full.peers[0].summary }
+      @expect_statement(month, name, full.peers[0])
+    }
+  }
+}
+
+fn bytes_of(entries: [Entry]) -> Text {
+  (inbound, outbound) = totals(entries)
+  "{inbound}/{outbound}"
+}
+
+fn hours_of(entries: [Entry]) -> Int { entries.chunks_by(each => each.hour).size }
+
+fn Model.expect_statement(self, month: YearMonth, name: Name, shown: PeerStatement) {
+  entries = @counted[(month, name)]
+  (inbound, outbound) = totals(entries)
+  summary = shown.summary.value
+  expect summary.name == name and (summary.limit, summary.breach) == @standings[(month, name)]
+  expect "{summary.in_bytes}/{summary.out_bytes}" == bytes_of(entries)
+  expect summary.hours_measured == hours_of(entries)
+  expect summary.over_limit
+    == not Evaluation { inbound, outbound, is_blind: false }.is_within(summary.limit)
+
+  expect shown.days?.map(day => "{day.day} {day.in_bytes}/{day.out_bytes} {day.hours_measured}")
+    == entries
+      .chunks_by(each => each.hour / 24)
+      .map(day => "{date_of(day[0].hour)} {bytes_of(day)} {hours_of(day)}")
+
+  used = Set.of(entries.map(each => (each.interface.router, each.interface.index))).keys().sorted()
+  lines = shown.interfaces else panic("one peer's statement has its interfaces")
+  expect lines.map(line => (line.router, line.index)) == used
+  for line in lines {
+    own = entries.filter(
+      each => each.interface == Interface { router: line.router, index: line.index }
+    )
+    expect "{line.in_bytes}/{line.out_bytes}" == bytes_of(own)
+    expect line.wraps == own.count(each => each.has_wrapped)
+    expect line.resets == own.count(each => each.is_reset)
+  }
 }

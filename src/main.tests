@@ -724,9 +724,12 @@ fn go_to(minute: Str) {
 }
 
 // Starts the server at this time, with acme alone in its roster.
-fn with_acme(minute: Str, scene: fn()) {
+fn with_acme(minute: Str, scene: fn()) { with_acme_and([], minute, scene) }
+
+fn with_acme_and(saved: [(Str, [u8])], minute: Str, scene: fn()) {
   settings = ["SAMPLE_KEY={shared_key}"] + arguments.words().list()
-  files: List<(Str, [u8])> = [("peers.json", acme_alone)]
+  var files: List<(Str, [u8])> = [("peers.json", acme_alone)]
+  files.extend(saved)
   scenarios.run(main, autostart: false, settings: settings, files: files, () => {
     set_clock(minute)
     start([])
@@ -907,5 +910,109 @@ test "a start changes the limit of the current month, unless its clock is in a l
     )
     restart_at(minute, acme_at_4)
     expect peer_columns("2027-01", "limit over_limit") == [Text(expected)]
+  })
+}
+
+// What a build without statements left in its data folder, after it had counted 3000/1000 on A at
+// 09:00 on 10 January.
+const snapshot_without_statements = """
+  0a0a0a0a0a0a0a0a0a0a0a0a0a0a0a0a0a0a0a0a0a0a0a0a0a0a0a0a0a0a0a0a0a0a0a0a0a0a0a0a0a0a0a0a0a0a0a37
+  3532393531333832202332203330310a0a32333638313632303531203020538624730c9a189d26a51df168fbbb64821f
+  1ba1a0010783a09f5cb783da1e023bfbbb69b364064461636d6582dc1ea23684bf16b2762bd3bdf419e80319b80b0101
+  00821f1ba1a0020383a09f5cb783da1e8ca8f969b364064461636d6582dc1ea23684bf16b2762bd3bdf400000001001a
+  a9a007825fe9abed02608168fbbba103df30a493eeeb4461636d65a2021f1ba1a00107020318c860624461636d6582af
+  169c3a81c502a10244330c9a83bf16b2769aaf620019e803620019b80b011aa9a00783a147c5b5eeeb400018c80a0a32
+  3138343231333439362031200a
+  """
+
+test "statements begin with the first sample that's counted after an upgrade" {
+  snapshot = codec.from_hex(snapshot_without_statements.replace("\n", "")) else panic("it's hex")
+  spare = "\n{"-".repeat(62)}\n"
+  saved: List<(Str, [u8])> = [("data/state_machine.0", spare), ("data/state_machine.1", snapshot)]
+  today = each("2027-01-10", "2027-01-11")
+  with_acme_and(saved, "{today} 09:30", () => {
+    expect totals("acme") == "3000/1000" and statement("2027-01 acme") == no_statement
+    send(sample(7, 1, 2, 3_030, 1_010))
+    shown = statement("2027-01 acme")
+    expect days("2027-01 acme") == ["{today} 30 10 1"] and totals("acme") == "3030/1010"
+    expect peer_columns("2027-01", "in_bytes out_bytes") == ["30 10"]
+
+    kill()
+    start([])
+    expect statement("2027-01 acme") == shown and totals("acme") == "3030/1010"
+  })
+}
+
+test "after any kind of stop, statements are back, and an hour isn't measured again" {
+  with_acme("2027-01-31 23:00", () => {
+    var a = send_baseline(port_a)
+    a.run_steady(1, 3_000, 1_000)
+    a.add(30, 10)
+    shown = [statement("2027-01 acme"), statement("2027-02 acme")]
+    match each(0..3) {
+      0 => send_sigterm()
+      1 => kill()
+      else => power_loss()
+    }
+
+    start([])
+    a.send_counts()
+    expect [statement("2027-01 acme"), statement("2027-02 acme")] == shown
+    a.add(1, 1)
+    expect days("2027-02 acme") == ["2027-02-01 31 11 1"]
+  })
+}
+
+test "whatever fails as a month ends, a shown statement stands and each byte is in just one" {
+  with_acme("2027-01-31 23:00", () => {
+    var a = send_baseline(port_a)
+    a.add(100, 10)
+    shown = simulate(() => {
+      a.add(200, 20)
+      skip_hour()
+      a.add(400, 40)
+      statement("2027-01 acme")
+    })
+
+    power_loss()
+    set_clock("2027-01-31 23:30")
+    start([])
+    a.send_counts()
+    go_to("2027-02-01 09:00")
+    wait(1m)
+    a.add(800, 80)
+
+    // A fault may have left the reply empty, or an error.
+    if shown.contains(`"final":true`) { expect statement("2027-01 acme") == shown }
+    inbound = ["2027-01", "2027-02"].flat_map(month => peer_columns(month, "in_bytes"))
+    expect inbound.join("+") is "100+1400" | "300+1200" | "700+800"
+    if shown.contains(`"in_bytes":"300"`) { expect inbound[0] != "100" }
+  })
+}
+
+test "whatever fails during a later month's start, its limit doesn't reach back" {
+  with_acme("2027-01-31 23:00", () => {
+    var a = send_baseline(port_a)
+    a.add(3_000, 1_000)
+    send_sigterm()
+    set_clock("2027-02-02 09:00")
+    write_file("peers.json", acme_at_4)
+    simulate(() => start([]))
+
+    power_loss()
+    start([])
+    expect status("acme").json_at("peers.0.limit") == "4.00"
+    expect peer_columns("2027-01", "limit over_limit") == ["2.00 true"]
+  })
+}
+
+test "traffic that's missed in an outage lands in the day that it's reported" {
+  with_acme("2027-01-30 12:00", () => {
+    var a = send_baseline(port_a)
+    a.add(30, 10)
+    restart_at("2027-02-02 09:00", acme_alone)
+    a.add(3_000, 1_000)
+    expect days("2027-01 acme") == ["2027-01-30 30 10 1"]
+    expect days("2027-02 acme") == ["2027-02-02 3000 1000 1"]
   })
 }

@@ -1,5 +1,6 @@
-// Runs the built server on the largest roster, with every window full: 1,000 peers with 10
-// interfaces each. It makes that month of history itself, since the real clock can't be hurried.
+// Runs the built server on the largest roster, 1,000 peers with 10 interfaces each, with every
+// window and all thirteen months full. It makes that history itself, since the real clock can't be
+// hurried. The history runs to the end of the month, so the server counts in that last hour.
 import exec
 import io
 import json
@@ -7,56 +8,83 @@ import net
 import settings
 import sha256
 import tasks
+import time { YearMonth }
 import server/state_machine
 import ../src/counters { Reading }
 import ../src/engine { Answer, Command, Engine, Unchanged }
 import ../src/monitor { Monitor, Sample }
 import ../src/roster { Agreement, Interface, Limit, Roster }
-import ../src/window
+import ../src/window { Hour }
 
 const key = "0123456789abcdef0123456789abcdef"
 const peer_count = 1_000
 const history_hours = 725
 const outbound_step: u64 = 1 << 60  // The counters wrap every few hours.
 
-fn largest_roster(limit: Limit = 2) -> Roster {
+fn largest_roster(limit: Limit = 2, interface_count: Size = 10) -> Roster {
   peers = List.filled_by(peer_count, peer => Agreement {
     name: "as{peer}",
     limit,
-    interfaces: List.filled_by(10, index => Interface { router: u32(peer), index: u32(index) }),
+    interfaces: List.filled_by(interface_count, index => Interface {
+      router: u32(peer),
+      index: u32(index),
+    }),
   })
 
   Roster { peers }
 }
 
-// In each hour, an odd peer's first interface takes in three times what it sends out.
-fn aged_monitor(now: Moment) -> Monitor {
-  var state = Monitor.new()
-  _ = state.set_roster(largest_roster(), state.hour)
-  for age in 0..=history_hours {
-    arrived = now - 1h * (history_hours - age)
-    _ = state.advance(window.hour_of(arrived))
-    outbound = u64(age) *% outbound_step
-    for peer in 0..peer_count {
-      inbound = if peer % 2 == 1 { outbound *% 3 } else { outbound }
-      reading = Reading { epoch: 1, sequence: u64(age), inbound, outbound }
-      interface = Interface { router: u32(peer), index: 0 }
-      _ = state.record(Sample { interface, reading }, arrived)
-    }
+fn kept_months() -> List<YearMonth> {
+  last = time.date(Clock.now() + 1h).year_month()  // This one won't end during the run.
+  (last.plus_months(-12) else panic("the year has four digits")).through(last)
+}
+
+// The hours that have samples: one in each day, and then every one for a whole window.
+fn busy_hours(months: [YearMonth]) -> List<Hour> {
+  first = window.hour_of(months[0].first_day().start_of_day())
+  last = window.hour_of(months[12].last_day().start_of_day() + 23h)
+  var hours = List<Hour>()
+  for hour in first..=last {
+    if hour % 24 == 0 or hour >= last - history_hours { hours.push(hour) }
   }
 
+  hours
+}
+
+// An odd peer takes in three times what it sends out.
+fn report_on(edit state: Monitor, index: Int, sequence: u64) {
+  outbound = sequence *% outbound_step
+  for peer in 0..peer_count {
+    inbound = if peer % 2 == 1 { outbound *% 3 } else { outbound }
+    reading = Reading { epoch: 1, sequence, inbound, outbound }
+    interface = Interface { router: u32(peer), index: u32(index) }
+    _ = state.record(Sample { interface, reading }, window.start_of(state.hour))
+  }
+}
+
+// A peer's interfaces take turns to report.
+fn aged_monitor(months: [YearMonth]) -> Monitor {
+  var state = Monitor.new()
+  _ = state.set_roster(largest_roster(), state.hour)
+  for index in 0..10 { report_on(edit state, index, sequence: 0) }
+  for turn, hour in busy_hours(months) {
+    _ = state.advance(hour)
+    report_on(edit state, turn % 10, sequence: u64(turn / 10 + 1))
+  }
+
+  // The server then has to take up a roster, and the other nine need new baselines.
+  _ = state.set_roster(largest_roster(interface_count: 1), state.hour)
   state
 }
 
 fn refuse(edit _state: Monitor, _command: Command) -> Answer { fail Unchanged { hour: 0 } }
 
-fn save_history() {
-  now = Clock.now()
+fn save_history(months: [YearMonth]) {
   with Engine = state_machine.new() {
     state_machine.run(
       Engine,
       "data",
-      () => aged_monitor(now),
+      () => aged_monitor(months),
       execute: refuse,
       look_up: engine.look_up,
       serve: () => {},
@@ -71,7 +99,7 @@ fn start_server(port: net.Port) -> exec.Child {
   command = exec.any_program(program, arguments.words().map(word => Text(word)))
   variables: List<exec.EnvVar> = [
     exec.EnvVar { name: "SAMPLE_KEY", value: key },
-    exec.EnvVar { name: "STET_MEMORY", value: "512M" },  // It's what README.md asks for.
+    exec.EnvVar { name: "STET_MEMORY", value: "1G" },  // It's what README.md asks for.
   ]
   start = exec.Start { output: :pipe, settings: variables }
   :started(server) = exec.start(command, start) else panic("the server didn't start")
@@ -105,9 +133,9 @@ fn send_round(port: net.Port, sequence: u64, count: u64) {
   }
 }
 
-fn ask(port: net.Port) -> List<u8> {
+fn ask(port: net.Port, query: Str = "status") -> List<u8> {
   connection = net.connect("127.0.0.1", port)
-  connection.add("status\n".bytes)
+  connection.add("{query}\n".bytes)
   var reply = List<u8>()
   while not reply.ends_with("\n") { reply.extend(connection.next() else panic("no reply")) }
   reply
@@ -121,17 +149,43 @@ fn has_totals(reply: [u8], extra: i128) -> Bool {
     is_lopsided = count % 2 == 1
     count += 1
 
-    // The hour may have ended since the history was made.
-    has_bytes = [720, 719].any(hours => {
-      history = i128(outbound_step) * hours
-      peer.at("out_bytes").text() == "{history + extra}"
-        and peer.at("in_bytes").text() == "{history * (if is_lopsided { 3 } else { 1 }) + extra}"
-    })
-
-    if not has_bytes or peer.at("breach").bool() != is_lopsided { return false }
+    if not has_bytes(peer, is_lopsided, 720, extra) { return false }
+    if peer.at("breach").bool() != is_lopsided { return false }
   }
 
   count == peer_count
+}
+
+fn has_bytes(peer: json.Node, is_lopsided: Bool, hours: Int, extra: i128) -> Bool {
+  history = i128(outbound_step) * hours
+  peer.at("out_bytes").text() == "{history + extra}"
+    and peer.at("in_bytes").text() == "{history * (if is_lopsided { 3 } else { 1 }) + extra}"
+}
+
+// Each month has every peer's history, and the last has this many more bytes and this limit.
+fn check_statements(port: net.Port, months: [YearMonth], extra: i128, limit: F64) {
+  busy = busy_hours(months)
+  for month in months {
+    is_last = month == months[12]
+    hours = busy.count(hour => time.date(window.start_of(hour)).year_month() == month)
+    listing = json.parse(ask(port, "statement {month}"))
+    if listing.at("peers").items().count() != peer_count { panic("{month} has lost a peer") }
+    for peer in listing.at("peers").items() {
+      number = peer.at("name").text().trim_prefix("as").to_int() else panic("that's no peer")
+      if not has_bytes(peer, number % 2 == 1, hours, if is_last { extra } else { 0 })
+          or peer.at("hours_measured").int() != hours
+          or peer.at("limit").float() != if is_last { limit } else { 2.0 } {
+        panic("a statement for {month} is wrong")
+      }
+    }
+
+    reply = json.parse(ask(port, "statement {month} as999"))
+    peer = reply.at("peers").item(0)
+    if peer.at("days").items().count() != month.last_day().day
+        or peer.at("interfaces").items().count() != 10 {
+      panic("{month} isn't full")
+    }
+  }
 }
 
 // A busy machine may drop datagrams, so this repeats the round until all of it has been counted.
@@ -147,10 +201,10 @@ fn send_until(port: net.Port, sequence: u64, count: u64, extra: i128) {
 }
 
 // Several dashboards each ask again as soon as they have a reply, until they're canceled.
-fn keep_asking(port: net.Port) {
+fn keep_asking(port: net.Port, query: Str) {
   _ = tasks.map_index(8, _ => {
     while not tasks.is_canceled() {
-      _ = ask(port) catch _ {}
+      _ = ask(port, query) catch _ {}
     }
   })
 }
@@ -158,17 +212,27 @@ fn keep_asking(port: net.Port) {
 fn main() {
   port = settings.port("PORT") else panic("PORT isn't set")
   io.save("peers.json", json.encode(largest_roster()))
-  save_history()
+  months = kept_months()
+  save_history(months)
 
   // The first interface adds its new count alone, and the other nine only get their baselines.
   first = start_server(port)
   send_until(port, 0, 1_000, extra: 1_000)
   send_until(port, 1, 1_500, extra: 6_000)
-  tasks.cancel_when(() => send_until(port, 2, 2_000, extra: 11_000), () => keep_asking(port))
+  tasks.cancel_when(
+    () => send_until(port, 2, 2_000, extra: 11_000),
+    () => keep_asking(port, "status"),
+  )
+  tasks.cancel_when(
+    () => send_until(port, 3, 2_500, extra: 16_000),
+    () => keep_asking(port, "statement {months[11]}"),
+  )
+  check_statements(port, months, extra: 16_000, limit: 2)
 
   _ = exec.stop(first, :kill, 10s)
   second = start_server(port)
-  if not has_totals(ask(port), 11_000) { panic("a kill changed the totals") }
+  if not has_totals(ask(port), 16_000) { panic("a kill changed the totals") }
+  check_statements(port, months, extra: 16_000, limit: 2)
   stop_cleanly(second)
 
   // Every flag ends under a limit of 20, and is back under one of 2.5.
@@ -179,6 +243,7 @@ fn main() {
 
   io.save("peers.json", json.encode(largest_roster(limit: 2.5)))
   fourth = start_server(port)
-  if not has_totals(ask(port), 11_000) { panic("a changed limit lost a flag") }
+  if not has_totals(ask(port), 16_000) { panic("a changed limit lost a flag") }
+  check_statements(port, months, extra: 16_000, limit: 2.5)
   stop_cleanly(fourth)
 }

@@ -7,8 +7,8 @@ import u128 { U128 }
 import ./calendar { date_of }
 import ./counters { Step }
 import ./roster { Interface, Limit, Name }
-import ./traffic { Traffic }
-import ./window { Hour }
+import ./traffic { is_lopsided, Traffic }
+import ./window { amount, Hour, Measure }
 
 // A peer's limit and flag, as its status has them.
 pub data Standing { limit: Limit, is_breach: Bool }
@@ -28,8 +28,58 @@ pub Statement is Bytes
 
 pub fn Statement.new(standing: Standing) -> Statement { Statement { standing } }
 
+pub spec fn Statement.total(self, measure: Measure) -> Int {
+  @days.sum(day => amount(day.traffic, measure))
+}
+
+// The interfaces add up to the same as the days. This can't be a claim on the type, since a
+// snapshot's reader can't run such wide sums, so each change claims to keep it.
+pub spec fn Statement.is_balanced(self) -> Bool {
+  every measure: Measure {
+    @interfaces.values().sum(usage => amount(usage.traffic, measure)) == @total(measure)
+  }
+}
+
+spec fn Statement.on_day(self, date: Date, measure: Measure) -> Int {
+  @days.sum(day => if date_of(day.last_hour) == date { amount(day.traffic, measure) } else { 0 })
+}
+
+spec fn Statement.on_interface(self, interface: Interface, measure: Measure) -> Int {
+  if @interfaces.get(interface) is some(usage) { amount(usage.traffic, measure) } else { 0 }
+}
+
+pub spec fn brought(step: Step, measure: Measure) -> Int {
+  if step.delta() is some(delta) { amount(Traffic.of(delta), measure) } else { 0 }
+}
+
+// The delta was added once: in this hour's day and no other, and on this interface and no other.
+pub spec fn was_added(
+  before: Statement,
+  after: Statement,
+  hour: Hour,
+  interface: Interface,
+  step: Step,
+) -> Bool {
+  every measure: Measure {
+    after.total(measure) == before.total(measure) + brought(step, measure)
+      and every date: Date {
+        after.on_day(date, measure)
+          == before.on_day(date, measure)
+            + if date == date_of(hour) { brought(step, measure) } else { 0 }
+      }
+      and every each: Interface {
+        after.on_interface(each, measure)
+          == before.on_interface(each, measure)
+            + if each == interface { brought(step, measure) } else { 0 }
+      }
+  }
+}
+
 // Takes in a sample that was counted. Its hour is never before the last one's.
 pub fn Statement.add(edit self, hour: Hour, interface: Interface, step: Step) {
+  claim was_added(old self, self, hour, interface, step) and @standing == old @standing
+  claim if (old self).is_balanced() { @is_balanced() }
+
   traffic = Traffic.of(step.delta() else panic("only a counted sample is in a statement"))
 
   last = @days.size - 1
@@ -82,11 +132,35 @@ pub data PeerStatement {
 Summary is Json { writes_null = true }
 PeerStatement is Json
 
+// The summary has this statement's own totals and standing, and judges them with no rounding.
+pub spec fn Statement.is_summed_up_by(self, summary: Summary) -> Bool {
+  summary.in_bytes.value() == @total(:inbound)
+    and summary.out_bytes.value() == @total(:outbound)
+    and summary.limit == @standing.limit
+    and summary.breach == @standing.is_breach
+    and summary.over_limit == is_lopsided(@total(:inbound), @total(:outbound), @standing.limit)
+}
+
+// What a peer would check: its days add up exactly to its totals, and so do its interfaces.
+pub spec fn PeerStatement.adds_up(self) -> Bool {
+  @days is some(days)
+    and @interfaces is some(interfaces)
+    and days.sum(line => line.in_bytes.value()) == @summary.value.in_bytes.value()
+    and days.sum(line => line.out_bytes.value()) == @summary.value.out_bytes.value()
+    and interfaces.sum(line => line.in_bytes.value()) == @summary.value.in_bytes.value()
+    and interfaces.sum(line => line.out_bytes.value()) == @summary.value.out_bytes.value()
+}
+
 pub fn Statement.in_brief(self, name: Name) -> PeerStatement {
+  claim result.summary.value.name == name and @is_summed_up_by(result.summary.value)
+
   PeerStatement { summary: Flat(@summary(name)) }
 }
 
 pub fn Statement.in_full(self, name: Name) -> PeerStatement {
+  claim result.summary.value.name == name and @is_summed_up_by(result.summary.value)
+  claim if @is_balanced() { result.adds_up() }
+
   PeerStatement {
     summary: Flat(@summary(name)),
     days: @day_lines(),

@@ -5,8 +5,8 @@ import time { YearMonth }
 import ./calendar { month_of }
 import ./counters { Step }
 import ./roster { Interface, Name }
-import ./statement { PeerStatement, Standing, Statement }
-import ./window { Hour }
+import ./statement { PeerStatement, Standing, Statement, was_added }
+import ./window { Hour, Measure }
 
 const final_months_kept = 12
 
@@ -16,7 +16,60 @@ pub type Ledger { months: Map<YearMonth, Map<Name, Statement>> = Map() }
 
 pub Ledger is Bytes
 
-pub fn Ledger.new() -> Ledger { Ledger {} }
+pub fn Ledger.new() -> Ledger {
+  claim result.is_balanced()
+
+  Ledger {}
+}
+
+// How many months before the current one this is.
+pub spec fn age(month: YearMonth, now: Hour) -> Int {
+  (month_of(now).year - month.year) * 12 + month_of(now).month - month.month
+}
+
+pub spec fn Ledger.get(self, month: YearMonth, peer: Name) -> Statement? {
+  if @months.get(month) is some(statements) { statements.get(peer) } else { none }
+}
+
+pub spec fn Ledger.total(self, month: YearMonth, peer: Name, measure: Measure) -> Int {
+  if @get(month, peer) is some(found) { found.total(measure) } else { 0 }
+}
+
+pub spec fn Ledger.is_balanced(self) -> Bool {
+  every month: YearMonth {
+    every peer: Name {
+      if @get(month, peer) is some(found) { found.is_balanced() }
+    }
+  }
+}
+
+// No statement but this peer's for the current month was made, changed or lost.
+pub spec fn leaves_others(before: Ledger, after: Ledger, now: Hour, peer: Name) -> Bool {
+  every month: YearMonth {
+    every name: Name {
+      if month != month_of(now) or name != peer {
+        identical(after.get(month, name), before.get(month, name))
+      }
+    }
+  }
+}
+
+// The sample went in this peer's statement for the current month, which has this standing now.
+pub spec fn was_entered(
+  before: Ledger,
+  after: Ledger,
+  now: Hour,
+  peer: Name,
+  standing: Standing,
+  interface: Interface,
+  step: Step,
+) -> Bool {
+  earlier = before.get(month_of(now), peer) else Statement.new(standing)
+  leaves_others(before, after, now, peer)
+    and after.get(month_of(now), peer) is some(later)
+    and later.standing == standing
+    and was_added(earlier, later, now, interface, step)
+}
 
 // Takes in a sample that was counted for this peer.
 pub fn Ledger.add(
@@ -27,6 +80,9 @@ pub fn Ledger.add(
   interface: Interface,
   step: Step,
 ) {
+  claim was_entered(old self, self, now, peer, standing, interface, step)
+  claim if (old self).is_balanced() { @is_balanced() }
+
   edit statements = @months.get_or_insert(month_of(now), Map())
   edit statement = statements.get_or_insert(peer, Statement.new(standing))
   statement.standing = standing
@@ -35,17 +91,31 @@ pub fn Ledger.add(
 
 // Does nothing for a peer that has no statement yet this month.
 pub fn Ledger.set_standing(edit self, now: Hour, peer: Name, standing: Standing) {
+  claim leaves_others(old self, self, now, peer)
+  claim match (old self).get(month_of(now), peer) {
+    none => @get(month_of(now), peer) is none
+    some(earlier) => @get(month_of(now), peer) is some(later)
+      and later.standing == standing
+      and later.has_traffic_of(earlier)
+  }
+
   edit statements = @months.get(month_of(now)) else return
   edit statement = statements.get(peer) else return
   statement.standing = standing
 }
 
-fn is_kept(month: YearMonth, now: Hour) -> Bool {
-  0 <= month.months_until(month_of(now)) <= final_months_kept
-}
-
 pub fn Ledger.forget_expired(edit self, now: Hour) {
-  @months.retain((month, _) => is_kept(month, now))
+  claim every month: YearMonth {
+    every peer: Name {
+      if age(month, now) <= 12 {
+        identical(@get(month, peer), (old self).get(month, peer))
+      } else {
+        @get(month, peer) is none
+      }
+    }
+  }
+
+  @months.retain((month, _) => month.months_until(month_of(now)) <= final_months_kept)
 }
 
 // ## Reports
@@ -57,7 +127,24 @@ pub data Statements is Json { month: YearMonth, final: Bool, peers: List<PeerSta
 
 // Returns none for a month that isn't kept, or a peer that has no statement in it.
 pub fn Ledger.report(self, now: Hour, query: StatementQuery) -> Statements? {
-  if not is_kept(query.month, now) { return none }
+  claim (result is not none)
+    == (0 <= age(query.month, now) <= 12
+      and if query.peer is some(name) { @get(query.month, name) is not none } else { true })
+  claim if result is some(shown) {
+    shown.month == query.month and shown.final == (age(query.month, now) > 0)
+  }
+
+  claim if result is some(shown) and query.peer is some(name) {
+    shown.peers.size == 1
+      and shown.peers[0].summary.value.name == name
+      and if @is_balanced() { shown.peers[0].adds_up() } else { true }
+  }
+
+  claim if result is some(shown) {
+    every peer in shown.peers { @backs(query.month, peer) }
+  }
+
+  if not (0 <= query.month.months_until(month_of(now)) <= final_months_kept) { return none }
 
   peers: List<PeerStatement> = match query.peer {
     some(name) => [(try (try @months.get(query.month)).get(name)).in_full(name)]
@@ -67,7 +154,15 @@ pub fn Ledger.report(self, now: Hour, query: StatementQuery) -> Statements? {
   Statements { month: query.month, final: query.month < month_of(now), peers }
 }
 
+// What's shown is from that peer's own statement for the month.
+spec fn Ledger.backs(self, month: YearMonth, shown: PeerStatement) -> Bool {
+  @get(month, shown.summary.value.name) is some(found)
+    and found.is_summed_up_by(shown.summary.value)
+}
+
 fn Ledger.briefs(self, month: YearMonth) -> List<PeerStatement> {
+  claim every peer in result { @backs(month, peer) }
+
   statements = @months.get(month) else return []
   var peers = statements.map((name, statement) => statement.in_brief(name))
   peers.sort_by(peer => peer.summary.value.name[..])

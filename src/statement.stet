@@ -48,7 +48,11 @@ spec fn Statement.on_interface(self, interface: Interface, measure: Measure) -> 
   if @interfaces.get(interface) is some(usage) { amount(usage.traffic, measure) } else { 0 }
 }
 
-pub spec fn brought(step: Step, measure: Measure) -> Int {
+pub spec fn Statement.has_traffic_of(self, other: Statement) -> Bool {
+  identical(@days, other.days) and identical(@interfaces, other.interfaces)
+}
+
+spec fn brought(step: Step, measure: Measure) -> Int {
   if step.delta() is some(delta) { amount(Traffic.of(delta), measure) } else { 0 }
 }
 

@@ -3,14 +3,16 @@ import bytes { Bytes }
 import error
 import logging
 import tasks
+import time { YearMonth }
 import server/state_machine
-import ./ledger { StatementQuery, Statements }
+import ./calendar { month_of }
+import ./ledger { age, StatementQuery, Statements }
 import ./monitor {
-  are_changes_of, BreachChange, has_gained, Monitor, Query, Recorded, Report, Sample,
+  are_changes_of, BreachChange, has_gained, has_stated, Monitor, Query, Recorded, Report, Sample,
 }
 import ./outbox { Entry, Notable }
 import ./peer_log
-import ./roster { Roster }
+import ./roster { Interface, Name, Roster }
 import ./window { Hour, hour_of }
 
 pub type Command =
@@ -67,6 +69,25 @@ fn apply(edit state: Monitor, command: Command) -> Answer fails Unchanged {
   claim succeeds and are_changes_of(state.outbox.changes_since(before.outbox), before, state)
   claim succeeds and has_gained(before, state, result.recorded)
 
+  // Each delta is in one statement, whose days and interfaces go on adding up.
+  claim succeeds and has_stated(before, state, result.recorded)
+  claim if before.ledger.is_balanced() { state.ledger.is_balanced() }
+
+  // A month that was final stays so, and no peer's statement for it changes until it's dropped.
+  claim every month: YearMonth {
+    if month < month_of(before.hour) {
+      month < month_of(state.hour) and every name: Name {
+        age(month, state.hour) > 12
+          or identical(state.ledger.get(month, name), before.ledger.get(month, name))
+      }
+    }
+  }
+
+  // Nor does a start in a later month change the month that it finds.
+  claim if command is :start(_, hour) and month_of(hour) > month_of(before.hour) {
+    identical(state.ledger, before.ledger)
+  }
+
   // The hour that a sample counts in is the one when it arrived, unless the clock has gone back.
   claim succeeds and match command {
     :set_roster(roster) | :start(roster, _) =>
@@ -96,7 +117,20 @@ fn apply(edit state: Monitor, command: Command) -> Answer fails Unchanged {
     :advance(hour) => changes = state.advance(hour)
     :record(arrived, samples) => {
       changes = state.advance(hour_of(arrived))
-      for sample in samples {
+      for at, sample in samples {
+        invariant recorded.size == at and every done in 0..at {
+          recorded[done]?.peer == before.peer_of(samples[done].interface)
+        }
+
+        invariant every interface: Interface {
+          state.peer_of(interface) == before.peer_of(interface)
+        }
+
+        invariant state.hour == max(before.hour, hour_of(arrived))
+        invariant has_gained(before, state, recorded)
+        invariant has_stated(before, state, recorded)
+        invariant if before.ledger.is_balanced() { state.ledger.is_balanced() }
+
         outcome = state.record(sample, arrived)
         if outcome is some(taken) and taken.step.is_notable() {
           notable.push(Notable { sample, recorded: taken })
@@ -108,6 +142,7 @@ fn apply(edit state: Monitor, command: Command) -> Answer fails Unchanged {
     :logged(number) => state.outbox.forget_before(number)
   }
 
+  proof calendar.months_follow_hours(before.hour, state.hour)
   state.outbox.add(changes, notable)
   Answer { hour: state.hour, recorded }
 }

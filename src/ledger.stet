@@ -64,6 +64,8 @@ pub spec fn was_entered(
   interface: Interface,
   step: Step,
 ) -> Bool {
+  opaque
+
   earlier = before.get(month_of(now), peer) else Statement.new(standing)
   leaves_others(before, after, now, peer)
     and after.get(month_of(now), peer) is some(later)

@@ -2,11 +2,12 @@
 // restart runs the same changes again.
 import bytes { Bytes }
 import json { Json }
+import time { YearMonth }
 import u128 { U128 }
 import ./breach { Evaluation, Streak }
 import ./calendar { month_of }
 import ./counters { Meter, Reading, Step }
-import ./ledger { Ledger, StatementQuery, Statements }
+import ./ledger { age, Ledger, StatementQuery, Statements }
 import ./outbox { Outbox }
 import ./roster { Agreement, has_unique_names, Interface, Limit, Name, Roster }
 import ./statement { Standing }
@@ -18,6 +19,8 @@ pub data Sample { interface: Interface, reading: Reading }
 data Peer { window: Window, streak: Streak }
 
 fn Peer.standing(self) -> Standing {
+  claim result.limit == @streak.limit and result.is_breach == (@streak.length >= 721)
+
   Standing { limit: @streak.limit, is_breach: @streak.is_breach() }
 }
 
@@ -38,7 +41,7 @@ pub type Monitor {
   // The meters of interfaces that aren't in the roster, in case they join it.
   retired: Map<Interface, Meter> = Map(),
   pub outbox: Outbox = Outbox.new(),
-  ledger: Ledger = Ledger.new(),
+  pub readonly ledger: Ledger = Ledger.new(),
 }
   // Every listed peer has a window, and every listed interface has a link.
   claim every agreement in @roster.peers {
@@ -150,6 +153,16 @@ pub fn Monitor.set_roster(edit self, roster: Roster, now: Hour) -> List<BreachCh
 
   claim every interface, link in @links { is_kept_or_new(before.links.get(interface), link) }
 
+  claim has_stated(before, self, [])
+  claim if before.ledger.is_balanced() { @ledger.is_balanced() }
+
+  // A start in a later month doesn't reach back.
+  claim if month_of(now) > month_of(@hour) {
+    identical(@ledger, before.ledger)
+  } else {
+    @has_updated_standings(before.ledger)
+  }
+
   were_flagged = @flagged()
   links = @links_for(roster)
   take_limits(edit @peers, roster.peers)
@@ -163,10 +176,51 @@ pub fn Monitor.set_roster(edit self, roster: Roster, now: Hour) -> List<BreachCh
   changes_between(were_flagged, @flagged())
 }
 
+// Of the months that are kept, just the current one has changed, and only in that each listed
+// peer's statement has its status's limit and flag.
+spec fn Monitor.has_updated_standings(self, before: Ledger) -> Bool {
+  opaque
+
+  every month: YearMonth {
+    every name: Name {
+      if age(month, @hour) > 12 {
+        @ledger.get(month, name) is none
+          or identical(@ledger.get(month, name), before.get(month, name))
+      } else if month == month_of(@hour)
+          and @roster.lists(name)
+          and before.get(month, name) is some(earlier) {
+        @ledger.get(month, name) is some(later)
+          and later.has_traffic_of(earlier)
+          and later.standing == @peers.get(name)?.standing()
+      } else {
+        identical(@ledger.get(month, name), before.get(month, name))
+      }
+    }
+  }
+}
+
 // Gives this month's statements the limits and flags that `status` has now. It has none for a peer
 // that has left the roster.
 fn Monitor.update_standings(edit self) {
-  for agreement in @roster.peers {
+  claim @has_updated_standings(old @ledger)
+  claim identical(self, Monitor { ..old self, ledger: @ledger })
+
+  spec before = @ledger
+  for at, agreement in @roster.peers {
+    invariant every month: YearMonth {
+      every name: Name {
+        if month == month_of(@hour)
+            and @roster.peers[..at].any(done => done.name == name)
+            and before.get(month, name) is some(earlier) {
+          @ledger.get(month, name) is some(later)
+            and later.has_traffic_of(earlier)
+            and later.standing == @peers.get(name)?.standing()
+        } else {
+          identical(@ledger.get(month, name), before.get(month, name))
+        }
+      }
+    }
+
     peer = @peers.get(agreement.name) else panic("every peer in the roster has a window")
     @ledger.set_standing(@hour, agreement.name, peer.standing())
   }
@@ -287,6 +341,15 @@ pub fn Monitor.advance(edit self, hour: Hour) -> List<BreachChange> {
   // No peer loses bytes that are still in its window, even one that has left the roster.
   claim has_gained(before, self, [])
 
+  claim has_stated(before, self, [])
+  claim if before.ledger.is_balanced() { @ledger.is_balanced() }
+  claim if hour > before.hour { @has_updated_standings(before.ledger) }
+  claim every month: YearMonth {
+    every name: Name {
+      if hour > before.hour and age(month, hour) > 12 { @ledger.get(month, name) is none }
+    }
+  }
+
   // No listed peer is forgotten, and no baseline changes.
   claim every agreement in before.roster.peers {
     if before.peers.has(agreement.name) { @peers.has(agreement.name) }
@@ -396,6 +459,25 @@ pub fn Monitor.record(edit self, sample: Sample, arrived: Moment) -> Recorded? {
     }
   }
 
+  // A counted sample goes in that peer's statement too, and no other sample is in any.
+  claim if result is some(recorded) and recorded.step.delta() is not none {
+    @peers.get(recorded.peer) is some(peer)
+      and ledger.was_entered(
+        before.ledger,
+        @ledger,
+        @hour,
+        recorded.peer,
+        peer.standing(),
+        sample.interface,
+        recorded.step,
+      )
+  } else {
+    identical(@ledger, before.ledger)
+  }
+
+  claim has_stated(before, self, [result])
+  claim if before.ledger.is_balanced() { @ledger.is_balanced() }
+
   // Only an evaluation can change a flag.
   claim @hour == before.hour and @roster == before.roster and @outbox == before.outbox
   claim every name: Name { @peers.get(name)?.streak == before.peers.get(name)?.streak }
@@ -457,6 +539,25 @@ pub spec fn has_gained(before: Monitor, after: Monitor, outcomes: [Recorded?]) -
       }
     }
   }
+}
+
+// Each peer's statement for the current month has gained just these deltas, and no other statement
+// that's kept has changed at all.
+pub spec fn has_stated(before: Monitor, after: Monitor, outcomes: [Recorded?]) -> Bool {
+  every name: Name {
+    every measure: Measure {
+      after.ledger.total(month_of(after.hour), name, measure)
+        == before.ledger.total(month_of(after.hour), name, measure)
+          + outcomes.sum(each => added(each, name, measure))
+    }
+  }
+    and every month: YearMonth {
+      every name: Name {
+        if month != month_of(after.hour) and age(month, after.hour) <= 12 {
+          identical(after.ledger.get(month, name), before.ledger.get(month, name))
+        }
+      }
+    }
 }
 
 // ## Reports

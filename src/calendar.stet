@@ -10,8 +10,4 @@ pub fn month_of(hour: Hour) -> YearMonth { date_of(hour).year_month() }
 pub proof fn months_follow_hours(earlier: Hour, later: Hour) {
   require earlier <= later
   claim month_of(earlier) <= month_of(later)
-
-  time.date_round_trip_from_day(earlier.floor_div(24))
-  time.date_round_trip_from_day(later.floor_div(24))
-  time.epoch_day_is_monotonic(date_of(later), date_of(earlier))
 }

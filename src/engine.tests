@@ -326,13 +326,18 @@ test "the state agrees with the model when samples are few" (steps: Steps) {
 
 // ## Concurrent callers
 
-type Request = send(Sample) | ask
-type Response = took(added_bytes: Bool) | reported(Report)
+type Request = send(Sample) | ask | ask_statement
+type Response = took(added_bytes: Bool) | reported(Report) | stated(Statements?)
+
+fn acme_this_month() -> StatementQuery {
+  StatementQuery { month: month_of(hour_of(Clock.now())), peer: "acme" }
+}
 
 fn perform(request: Request) -> Response? {
   match request {
     :send(arrival) => Response.took(record([arrival])[0]?.step.delta() is not none)
     :ask => Response.reported(report(:all) else panic("there's always a report of all peers"))
+    :ask_statement => Response.stated(statements(acme_this_month()))
   } catch _ {
     return none
   }
@@ -353,6 +358,7 @@ fn fits(edit expected: Model, call: Call<Request, Response>) -> Bool {
   match call.request {
     :send(arrival) => call.result == :took(expected.record(arrival, Moment.epoch()))
     :ask => call.result is some(:reported(seen)) and expected.agrees_with(undated(seen).peers)
+    :ask_statement => call.result is some(:stated(seen)) and expected.has_same_bytes("acme", seen)
   }
 }
 
@@ -366,6 +372,7 @@ fn callers() -> List<List<Request>> {
     [:send(after_wrap), :send(after_wrap), :send(sample(2, 1, 1, 5, 5))],
     [:send(sample(2, 1, 2, 55, 9)), :send(after_reboot), :ask],
     [:ask, :ask, :ask],
+    [:ask_statement, :ask_statement, :ask_statement],
   ]
 }
 

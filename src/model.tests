@@ -204,6 +204,13 @@ fn bytes_of(entries: [Entry]) -> Text {
   "{inbound}/{outbound}"
 }
 
+// Whether this is what the peer has for the current month.
+pub fn Model.has_same_bytes(self, name: Name, shown: Statements?) -> Bool {
+  entries = @counted.get((month_of(@hour), name)) else return shown is none
+  summary = (shown else return false).peers[0].summary.value
+  "{summary.in_bytes}/{summary.out_bytes}" == bytes_of(entries)
+}
+
 fn hours_of(entries: [Entry]) -> Int { entries.chunks_by(each => each.hour).size }
 
 fn Model.expect_statement(self, month: YearMonth, name: Name, shown: PeerStatement) {

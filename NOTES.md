@@ -30,7 +30,8 @@
 - When the windows can't follow the clock, as on a full disk or after a clock that was set ahead is corrected, the dashboard still gets the last figures, however old. Only `hour` and the log give that away.
 - A statement's `limit` and `breach` stand still while its peer is out of the roster, and follow `status` again if it returns in that month, even with no further sample. A start is in a later month if its clock says so.
 - The month of the upgrade has only the samples counted since, and nothing marks it as partial but its `days` and `hours_measured`.
-- In either query, a word that couldn't be a peer's name is a `bad_query`, and so is an extra word.
+- A statement has every interface that its peer had in the month, and a month has every name, so a reply can exceed a roster's quotas. At many times those, dashboards that keep asking for it can crowd out a burst of samples.
+- In a `statement` query, as in `status`, a word that couldn't be a peer's name is a `bad_query`, and so is an extra word.
 - A sample that's malformed, wrongly signed, for an unlisted interface, a duplicate or older is dropped, and so is one that can't be queued or saved. Each reason is logged at most once a minute. One that overflows the socket's buffer, or is still queued at a stop, is dropped with no line. A datagram of any size but 76 bytes is malformed.
 - A first sample, a wrap, a reset or a breach change is saved along with its line for the log. If a failing disk or a stop holds the line up, it's written later. A stop just after it was written may repeat it. A flag that has changed back by the time its line is due, as can happen during a start, gets no line.
 - Queries are answered one at a time, in order, and leave the collector about half of the core. When memory is short they wait for it, and a dashboard that stops reading a large reply is cut off after 2 seconds. A connection that's silent for a minute is closed.

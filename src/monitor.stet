@@ -607,6 +607,9 @@ pub fn Monitor.report(self, query: Query) -> Report? {
 }
 
 pub fn Monitor.statements(self, query: StatementQuery) -> Statements? {
+  // The current month is the windows' own, whatever the clock says.
+  claim identical(result, @ledger.report(@hour, query))
+
   @ledger.report(@hour, query)
 }
 

@@ -1016,3 +1016,60 @@ test "traffic that's missed in an outage lands in the day that it's reported" {
     expect days("2027-02 acme") == ["2027-02-02 3000 1000 1"]
   })
 }
+
+// ## Renames
+
+const on_a = `{"router": 1, "index": 7}`
+const on_b = `{"router": 2, "index": 3}`
+const on_both = "{on_a}, {on_b}"
+
+// One peer in peers.json.
+fn listing(name: Str, formerly: Str? = none, ports: Str = on_both, limit: Int = 2) -> Text {
+  former = if formerly is some(earlier) { "\"formerly\": \"{earlier}\", " } else { "" }
+  "\{\"name\": \"{name}\", {former}\"limit\": {limit}, \"interfaces\": [{ports}]}"
+}
+
+fn roster_of(peers: [Text]) -> Text { "\{\"peers\": [{peers.join(", ")}]}" }
+
+// A and B send their baselines as March begins, and A adds 3000/1000 on the 5th at 10:10.
+fn with_traffic_in_march(scene: fn(edit Feed)) {
+  with_acme("2027-03-01 00:00", () => {
+    var a = send_baseline(port_a)
+    _ = send_baseline(port_b)
+    go_to("2027-03-05 10:10")
+    a.add(3_000, 1_000)
+    scene(edit a)
+  })
+}
+
+fn saved_files() -> List<List<u8>?> {
+  [0, 1].map(number => scenarios.read_file_bytes("data/state_machine.{number}"))
+}
+
+// Stops the server, and expects a start with these peers to be refused and to save nothing.
+fn expect_restart_refused(peers: [Text], reason: Str) {
+  send_sigterm()
+  saved = saved_files()
+  write_file("peers.json", roster_of(peers))
+  result = run_command(arguments)
+  expect result.exit_code == 2 and result.stderr.contains(reason) and result.stdout == ""
+  expect saved_files() == saved
+}
+
+test "a former name that's listed, shared or no name at all stops the start" {
+  zenith = listing("zenith", formerly: "acme")
+  refusals: List<(List<Text>, Text)> = [
+    ([zenith, listing("acme", ports: "")], "zenith is formerly acme, which is still listed"),
+    ([listing("zenith", formerly: "zenith")], "zenith is formerly zenith, which is still listed"),
+    ([zenith, listing("apex", formerly: "acme", ports: "")], "two peers are formerly acme"),
+    ([listing("zenith", formerly: "a b")], "formerly: must be 1 to 64 letters"),
+  ]
+  with_traffic_in_march(_ => {
+    for (peers, reason) in refusals {
+      expect_restart_refused(peers, reason)
+      write_file("peers.json", acme_alone)
+      start([])
+      expect totals("acme") == "3000/1000"
+    }
+  })
+}

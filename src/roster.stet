@@ -17,8 +17,15 @@ pub type Ratio = Decimal(2)
 pub type Limit = Ratio where it >= 1
 
 pub data Interface { router: u32, index: u32 }
-pub data Agreement { name: Name, limit: Limit, interfaces: List<Interface> }
+pub data Agreement { name: Name, formerly: Name? = none, limit: Limit, interfaces: List<Interface> }
 pub data Roster is Json, Bytes { peers: List<Agreement> }
+
+pub data Rename { former: Name, name: Name }
+
+// Each `formerly`, whether or not there's still a peer of that name.
+pub fn Roster.renames(self) -> List<Rename> {
+  @peers.filter_map(peer => Rename { former: try peer.formerly, name: peer.name })
+}
 
 pub spec fn Roster.lists(self, name: Name) -> Bool { @peers.any(peer => peer.name == name) }
 
@@ -69,6 +76,19 @@ fn Roster.problem(self) -> LogLine? {
   }
 
   if interfaces.size > max_interfaces { return "there are over {max_interfaces} interfaces" }
+  @problem_with_former_names(names)
+}
+
+fn Roster.problem_with_former_names(self, listed: Set<Name>) -> LogLine? {
+  var former_names = Set<Name>()
+  for rename in @renames() {
+    if listed.has(rename.former) {
+      return "the peer {rename.name} is formerly {rename.former}, which is still listed"
+    }
+
+    if not former_names.add(rename.former) { return "two peers are formerly {rename.former}" }
+  }
+
   none
 }
 

@@ -34,3 +34,22 @@ test "a name is one word" {
   expect reads("AS64500.acme_net-1", "2")
   expect not reads(each("", "two words"), "2")
 }
+
+fn renamed(name: Name, formerly: Name) -> Agreement {
+  Agreement { ..agreement(name, []), formerly }
+}
+
+test "a former name may not be listed, or be given twice" {
+  zenith = renamed("zenith", "acme")
+  expect is_accepted([
+    zenith,
+    renamed("apex", "bolt"),
+    agreement("crux", []),
+    agreement("dash", []),
+  ])
+  expect not is_accepted([zenith, agreement("acme", [])])
+  expect not is_accepted([agreement("acme", []), zenith])
+  expect not is_accepted([renamed("zenith", "zenith")])
+  expect not is_accepted([zenith, renamed("apex", "acme")])
+  expect not is_accepted([zenith, renamed(each("acme", "apex"), "zenith")])
+}

@@ -4,7 +4,7 @@ import json { Json }
 import time { YearMonth }
 import ./calendar { month_of }
 import ./counters { Step }
-import ./roster { Interface, Name }
+import ./roster { Interface, Name, Rename }
 import ./statement { PeerStatement, Standing, Statement, was_added }
 import ./window { Hour, Measure }
 
@@ -12,7 +12,12 @@ const final_months_kept = 12
 
 // It has no clock of its own. Each method is given the windows' hour, which never goes back, and
 // only writes in that hour's month.
-pub type Ledger { months: Map<YearMonth, Map<Name, Statement>> = Map() }
+pub type Ledger {
+  months: Map<YearMonth, Map<Name, Statement>> = Map(),
+  // A final statement keeps the name that its peer had then. If the peer has been renamed since,
+  // this has its present name.
+  owners: Map<(YearMonth, Name), Name> = Map(),
+}
 
 pub Ledger is Bytes
 
@@ -117,7 +122,56 @@ pub fn Ledger.forget_expired(edit self, now: Hour) {
     }
   }
 
-  @months.retain((month, _) => month.months_until(month_of(now)) <= final_months_kept)
+  @months.retain((month, _) => not has_expired(month, now))
+  @owners.retain(((month, _), _) => not has_expired(month, now))
+}
+
+fn has_expired(month: YearMonth, now: Hour) -> Bool {
+  month.months_until(month_of(now)) > final_months_kept
+}
+
+// ## Renames
+
+// The present name of the peer whose statement bears this name.
+pub fn Ledger.owner(self, month: YearMonth, name: Name) -> Name {
+  @owners.get((month, name)) else name
+}
+
+// Whether the new name finds a kept statement that isn't the renamed peer's own.
+pub fn Ledger.would_merge(self, now: Hour, rename: Rename) -> Bool {
+  @owners.any(((month, _), owner) => owner == rename.name and not has_expired(month, now))
+    or @months.any((month, statements) => {
+      statements.has(rename.name)
+        and not has_expired(month, now)
+        and (month == month_of(now) or @owner(month, rename.name) != rename.former)
+    })
+}
+
+// The current month's statement takes the new name, and the final ones only change their owner.
+pub fn Ledger.rename(edit self, now: Hour, rename: Rename) {
+  for _, edit owner in @owners {
+    if owner == rename.former { owner = rename.name }
+  }
+
+  for month, statements in @months {
+    if month != month_of(now) and statements.has(rename.former) {
+      _ = @owners.get_or_insert((month, rename.former), rename.name)
+    }
+  }
+
+  edit statements = @months.get(month_of(now)) else return
+  statements[rename.name] = statements.swap_remove(rename.former) else return
+}
+
+// The name on the statement that a query for this peer finds. One that bears the very name comes
+// first, so that no rename changes the reply for a final one.
+fn Ledger.name_in(self, month: YearMonth, peer: Name) -> Name {
+  if @months.get(month) is some(statements) and statements.has(peer) { return peer }
+  for (its_month, name), owner in @owners {
+    if its_month == month and owner == peer { return name }
+  }
+
+  peer
 }
 
 // ## Reports
@@ -131,14 +185,19 @@ pub data Statements is Json { month: YearMonth, final: Bool, peers: List<PeerSta
 pub fn Ledger.report(self, now: Hour, query: StatementQuery) -> Statements? {
   claim (result is not none)
     == (0 <= age(query.month, now) <= 12
-      and if query.peer is some(name) { @get(query.month, name) is not none } else { true })
+      and if query.peer is some(peer) {
+        @get(query.month, @name_in(query.month, peer)) is not none
+      } else {
+        true
+      })
+
   claim if result is some(shown) {
     shown.month == query.month and shown.final == (age(query.month, now) > 0)
   }
 
-  claim if result is some(shown) and query.peer is some(name) {
+  claim if result is some(shown) and query.peer is some(peer) {
     shown.peers.size == 1
-      and shown.peers[0].summary.value.name == name
+      and shown.peers[0].summary.value.name == @name_in(query.month, peer)
       and if @is_balanced() { shown.peers[0].adds_up() } else { true }
   }
 
@@ -149,7 +208,10 @@ pub fn Ledger.report(self, now: Hour, query: StatementQuery) -> Statements? {
   if not (0 <= query.month.months_until(month_of(now)) <= final_months_kept) { return none }
 
   peers: List<PeerStatement> = match query.peer {
-    some(name) => [(try (try @months.get(query.month)).get(name)).in_full(name)]
+    some(peer) => {
+      name = @name_in(query.month, peer)
+      [(try (try @months.get(query.month)).get(name)).in_full(name)]
+    }
     none => @briefs(query.month)
   }
 

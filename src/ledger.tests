@@ -61,3 +61,83 @@ test "a new standing only reaches a statement that the current month already has
   expect json.encode(ledger.ask(now, "2027-02")).contains(`"limit":4.00,"breach":true`)
   expect ledger.ask(now, "2027-02", "bolt") is none
 }
+
+// ## Renames
+
+const in_march = "2027-03-05 10:00"
+
+fn Ledger.rename_at(edit self, minute: Str, former: Name, name: Name) {
+  expect not @would_merge(hour_at(minute), Rename { former, name })
+  @rename(hour_at(minute), Rename { former, name })
+}
+
+// acme and bolt have statements for February and March, and then acme becomes zenith.
+fn after_rename() -> Ledger {
+  var ledger = Ledger.new()
+  ledger.count("2027-02-10 10:00", "acme", 1)
+  ledger.count("2027-02-10 10:00", "bolt", 2)
+  ledger.count(in_march, "acme", 10)
+  ledger.count(in_march, "bolt", 20)
+  ledger.rename_at(in_march, "acme", "zenith")
+  ledger
+}
+
+test "the month of a rename has one statement, under the new name" {
+  var ledger = after_rename()
+  ledger.count(in_march, "zenith", 100)
+  expect inbound(ledger.ask(in_march, "2027-03")) == ["bolt 20", "zenith 110"]
+  expect ledger.ask(in_march, "2027-03", "acme") is none
+}
+
+test "a final statement keeps its name, and is found by that or by its peer's present one" {
+  var ledger = after_rename()
+  expect inbound(ledger.ask(in_march, "2027-02")) == ["acme 1", "bolt 2"]
+  expect inbound(ledger.ask(in_march, "2027-02", each("acme", "zenith"))) == ["acme 1"]
+
+  in_april = "2027-04-01 00:00"
+  ledger.rename_at(in_april, "zenith", "apex")
+  expect inbound(ledger.ask(in_april, "2027-02", each("acme", "apex"))) == ["acme 1"]
+  expect inbound(ledger.ask(in_april, "2027-03", each("zenith", "apex"))) == ["zenith 10"]
+  expect ledger.ask(in_april, "2027-02", "zenith") is none
+  expect ledger.ask(in_april, "2027-01", "apex") is none
+}
+
+test "a new peer with a name that was given up takes only its own statements when it's renamed" {
+  var ledger = after_rename()
+  ledger.count(in_march, "acme", 300)
+  in_april = "2027-04-01 00:00"
+  ledger.rename_at(in_april, "acme", "crux")
+  expect inbound(ledger.ask(in_april, "2027-03", "crux")) == ["acme 300"]
+  expect ledger.ask(in_april, "2027-02", "crux") is none
+  expect inbound(ledger.ask(in_april, "2027-02", "zenith")) == ["acme 1"]
+  expect ledger.would_merge(hour_at(in_april), Rename {
+    former: each("crux", "zenith"),
+    name: "acme",
+  })
+}
+
+test "a peer can take back its former name, which no other peer can take" {
+  var ledger = after_rename()
+  expect ledger.would_merge(hour_at(in_march), Rename { former: "bolt", name: "acme" })
+
+  ledger.rename_at(in_march, "zenith", "acme")
+  expect inbound(ledger.ask(in_march, "2027-02", "acme")) == ["acme 1"]
+  expect inbound(ledger.ask(in_march, "2027-03")) == ["acme 10", "bolt 20"]
+  expect ledger.ask(in_march, each("2027-02", "2027-03"), "zenith") is none
+  ledger.rename_at(in_march, "bolt", "zenith")
+  expect inbound(ledger.ask(in_march, "2027-02", "zenith")) == ["bolt 2"]
+}
+
+test "a name is taken until the last statement that it finds is dropped" {
+  var ledger = Ledger.new()
+  ledger.count("2027-02-10 10:00", "acme", 1)
+  ledger.rename_at(in_march, "acme", "zenith")
+  rename = Rename { former: "bolt", name: each("acme", "zenith") }
+  expect ledger.would_merge(hour_at("2028-02-29 23:59"), rename)
+  expect not ledger.would_merge(hour_at("2028-03-01 00:00"), rename)
+
+  ledger.forget_expired(hour_at("2028-02-29 23:59"))
+  expect ledger.owners.size == 1
+  ledger.forget_expired(hour_at("2028-03-01 00:00"))
+  expect ledger.owners.is_empty()
+}

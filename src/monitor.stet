@@ -1,5 +1,7 @@
 // The whole state, and the rules that change it. Nothing here waits or reads the clock, since a
 // restart runs the same changes again.
+part renames
+
 import bytes { Bytes }
 import json { Json }
 import time { YearMonth }
@@ -9,7 +11,7 @@ import ./calendar { month_of }
 import ./counters { Meter, Reading, Step }
 import ./ledger { age, Ledger, StatementQuery, Statements }
 import ./outbox { Outbox }
-import ./roster { Agreement, has_unique_names, Interface, Limit, Name, Roster }
+import ./roster { Agreement, has_unique_names, Interface, Limit, Name, Rename, Roster }
 import ./statement { Standing }
 import ./traffic { Traffic }
 import ./window { Hour, Measure, Window }

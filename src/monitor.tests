@@ -298,3 +298,99 @@ test "a name that returns after its window has expired goes on with its statemen
   march = monitor.summary_at(1_416, "acme")
   expect monitor.totals("acme") == "1/2" and "{march.in_bytes}/{march.out_bytes}" == "101/12"
 }
+
+// ## Renames
+
+fn renamed(name: Name, formerly: Name, indexes: [u32] = [1, 2]) -> Agreement {
+  Agreement { ..agreement(name, indexes), formerly }
+}
+
+// Does what a start does, and returns how many peers it renamed.
+fn Monitor.start_at(edit self, now: Hour, peers: [Agreement]) -> Int {
+  roster = Roster { peers: copy peers }
+  count = @rename_peers(roster, now).size
+  _ = @set_roster(roster, now)
+  _ = @advance(now)
+  count
+}
+
+test "a renamed peer has the same status and baselines, and is renamed once" {
+  var monitor = started()
+  _ = monitor.run_lopsided(1_000, 1_800)
+  before = monitor.status_of("acme")
+  expect monitor.start_at(1_800, [renamed("zenith", "acme")]) == 1
+  expect monitor.start_at(1_800, [renamed("zenith", "acme")]) == 0
+  expect before.breach and monitor.status_of("zenith") == PeerStatus { ..before, name: "zenith" }
+
+  monitor.send(2, 1, 7, 7)
+  expect monitor.status_of("zenith").in_bytes.low == before.in_bytes.low + 7
+  monitor.list([agreement("acme", [1])])
+  expect monitor.totals("acme") == "0/0" and monitor.status_of("acme").hours_over_limit == 0
+}
+
+test "a listed peer is renamed even if it has no traffic, and a hidden one isn't" {
+  var monitor = started()
+  monitor.list([agreement("acme", [1, 2])])
+  expect monitor.start_at(1_000, [renamed("zenith", "acme"), renamed("apex", "bolt", [3])]) == 1
+  monitor.send(1, 1, 100, 10)
+  expect monitor.totals("zenith") == "100/10"
+}
+
+test "a hidden peer is renamed until its traffic expires, by the later of the clock and the windows" {
+  var monitor = started()
+  monitor.send(1, 1, 100, 10)
+  monitor.list([])
+  (hour, now, count) = each((1_000, 1_719, 1), (1_000, 1_720, 0), (1_719, 0, 1), (1_720, 1_000, 0))
+  _ = monitor.advance(hour)
+  expect monitor.start_at(now, [renamed("zenith", "acme")]) == count
+  expect monitor.totals("zenith") == if count == 1 { "100/10" } else { "0/0" }
+  expect monitor.statements(StatementQuery { month: month_of(1_000), peer: "zenith" })?.peers.size
+    == if count == 1 { 1 } else { none }
+}
+
+test "a name is refused while it's known, and then until its statements are dropped" {
+  var monitor = started()
+  monitor.send(1, 1, 100, 10)
+  monitor.send(3, 1, 7, 8)
+  if each(true, false) { monitor.list([agreement("acme", [1, 2])]) }
+  before = copy monitor
+  is_listed = monitor.roster.peers.size == 2
+  peers = [renamed("bolt", "acme")]
+
+  // February 1971 ends with hour 10,175.
+  for now in [0, 1_719, 1_720, 10_175] {
+    reason: MergeReason = if is_listed or now < 1_720 { :still_known } else { :has_statements }
+    refusal: MergeReason? = {
+      _ = monitor.start_at(now, peers)
+      none
+    } catch merge {
+      merge.reason
+    }
+
+    expect refusal == reason and monitor == before
+  }
+
+  if is_listed { return }
+  expect monitor.start_at(10_176, peers) == 1
+  monitor.send(1, 2, 101, 12)
+  expect monitor.totals("bolt") == "1/2"
+}
+
+test "a name that's hidden with no traffic is free" {
+  var monitor = started()
+  monitor.send(1, 1, 100, 10)
+  monitor.list([agreement("acme", [1, 2])])
+  expect monitor.start_at(1_000, [renamed("bolt", "acme")]) == 1
+  expect monitor.totals("bolt") == "100/10"
+}
+
+test "one refused rename stops the others too" {
+  var monitor = started()
+  monitor.list([agreement("acme", [1]), agreement("bolt", [2]), agreement("crux", [3])])
+  before = copy monitor
+  expect monitor.start_at(1_000, [
+    renamed("zenith", "acme", [1]),
+    renamed("crux", "bolt", [2]),
+  ]) fails Merge { reason: :still_known, .. }
+  expect monitor == before
+}

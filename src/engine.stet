@@ -4,11 +4,13 @@ import error
 import logging
 import tasks
 import time { YearMonth }
+import server/config
 import server/state_machine
 import ./calendar { month_of }
 import ./ledger { age, StatementQuery, Statements }
 import ./monitor {
-  are_changes_of, BreachChange, has_gained, has_stated, Monitor, Query, Recorded, Report, Sample,
+  are_changes_of, BreachChange, has_gained, has_stated, Merge, Monitor, Query, Recorded, Report,
+  Sample,
 }
 import ./outbox { Entry, Notable }
 import ./peer_log
@@ -27,14 +29,14 @@ pub Command is Bytes
 // `hour` is the windows' hour afterward, and `recorded` has an item for each sample in the command.
 pub data Answer { hour: Hour, recorded: List<Recorded?> = [] }
 
-// The refusal of a command that would change nothing. It then needs no room on the disk.
-pub data Unchanged { hour: Hour }
+pub type Refusal =
+  | unchanged(Hour)  // A command that would change nothing then needs no room on the disk.
+  | merge(Merge)
 
 pub type Question = status(Query) | statements(StatementQuery) | unlogged
 pub type Finding = status(Report?) | statements(Statements?) | unlogged(List<Entry>)
 
-pub shared port Engine =
-  state_machine.Machine<Monitor, Command, Question, Answer, Unchanged, Finding>
+pub shared port Engine = state_machine.Machine<Monitor, Command, Question, Answer, Refusal, Finding>
 
 pub fn look_up(state: Monitor, question: Question) -> Finding {
   match question {
@@ -46,21 +48,32 @@ pub fn look_up(state: Monitor, question: Question) -> Finding {
 
 fn precheck(state: Monitor, command: Command) {
   claim fails == match command {
-    :set_roster(roster) | :start(roster, _) => state.roster == roster
+    :set_roster(roster) => state.roster == roster
+    :start(roster, hour) => state.roster == roster or state.would_merge_any(roster, hour)
     :advance(hour) => state.hour >= hour
     :record(_, _) | :logged(_) => false
   }
 
   match command {
-    :set_roster(roster) | :start(roster, _) => if roster == state.roster {
-      fail Unchanged { hour: state.hour }
-    }
-    :advance(hour) => if hour <= state.hour { fail Unchanged { hour: state.hour } }
-    :record(_, _) | :logged(_) => {}
+    :set_roster(roster) | :start(roster, _) if roster == state.roster =>
+      fail Refusal.unchanged(state.hour)
+    :start(roster, hour) => _ = state.renames_due(roster, hour) catch e { fail Refusal.merge(e) }
+    :advance(hour) => if hour <= state.hour { fail Refusal.unchanged(state.hour) }
+    :set_roster(_) | :record(_, _) | :logged(_) => {}
   }
 }
 
-fn apply(edit state: Monitor, command: Command) -> Answer fails Unchanged {
+// A start makes its renames, takes up its roster and begins its hour, all in one command. The
+// renames go by what has expired or is final in that hour, so no crash may come in between.
+fn carry_out(edit state: Monitor, command: Command) -> Answer {
+  :start(roster, hour) = command else return apply(edit state, command)
+  _ = state.rename_peers(roster, hour) catch e { fail Refusal.merge(e) }
+  _ = apply(edit state, command)
+  apply(edit state, :advance(hour))
+}
+
+// This is all of a command but its renames, so each peer has the same name before and after.
+fn apply(edit state: Monitor, command: Command) -> Answer {
   spec before = old state
 
   claim succeeds and result.hour == state.hour
@@ -153,7 +166,7 @@ pub fn run(folder: Path, roster: Roster, serve: concurrent fn() fails error.Erro
     Engine,
     folder,
     Monitor.new,
-    execute: apply,
+    execute: carry_out,
     look_up: look_up,
     precheck: precheck,
     serve: () => {
@@ -165,7 +178,12 @@ pub fn run(folder: Path, roster: Roster, serve: concurrent fn() fails error.Erro
 }
 
 fn execute(take command: Command) -> Answer {
-  state_machine.execute(Engine, command) catch Unchanged { hour } { Answer { hour } }
+  state_machine.execute(Engine, command) catch Refusal(refusal) {
+    match refusal {
+      :unchanged(hour) => Answer { hour }
+      :merge(merge) => fail config.exit_error(2, merge.text())
+    }
+  }
 }
 
 // Returns what became of each sample, once that's on disk.

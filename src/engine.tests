@@ -217,14 +217,14 @@ data Trial { real: Monitor, model: Model, clock: Int, logged: Set<Name> = Set(),
 
 fn Trial.send(edit self, command: Command) {
   precheck(@real, command) catch _ { return }
-  _ = apply(edit @real, command)
+  _ = carry_out(edit @real, command)
   entry = @real.outbox.entries.last() else return
-  for change in entry.changes {
+  for change in @real.outbox.entries.flat_map(each => each.changes) {
     expect @logged.has(change.peer) != change.is_breach
     if change.is_breach { @logged.add(change.peer) } else { @logged.swap_remove(change.peer) }
   }
 
-  _ = apply(edit @real, :logged(entry.number + 1))
+  _ = carry_out(edit @real, :logged(entry.number + 1))
   expect @real.outbox.entries.is_empty()
 }
 
@@ -249,6 +249,7 @@ fn Trial.set_roster(edit self, take roster: Roster) {
 
   @send(:start(roster, @clock))
   @model.set_roster(roster, @clock)
+  @tick(0)
 }
 
 fn Trial.perform(edit self, step: Step, minute: Int) {

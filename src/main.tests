@@ -564,9 +564,9 @@ fn Feed.run_steady(edit self, hours: Int, inbound: u64, outbound: u64) {
   }
 }
 
-// acme's `hours_over_limit` and `breach`.
-fn standing() -> (Int, Bool) {
-  reply = status("acme")
+// The peer's `hours_over_limit` and `breach`.
+fn standing(name: Str = "acme") -> (Int, Bool) {
+  reply = status(name)
   (reply.int_at("peers.0.hours_over_limit"), reply.json_at("peers.0.breach") == "true")
 }
 
@@ -1046,9 +1046,8 @@ fn saved_files() -> List<List<u8>?> {
   [0, 1].map(number => scenarios.read_file_bytes("data/state_machine.{number}"))
 }
 
-// Stops the server, and expects a start with these peers to be refused and to save nothing.
-fn expect_restart_refused(peers: [Text], reason: Str) {
-  send_sigterm()
+// Expects a start with these peers to be refused, and to save nothing.
+fn expect_start_refused(peers: [Text], reason: Str) {
   saved = saved_files()
   write_file("peers.json", roster_of(peers))
   result = run_command(arguments)
@@ -1066,10 +1065,148 @@ test "a former name that's listed, shared or no name at all stops the start" {
   ]
   with_traffic_in_march(_ => {
     for (peers, reason) in refusals {
-      expect_restart_refused(peers, reason)
+      send_sigterm()
+      expect_start_refused(peers, reason)
       write_file("peers.json", acme_alone)
       start([])
       expect totals("acme") == "3000/1000"
     }
+  })
+}
+
+const the_rename = roster_of([listing("zenith", formerly: "acme")])
+const on_c = `{"router": 3, "index": 1}`
+const port_c = Interface { router: 3, index: 1 }
+
+test "a renamed peer goes on as it was, through a kill, a tidied roster and another rename" {
+  with_traffic_in_march(a => {
+    before = status("acme").body
+    restart_at("2027-03-05 10:20", the_rename)
+    expect totals("zenith") == "3000/1000"
+    expect status("zenith").body == before.replace("acme", "zenith")
+    expect status("zenith").text_at("peers.0.interfaces.0.last_heard").contains("03-05T10:10:")
+    expect status("acme").text_at("error") == "unknown_peer"
+
+    go_to("2027-03-05 10:40")
+    a.add(500, 500)
+    expect totals("zenith") == "3500/1500"
+    expect peer_columns("2027-03", "name in_bytes out_bytes hours_measured")
+      == ["zenith 3500 1500 1"]
+
+    shown = [status("zenith").body, statement("2027-03 zenith")]
+    go_to("2027-03-05 10:45")
+    kill()
+    start([])
+    expect [status("zenith").body, statement("2027-03 zenith")] == shown
+    restart_at("2027-03-05 10:50", roster_of([listing("zenith")]))
+    expect [status("zenith").body, statement("2027-03 zenith")] == shown
+
+    peers = [listing("apex", formerly: "zenith"), listing("acme", ports: on_c)]
+    restart_at("2027-03-05 10:55", roster_of(peers))
+    expect totals("apex") == "3500/1500"
+    expect peer_columns("2027-03 apex", "name in_bytes out_bytes") == ["apex 3500 1500"]
+    expect totals("acme") == "0/0" and statement("2027-03 acme") == no_statement
+  })
+}
+
+// A adds 3000/1000 at ten past every hour, from 1 March at 00:10 to the 31st at 05:10.
+fn with_breach_in_march(scene: fn(edit Feed)) {
+  with_acme("2027-03-01 00:00", () => {
+    var a = send_baseline(port_a), b = send_baseline(port_b)
+    for hour in 0..=725 {
+      move_clock(moment_at("2027-03-01 00:10") + 1h * hour - Clock.now())
+      a.add(3_000, 1_000)
+    }
+
+    expect standing() == (725, true)
+    scene(edit b)
+  })
+}
+
+test "a flag and its count carry over to the new name, with no line in the log" {
+  with_breach_in_march(_ => {
+    since = checkpoint()
+    restart_at("2027-03-31 05:30", the_rename)
+    expect standing("zenith") == (725, true)
+    go_to("2027-03-31 06:00")
+    expect standing("zenith") == (726, true) and breach_lines(since).is_empty()
+  })
+}
+
+test "a limit and interfaces that change along with the name follow the usual rules" {
+  with_breach_in_march(b => {
+    since = checkpoint()
+    peers = [
+      listing("zenith", formerly: "acme", ports: on_a, limit: 4),
+      listing("beta", ports: on_b),
+    ]
+    restart_at("2027-03-31 05:30", roster_of(peers))
+    expect totals("zenith") == "2160000/720000" and standing("zenith") == (0, false)
+    expect breach_lines(since) == [`info: breach ended peer="zenith"`]
+    expect peer_columns("2027-03 zenith", "in_bytes out_bytes limit breach")
+      == ["2178000 726000 4.00 false"]
+
+    b.add(700, 700)
+    expect totals("beta") == "0/0" and since.was_logged(`first sample peer="beta"`)
+  })
+}
+
+test "a hidden peer is renamed, and a former name that nobody had does nothing" {
+  with_traffic_in_march(a => {
+    restart_at("2027-03-06 10:00", roster_of([]))
+    peers = [
+      listing("zenith", formerly: "acme", ports: on_a),
+      listing("beta", formerly: "nobody", ports: on_b),
+    ]
+    restart_at("2027-03-08 10:00", roster_of(peers))
+    expect totals("zenith") == "3000/1000" and totals("beta") == "0/0"
+    a.add(700, 700)
+    expect totals("zenith") == "3000/1000"
+    a.add(1, 2)
+    expect totals("zenith") == "3001/1002"
+  })
+}
+
+// acme has 3000/1000 and beta has 70/70, and then a restart takes beta out.
+fn with_beta_hidden(scene: fn()) {
+  with_acme("2027-03-01 00:00", () => {
+    restart_at("2027-03-01 00:00", roster_of([listing("acme"), listing("beta", ports: on_c)]))
+    var a = send_baseline(port_a), c = send_baseline(port_c)
+    go_to("2027-03-05 10:10")
+    a.add(3_000, 1_000)
+    c.add(70, 70)
+    restart_at("2027-03-05 11:00", acme_alone)
+    scene()
+  })
+}
+
+test "a rename onto a peer that's still known stops the start, and changes nothing" {
+  with_beta_hidden(() => {
+    send_sigterm()
+    expect_start_refused(
+      [listing("beta", formerly: "acme")],
+      "can't rename acme to beta, which is still known",
+    )
+    write_file("peers.json", roster_of([listing("acme"), listing("beta", ports: on_c)]))
+    start([])
+    expect totals("acme") == "3000/1000" and totals("beta") == "70/70"
+  })
+}
+
+test "a rename onto another peer's statements stops the start, whose clock expires nothing" {
+  with_beta_hidden(() => {
+    send_sigterm()
+    set_clock("2028-03-31 23:00")
+    expect_start_refused(
+      [listing("beta", formerly: "acme")],
+      "can't rename acme to beta, which has another peer's statements",
+    )
+    set_clock("2027-03-05 12:00")
+    write_file("peers.json", acme_alone)
+    start([])
+    expect totals("acme") == "3000/1000"
+
+    restart_at("2028-04-01 00:00", roster_of([listing("beta", formerly: "acme")]))
+    expect status("beta").text_at("peers.0.interfaces.0.last_heard").starts_with("2027-03-05")
   })
 }

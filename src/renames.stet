@@ -7,10 +7,30 @@ pub type MergeReason = still_known | has_statements
 // A rename that's refused, since its new name is another peer's.
 pub data Merge { rename: Rename, reason: MergeReason }
 
+pub Merge is Shown {
+  fn text(self) -> LogLine {
+    why: LogLine = match @reason {
+      :still_known => "is still known as a peer of its own"
+      :has_statements => "has another peer's statements"
+    }
+
+    "can't rename {@rename.former} to {@rename.name}, which {why}"
+  }
+}
+
 // The peer is listed, or is hidden with traffic that hasn't expired.
 fn Monitor.knows(self, name: Name, now: Hour) -> Bool {
   @roster.peers.any(agreement => agreement.name == name)
     or (@peers.get(name) is some(peer) and peer.window.total(max(now, @hour)).samples > 0)
+}
+
+spec fn Monitor.would_merge(self, rename: Rename, now: Hour) -> Bool {
+  @knows(rename.former, now)
+    and (@knows(rename.name, now) or @ledger.would_merge(max(now, @hour), rename))
+}
+
+pub spec fn Monitor.would_merge_any(self, roster: Roster, now: Hour) -> Bool {
+  roster.renames().any(rename => @would_merge(rename, now))
 }
 
 // The renames that are still to be made. It fails if any of them would merge two peers.

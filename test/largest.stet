@@ -11,7 +11,7 @@ import tasks
 import time { YearMonth }
 import server/state_machine
 import ../src/counters { Reading }
-import ../src/engine { Answer, Command, Engine, Unchanged }
+import ../src/engine { Answer, Command, Engine, Refusal }
 import ../src/monitor { Monitor, Sample }
 import ../src/roster { Agreement, Interface, Limit, Roster }
 import ../src/window { Hour }
@@ -77,7 +77,7 @@ fn aged_monitor(months: [YearMonth]) -> Monitor {
   state
 }
 
-fn refuse(edit _state: Monitor, _command: Command) -> Answer { fail Unchanged { hour: 0 } }
+fn refuse(edit _state: Monitor, _command: Command) -> Answer { fail Refusal.unchanged(0) }
 
 fn save_history(months: [YearMonth]) {
   with Engine = state_machine.new() {

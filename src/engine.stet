@@ -67,7 +67,8 @@ fn precheck(state: Monitor, command: Command) {
 // renames go by what has expired or is final in that hour, so no crash may come in between.
 fn carry_out(edit state: Monitor, command: Command) -> Answer {
   :start(roster, hour) = command else return apply(edit state, command)
-  _ = state.rename_peers(roster, hour) catch e { fail Refusal.merge(e) }
+  renames = state.rename_peers(roster, hour) catch e { fail Refusal.merge(e) }
+  state.outbox.add_renames(renames)
   _ = apply(edit state, command)
   apply(edit state, :advance(hour))
 }

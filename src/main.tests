@@ -1077,11 +1077,18 @@ test "a former name that's listed, shared or no name at all stops the start" {
 const the_rename = roster_of([listing("zenith", formerly: "acme")])
 const on_c = `{"router": 3, "index": 1}`
 const port_c = Interface { router: 3, index: 1 }
+const renamed_line = `info: peer renamed peer="zenith" formerly="acme"`
+
+fn rename_lines(since: scenarios.Checkpoint) -> List<Text> {
+  since.log_lines().filter(line => line.contains("renamed"))
+}
 
 test "a renamed peer goes on as it was, through a kill, a tidied roster and another rename" {
   with_traffic_in_march(a => {
     before = status("acme").body
+    since = checkpoint()
     restart_at("2027-03-05 10:20", the_rename)
+    expect rename_lines(since) == [renamed_line]
     expect totals("zenith") == "3000/1000"
     expect status("zenith").body == before.replace("acme", "zenith")
     expect status("zenith").text_at("peers.0.interfaces.0.last_heard").contains("03-05T10:10:")
@@ -1106,6 +1113,7 @@ test "a renamed peer goes on as it was, through a kill, a tidied roster and anot
     expect totals("apex") == "3500/1500"
     expect peer_columns("2027-03 apex", "name in_bytes out_bytes") == ["apex 3500 1500"]
     expect totals("acme") == "0/0" and statement("2027-03 acme") == no_statement
+    expect rename_lines(since) == [renamed_line, `info: peer renamed peer="apex" formerly="zenith"`]
   })
 }
 
@@ -1158,7 +1166,9 @@ test "a hidden peer is renamed, and a former name that nobody had does nothing" 
       listing("zenith", formerly: "acme", ports: on_a),
       listing("beta", formerly: "nobody", ports: on_b),
     ]
+    since = checkpoint()
     restart_at("2027-03-08 10:00", roster_of(peers))
+    expect rename_lines(since) == [renamed_line]
     expect totals("zenith") == "3000/1000" and totals("beta") == "0/0"
     a.add(700, 700)
     expect totals("zenith") == "3000/1000"
@@ -1208,5 +1218,24 @@ test "a rename onto another peer's statements stops the start, whose clock expir
 
     restart_at("2028-04-01 00:00", roster_of([listing("beta", formerly: "acme")]))
     expect status("beta").text_at("peers.0.interfaces.0.last_heard").starts_with("2027-03-05")
+  })
+}
+
+test "a flag's line that a crash held up comes before the rename's" {
+  with_acme("2027-03-01 00:00", () => {
+    var a = send_baseline(port_a)
+    a.run_steady(720, 3, 1)
+    a.add(3, 1)
+    since = checkpoint()
+    set_disk_fault(:slow(3s))
+    skip_hour()
+    kill()
+    set_disk_fault(:ok)
+    expect since.log_lines().is_empty()
+
+    write_file("peers.json", roster_of([listing("zenith", formerly: "acme", limit: 4)]))
+    start([])
+    expect since.log_lines().filter(line => line.contains("peer="))
+      == [began, renamed_line, `info: breach ended peer="zenith"`]
   })
 }

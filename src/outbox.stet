@@ -2,12 +2,18 @@
 // without its caller ever getting an answer, as when a sync fails or the server stops.
 import bytes { Bytes }
 import ./monitor { BreachChange, Recorded, Sample }
+import ./roster { Rename }
 
 // A sample that was a baseline, or showed a wrap or a reset.
 pub data Notable { sample: Sample, recorded: Recorded }
 
-// What one command did that's worth logging. Later commands have higher numbers.
-pub data Entry { number: Int, changes: List<BreachChange>, samples: List<Notable> }
+// What one change to the state did that's worth logging. Later ones have higher numbers.
+pub data Entry {
+  number: Int,
+  renames: List<Rename> = [],
+  changes: List<BreachChange>,
+  samples: List<Notable>,
+}
 
 pub type Outbox { pub readonly entries: List<Entry> = [], next_number: Int = 0 }
 
@@ -26,6 +32,12 @@ pub fn Outbox.add(edit self, take changes: List<BreachChange>, take samples: Lis
 
   if changes.is_empty() and samples.is_empty() { return }
   @entries.push(Entry { number: @next_number, changes, samples })
+  @next_number += 1
+}
+
+pub fn Outbox.add_renames(edit self, take renames: List<Rename>) {
+  if renames.is_empty() { return }
+  @entries.push(Entry { number: @next_number, renames, changes: [], samples: [] })
   @next_number += 1
 }
 

@@ -1,4 +1,4 @@
-// The log's lines about peers: first samples, wraps, resets and breach changes.
+// The log's lines about peers: first samples, wraps, resets, renames and breach changes.
 import logging
 import ./monitor { BreachChange, Sample }
 import ./outbox { Entry, Notable }
@@ -17,7 +17,22 @@ pub fn sample_fields(sample: Sample, peer: Name) -> Fields {
   fields
 }
 
+// A rename's line comes after those that were held up under the former name.
 pub fn write(entries: [Entry]) {
+  var written = 0
+  for at, entry in entries {
+    if entry.renames.is_empty() { continue }
+    write_changes_and_samples(entries[written..at])
+    written = at
+    for rename in entry.renames {
+      logging.info("peer renamed", [("peer", "{rename.name}"), ("formerly", "{rename.former}")])
+    }
+  }
+
+  write_changes_and_samples(entries[written..])
+}
+
+fn write_changes_and_samples(entries: [Entry]) {
   for change in net_changes(entries.flat_map(entry => entry.changes)) {
     if change.is_breach {
       logging.warn("breach began", [("peer", "{change.peer}")])

@@ -1,7 +1,7 @@
 import concurrency_check { Call, Timing }
 import system { FakeDisk, FakeLog }
 import ./model { Model, two_peers }
-import ./roster { Agreement, Interface, Limit, Name }
+import ./roster { Agreement, Interface, Limit, Name, Rename }
 import ./routers { sample }
 
 with Fs, Disk, FileInfo, FileControl = FakeDisk.new(), Log = FakeLog.new()
@@ -183,6 +183,7 @@ type Step =
   | turn_clock_back(Span)
   | agree(Peer, Terms)  // The peer is added if it isn't listed.
   | remove(Peer)
+  | rename(former: Peer, to: Peer)  // If they're the same, it takes `formerly` out.
   | connect(index: Few, to: Peer?)
   | save_and_load
 
@@ -198,6 +199,19 @@ fn edited(take roster: Roster, step: Step) -> Roster {
       }
     }
     :remove(peer) => roster.peers.retain(each => each.name != peer.name)
+    :rename(former, to) => {
+      usual = Agreement { name: to.name, limit: 2, interfaces: [] }
+      agreement = roster.peers.first_where(each => each.name == former.name)
+        else roster.peers.first_where(each => each.name == to.name)
+        else usual
+      renamed = Agreement { ..agreement, name: to.name, formerly: former.name }
+      roster.peers.retain(each => each.name != former.name and each.name != to.name)
+      for edit other in roster.peers {
+        if other.formerly == former.name { other.formerly = none }
+      }
+
+      roster.peers.push(renamed)
+    }
     :connect(index, to) => {
       for edit agreement in roster.peers {
         agreement.interfaces.retain(each => each.index != index)
@@ -209,16 +223,31 @@ fn edited(take roster: Roster, step: Step) -> Roster {
     else => panic("that step doesn't edit the roster")
   }
 
+  // A roster doesn't load if a former name is listed.
+  listed = roster.peers.map(each => each.name)
+  for edit agreement in roster.peers {
+    if agreement.formerly is some(former) and listed.has(former) { agreement.formerly = none }
+  }
+
   roster
 }
 
 // `logged` has the peers whose last line in the log would say that a breach began.
 data Trial { real: Monitor, model: Model, clock: Int, logged: Set<Name> = Set(), reports: u64 = 0 }
 
-fn Trial.send(edit self, command: Command) {
-  precheck(@real, command) catch _ { return }
+// Returns the renames that were logged, or none if the command was refused as a merge.
+fn Trial.send(edit self, command: Command) -> ignorable List<Rename>? {
+  precheck(@real, command) catch refusal {
+    return if refusal is :merge(_) { none } else { [] }
+  }
+
   _ = carry_out(edit @real, command)
-  entry = @real.outbox.entries.last() else return
+  entry = @real.outbox.entries.last() else return []
+  renames = @real.outbox.entries.flat_map(each => each.renames)
+  for rename in renames {
+    if @logged.swap_remove(rename.former) { @logged.add(rename.name) }
+  }
+
   for change in @real.outbox.entries.flat_map(each => each.changes) {
     expect @logged.has(change.peer) != change.is_breach
     if change.is_breach { @logged.add(change.peer) } else { @logged.swap_remove(change.peer) }
@@ -226,6 +255,7 @@ fn Trial.send(edit self, command: Command) {
 
   _ = carry_out(edit @real, :logged(entry.number + 1))
   expect @real.outbox.entries.is_empty()
+  renames
 }
 
 fn Trial.tick(edit self, hours: Int) {
@@ -242,14 +272,22 @@ fn Trial.deliver(edit self, samples: List<Sample>, minute: Int) {
 }
 
 fn Trial.set_roster(edit self, take roster: Roster) {
-  for edit agreement in roster.peers {
-    peer = Peer.from_name(agreement.name) else panic("every listed peer is a Peer")
-    agreement.interfaces.push_unique(Interface { router: 1, index: peer.index })
+  // A renamed peer keeps its former name's own interface, until that name is listed again.
+  for name in roster.peers.map(each => each.name) {
+    peer = Peer.from_name(name) else panic("every listed peer is a Peer")
+    own = Interface { router: 1, index: peer.index }
+    for edit agreement in roster.peers {
+      if agreement.name == name {
+        agreement.interfaces.push_unique(own)
+      } else {
+        agreement.interfaces.retain(each => each != own)
+      }
+    }
   }
 
-  @send(:start(roster, @clock))
-  @model.set_roster(roster, @clock)
-  @tick(0)
+  renames = @send(:start(roster, @clock))
+  expect renames == @model.start(roster, @clock)
+  if renames is not none { @send(:advance(@clock)) }
 }
 
 fn Trial.perform(edit self, step: Step, minute: Int) {
@@ -267,7 +305,8 @@ fn Trial.perform(edit self, step: Step, minute: Int) {
     :skip_most_of_year => @tick(350 * 24)
     :pass_unnoticed(span) => @clock += span.hours
     :turn_clock_back(span) => @tick(-span.hours)
-    :agree(_, _) | :remove(_) | :connect(_, _) => @set_roster(edited(@model.roster, step))
+    :agree(_, _) | :remove(_) | :rename(_, _) | :connect(_, _) =>
+      @set_roster(edited(@model.roster, step))
     :save_and_load => {
       @real = bytes.try_decode<Monitor>(bytes.encode(@real)) else panic("a snapshot can't be read")
     }
@@ -322,6 +361,26 @@ test "the state agrees with the model when samples are few" (steps: Steps) {
     :report(:hour)
   } else {
     step
+  }))
+}
+
+type Turn = rename(Peer, Peer) | list(Peer) | remove(Peer) | report | pass(Span) | pass_most_of_year
+type Turns = List<Turn> where it.size <= 16
+
+// Few of the runs above have several renames, with traffic and new months in between.
+test "the state agrees with the model when renames are many" (turns: Turns) {
+  set_time_limit(120s)
+  expect_agreement(:quiet, turns.flat_map(turn => {
+    steps: List<Step> = match turn {
+      :rename(former, to) => [:rename(former, to)]
+      :list(peer) => [:agree(peer, :usual), :report(:hour), :report(:hour)]
+      :remove(peer) => [:remove(peer)]
+      :report => [:report(:hour)]
+      :pass(span) => [:pass_unnoticed(span)]
+      :pass_most_of_year => [:skip_most_of_year]
+    }
+
+    steps
   }))
 }
 

@@ -5,7 +5,7 @@ import time { YearMonth }
 import ./counters { Reading }
 import ./ledger { StatementQuery, Statements }
 import ./monitor { PeerStatus, Sample }
-import ./roster { Agreement, Interface, Limit, Name, Roster }
+import ./roster { Agreement, Interface, Limit, Name, Rename, Roster }
 import ./statement { PeerStatement }
 
 // acme has interfaces 0 and 1, and bolt has 2. Any other is unlisted.
@@ -55,14 +55,17 @@ pub data Model {
   // When each interface last sent a newer sample, if it has since it joined its peer.
   heard: Map<Interface, Moment> = Map(),
   histories: Map<Name, History> = Map(),
-  counted: Map<(YearMonth, Name), List<Entry>> = Map(),
-  // The last limit and flag that `status` had for each peer in each month.
-  standings: Map<(YearMonth, Name), (Limit, Bool)> = Map(),
+  // Statements go by a number, which a name gets when it's first listed and passes on in a rename.
+  numbers: Map<Name, Int> = Map(),
+  next_number: Int = 0,
+  counted: Map<(YearMonth, Int), List<Entry>> = Map(),
+  // The last name, limit and flag that `status` had for each peer in each month.
+  standings: Map<(YearMonth, Int), (Name, Limit, Bool)> = Map(),
 }
 
 pub fn Model.new() -> Model {
   var model = Model {}
-  model.set_roster(two_peers(), clock: 0)
+  _ = model.start(two_peers(), clock: 0)
   model
 }
 
@@ -70,10 +73,51 @@ fn owner(roster: Roster, interface: Interface) -> Name? {
   (try roster.peers.first_where(each => each.interfaces.has(interface))).name
 }
 
-pub fn Model.set_roster(edit self, roster: Roster, clock: Int) {
-  earlier = replace(edit @roster, roster)
-  @heard.retain((interface, _) => owner(roster, interface) == owner(earlier, interface))
+fn Model.knows(self, name: Name, hour: Int) -> Bool {
+  @roster.peers.any(each => each.name == name)
+    or (@histories.get(name) is some(history) and not window_of(history.entries, hour).is_empty())
+}
+
+fn Model.has_others_statements(self, rename: Rename, hour: Int) -> Bool {
+  @counted.keys().any(((month, number)) => {
+    month.months_until(month_of(hour)) <= 12
+      and number != @numbers[rename.former]
+      and (@numbers.get(rename.name) == number or @standings[(month, number)].0 == rename.name)
+  })
+}
+
+// Returns the renames that it made, or none if it's refused.
+pub fn Model.start(edit self, roster: Roster, clock: Int) -> List<Rename>? {
+  hour = max(clock, @hour)
+  var renames = List<Rename>()
   for agreement in roster.peers {
+    former = agreement.formerly else continue
+    if not @knows(former, hour) { continue }
+    rename = Rename { former, name: agreement.name }
+    if @knows(rename.name, hour) or @has_others_statements(rename, hour) { return none }
+    renames.push(rename)
+  }
+
+  for rename in renames {
+    @histories[rename.name] = @histories.swap_remove(rename.former) else panic("it was listed")
+    @numbers[rename.name] = @numbers.swap_remove(rename.former) else panic("it was listed")
+  }
+
+  @set_roster(roster, clock, renames)
+  @advance(clock)
+  renames
+}
+
+fn Model.set_roster(edit self, roster: Roster, clock: Int, renames: [Rename]) {
+  earlier = replace(edit @roster, roster)
+  @heard.retain((interface, _) => {
+    was = owner(earlier, interface)
+    owner(roster, interface) == (renames.first_where(each => each.former == was)?.name else was)
+  })
+
+  for agreement in roster.peers {
+    _ = @numbers.get_or_insert(agreement.name, @next_number)
+    @next_number += 1
     edit history = @histories.get_or_insert(agreement.name, History { limit: agreement.limit })
     kept = if agreement.limit <= history.limit { history.count } else { 0 }
     history.limit = agreement.limit
@@ -90,7 +134,7 @@ fn month_of(hour: Int) -> YearMonth { date_of(hour).year_month() }
 
 fn Model.note_standing(edit self, peer: Name) {
   history = @histories[peer]
-  @standings[(month_of(@hour), peer)] = (history.limit, history.count >= 721)
+  @standings[(month_of(@hour), @numbers[peer])] = (peer, history.limit, history.count >= 721)
 }
 
 fn difference(new_count: u64, old_count: u64) -> i128 {
@@ -123,7 +167,7 @@ pub fn Model.record(edit self, arrival: Sample, now: Moment) -> Bool {
   }
 
   @histories[peer].entries.push(entry)
-  @counted.get_or_insert((month_of(@hour), peer), []).push(entry)
+  @counted.get_or_insert((month_of(@hour), @numbers[peer]), []).push(entry)
   @note_standing(peer)
   true
 }
@@ -176,16 +220,26 @@ fn Model.describes(self, agreement: Agreement, status: PeerStatus) -> Bool {
 
 // ## Statements
 
+// The number of the peer whose statement for this month bears this name.
+fn Model.bearer(self, month: YearMonth, name: Name) -> Int? {
+  @counted.keys().first_where(key => key.0 == month and @standings[key].0 == name)?.1
+}
+
 // Asks about each kept month and one on either side, for every peer and for each of these, which
 // have to be in byte order.
 pub fn Model.expect_statements(self, names: [Name], ask: fn(StatementQuery) -> Statements?) {
   for age in -1..=13 {
     month = month_of(@hour).plus_months(-age) else panic("the year has four digits")
-    present = names.filter(name => 0 <= age <= 12 and @counted.has((month, name)))
+    present = names.filter(name => 0 <= age <= 12 and @bearer(month, name) is not none)
     listing = ask(StatementQuery { month })
     expect (listing is not none) == (0 <= age <= 12)
     for name in names {
-      expect (ask(StatementQuery { month, peer: name }) is not none) == present.has(name)
+      if present.has(name) { continue }
+
+      // It finds just what its peer had under an earlier name, if anything.
+      earlier = present.first_where(each => @bearer(month, each) == @numbers.get(name))
+      expect ask(StatementQuery { month, peer: name })
+        == if earlier is some(peer) { ask(StatementQuery { month, peer }) } else { none }
     }
 
     brief = listing else continue
@@ -206,7 +260,7 @@ fn bytes_of(entries: [Entry]) -> Text {
 
 // Whether this is what the peer has for the current month.
 pub fn Model.has_same_bytes(self, name: Name, shown: Statements?) -> Bool {
-  entries = @counted.get((month_of(@hour), name)) else return shown is none
+  entries = @counted.get((month_of(@hour), @numbers[name])) else return shown is none
   summary = (shown else return false).peers[0].summary.value
   "{summary.in_bytes}/{summary.out_bytes}" == bytes_of(entries)
 }
@@ -214,10 +268,11 @@ pub fn Model.has_same_bytes(self, name: Name, shown: Statements?) -> Bool {
 fn hours_of(entries: [Entry]) -> Int { entries.chunks_by(each => each.hour).size }
 
 fn Model.expect_statement(self, month: YearMonth, name: Name, shown: PeerStatement) {
-  entries = @counted[(month, name)]
+  key = (month, @bearer(month, name) else panic("it has a statement"))
+  entries = @counted[key]
   (inbound, outbound) = totals(entries)
   summary = shown.summary.value
-  expect summary.name == name and (summary.limit, summary.breach) == @standings[(month, name)]
+  expect (summary.name, summary.limit, summary.breach) == @standings[key]
   expect "{summary.in_bytes}/{summary.out_bytes}" == bytes_of(entries)
   expect summary.hours_measured == hours_of(entries)
   expect summary.over_limit

@@ -1239,3 +1239,127 @@ test "a flag's line that a crash held up comes before the rename's" {
       == [began, renamed_line, `info: breach ended peer="zenith"`]
   })
 }
+
+fn february() -> List<Text> { [statement("2027-02"), statement("2027-02 acme")] }
+
+test "the new name finds a final statement, which neither the rename nor a new acme changes" {
+  with_acme("2027-02-28 23:00", () => {
+    var a = send_baseline(port_a)
+    a.add(3_000, 1_000)
+    final = february().map(reply => reply.replace(`"final":false`, `"final":true`))
+    if each(true, false) { go_to("2027-03-01 00:00") }
+    restart_at("2027-03-05 10:20", the_rename)
+    a.add(30, 10)
+    expect february() == final and statement("2027-02 zenith") == final[1]
+    expect peer_columns("2027-03", "name in_bytes") == ["zenith 30"]
+
+    peers = [listing("apex", formerly: "zenith"), listing("acme", ports: on_c)]
+    restart_at("2027-04-01 00:00", roster_of(peers))
+    var c = send_baseline(port_c)
+    c.add(70, 70)
+    expect february() == final and statement("2027-02 apex") == final[1]
+    expect peer_columns("2027-03 apex", "name in_bytes") == ["zenith 30"]
+    expect statement("2027-03 acme") == no_statement
+    expect peer_columns("2027-04", "name in_bytes") == ["acme 70"]
+  })
+}
+
+test "a peer whose traffic expired while the collector was down isn't renamed" {
+  with_traffic_in_march(_ => {
+    restart_at("2027-03-06 10:00", roster_of([]))
+    since = checkpoint()
+    restart_at("2027-04-04 10:00", the_rename)
+    restart_at("2027-03-06 10:00", roster_of([listing("zenith", formerly: "acme", limit: 4)]))
+    expect totals("zenith") == "0/0" and rename_lines(since).is_empty()
+    expect statement("2027-03 zenith") == no_statement
+    expect peer_columns("2027-03 acme", "in_bytes") == ["3000"]
+  })
+}
+
+test "whatever fails during a rename, it happens once, is logged and loses nothing" {
+  with_traffic_in_march(a => {
+    before = [status("acme").body, statement("2027-03 acme")]
+    send_sigterm()
+    write_file("peers.json", the_rename)
+    since = checkpoint()
+    simulate(() => start([]))
+
+    power_loss()
+    start([])
+    expect [status("zenith").body, statement("2027-03 zenith")]
+      == before.map(reply => reply.replace("acme", "zenith"))
+    a.add(500, 500)
+    expect peer_columns("2027-03", "name in_bytes out_bytes") == ["zenith 3500 1500"]
+
+    // A stop just after a line was written may repeat it.
+    expect Set.of(rename_lines(since)).keys() == [renamed_line]
+  })
+}
+
+test "whatever fails during a later month's rename, a clock that goes back splits no month" {
+  with_acme("2027-02-28 23:00", () => {
+    var a = send_baseline(port_a)
+    a.add(3_000, 1_000)
+    send_sigterm()
+    set_clock("2027-03-01 00:00")
+    write_file("peers.json", the_rename)
+    simulate(() => start([]))
+
+    power_loss()
+    set_clock("2027-02-28 23:30")
+    start([])
+    a.add(30, 10)
+    months = ["2027-02", "2027-03"].filter(month => statement(month) != no_statement)
+    expect months
+      .map(month => peer_columns(month, "name in_bytes").join(" and "))
+      .join(", ") is "zenith 3030" | "acme 3000, zenith 30"
+    expect totals("zenith") == "3030/1010"
+  })
+}
+
+test "a rename that can't be saved stops the start, and leaves the peer as it was" {
+  with_traffic_in_march(_ => {
+    send_sigterm()
+    write_file("peers.json", the_rename)
+    set_disk_fault(:full)
+    since = checkpoint()
+    expect run_command(arguments).exit_code == 1
+    set_disk_fault(:ok)
+    write_file("peers.json", acme_alone)
+    start([])
+    expect totals("acme") == "3000/1000" and rename_lines(since).is_empty()
+  })
+}
+
+// What a build without renames left in its data folder, after it had counted 3000/1000 on A in the
+// last hour of February, and 30/10 in the first of March.
+const snapshot_without_renames = """
+  0a0a0a0a0a0a0a0a0a0a0a0a0a0a0a0a0a0a0a0a0a0a0a0a0a0a0a0a0a0a0a0a0a0a0a0a0a0a0a0a0a0a0a0a0a0a0a0a
+  3430373239333731202332203439360a0a33383433383739303634203020538724730c9a189d26a51df1f0f268fbbb64
+  821f1ba1a0010783a09f5cb783da1e9eb3f9b29968064461636d6582dc1ea23684bf16b2762bd3bdf419f20319d60b02
+  0100821f1ba1a0020383a09f5cb783dae04461636d6582dc1ea236e0011a50a507825fe9abed01608168fbbba103df30
+  a493eeeb4461636d65a2021f1ba1a00107020318c86081da336447323032372d3032624461636d65831b244f35a493a1
+  034433263e5be583bf16b2769aaf620019e803620019b80b011a4fa50701823ec9eeeb0018c862821f1ba1a001078344
+  33a07101a483bf16b2769aaf620019e803620019b80b01000047323032372d3033624461636d65831b244f35a493a103
+  4433263e5be583bf16b2769aaf6200fb4a6200181e011a50a50701823ec9eeeb0018c862821f1ba1a00107834433a071
+  01a483bf16b2769aaf6200fb4a6200181e010000624461636d6582af169c3a81c502a20244330c9a83bf16b2769aaf62
+  0019e803620019b80b011a4fa50783bf16b2769aaf6200fb4a6200181e011a50a50783a147c5b5eeebe9012b010118c8
+  0a0a323138343231333439362031200a
+  """
+
+test "data that was saved before there were renames opens, and its peer can be renamed" {
+  snapshot = codec.from_hex(snapshot_without_renames.replace("\n", "")) else panic("it's hex")
+  spare = "\n{"-".repeat(62)}\n"
+  saved: List<(Str, [u8])> = [("data/state_machine.0", spare), ("data/state_machine.1", snapshot)]
+  with_acme_and(saved, "2027-03-01 00:30", () => {
+    expect totals("acme") == "3030/1010" and standing() == (1, false)
+    expect days("2027-02 acme") == ["2027-02-28 3000 1000 1"]
+    final = february()
+
+    restart_at("2027-03-01 00:40", the_rename)
+    send(sample(7, 1, 3, 3_031, 1_011))
+    expect totals("zenith") == "3031/1011" and standing("zenith") == (1, false)
+    expect february() == final and statement("2027-02 zenith") == final[1]
+    expect peer_columns("2027-03", "name in_bytes out_bytes") == ["zenith 31 11"]
+  })
+}

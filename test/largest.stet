@@ -13,7 +13,7 @@ import server/state_machine
 import ../src/counters { Reading }
 import ../src/engine { Answer, Command, Engine, Refusal }
 import ../src/monitor { Monitor, Sample }
-import ../src/roster { Agreement, Interface, Limit, Roster }
+import ../src/roster { Agreement, Interface, Limit, Name, Roster }
 import ../src/window { Hour }
 
 const key = "0123456789abcdef0123456789abcdef"
@@ -32,6 +32,20 @@ fn largest_roster(limit: Limit = 2, interface_count: Size = 10) -> Roster {
   })
 
   Roster { peers }
+}
+
+// Each of these is as long as a name can be, and they differ only at the end.
+fn long_name(peer: Int, round: Int) -> Name { "{round}-as{peer}".pad_start(64, 'x') }
+
+// Every peer takes its name for this round.
+fn renamed_roster(round: Int) -> Roster {
+  var roster = largest_roster(limit: 2.5)
+  for peer, edit agreement in roster.peers {
+    agreement.formerly = if round == 1 { agreement.name } else { long_name(peer, round - 1) }
+    agreement.name = long_name(peer, round)
+  }
+
+  roster
 }
 
 fn kept_months() -> List<YearMonth> {
@@ -163,7 +177,14 @@ fn has_bytes(peer: json.Node, is_lopsided: Bool, hours: Int, extra: i128) -> Boo
 }
 
 // Each month has every peer's history, and the last has this many more bytes and this limit.
-fn check_statements(port: net.Port, months: [YearMonth], extra: i128, limit: F64) {
+// `last_peer` is the name that as999 has now.
+fn check_statements(
+  port: net.Port,
+  months: [YearMonth],
+  extra: i128,
+  limit: F64,
+  last_peer: Str = "as999",
+) {
   busy = busy_hours(months)
   for month in months {
     is_last = month == months[12]
@@ -171,7 +192,7 @@ fn check_statements(port: net.Port, months: [YearMonth], extra: i128, limit: F64
     listing = json.parse(ask(port, "statement {month}"))
     if listing.at("peers").items().count() != peer_count { panic("{month} has lost a peer") }
     for peer in listing.at("peers").items() {
-      number = peer.at("name").text().trim_prefix("as").to_int() else panic("that's no peer")
+      number = peer.at("name").text().cut_last('s').1?.to_int() else panic("that's no peer")
       if not has_bytes(peer, number % 2 == 1, hours, if is_last { extra } else { 0 })
           or peer.at("hours_measured").int() != hours
           or peer.at("limit").float() != if is_last { limit } else { 2.0 } {
@@ -179,8 +200,12 @@ fn check_statements(port: net.Port, months: [YearMonth], extra: i128, limit: F64
       }
     }
 
-    reply = json.parse(ask(port, "statement {month} as999"))
+    reply = json.parse(ask(port, "statement {month} {last_peer}"))
     peer = reply.at("peers").item(0)
+    if peer.at("name").text() != if is_last { last_peer } else { "as999" } {
+      panic("a statement for {month} has the wrong name")
+    }
+
     if peer.at("days").items().count() != month.last_day().day
         or peer.at("interfaces").items().count() != 10 {
       panic("{month} isn't full")
@@ -246,4 +271,17 @@ fn main() {
   if not has_totals(ask(port), 16_000) { panic("a changed limit lost a flag") }
   check_statements(port, months, extra: 16_000, limit: 2.5)
   stop_cleanly(fourth)
+
+  // Every peer is renamed twice, with a kill in between, and then goes on counting.
+  io.save("peers.json", json.encode(renamed_roster(1)))
+  _ = exec.stop(start_server(port), :kill, 10s)
+  io.save("peers.json", json.encode(renamed_roster(2)))
+  fifth = start_server(port)
+  if not has_totals(ask(port), 16_000) { panic("a rename changed a total or a flag") }
+  tasks.cancel_when(
+    () => send_until(port, 4, 3_000, extra: 21_000),
+    () => keep_asking(port, "statement {months[11]} {long_name(999, 2)}"),
+  )
+  check_statements(port, months, extra: 21_000, limit: 2.5, last_peer: long_name(999, 2))
+  stop_cleanly(fifth)
 }

@@ -113,6 +113,12 @@ pub fn Ledger.set_standing(edit self, now: Hour, peer: Name, standing: Standing)
 
 pub fn Ledger.forget_expired(edit self, now: Hour) {
   claim every month: YearMonth {
+    every name: Name {
+      if age(month, now) <= 12 { @owner(month, name) == (old self).owner(month, name) }
+    }
+  }
+
+  claim every month: YearMonth {
     every peer: Name {
       if age(month, now) <= 12 {
         identical(@get(month, peer), (old self).get(month, peer))
@@ -137,8 +143,26 @@ pub fn Ledger.owner(self, month: YearMonth, name: Name) -> Name {
   @owners.get((month, name)) else name
 }
 
+// No kept statement belongs to the new name, and any that bears it is a final one of the same
+// peer's.
+pub spec fn Ledger.is_free_for(self, now: Hour, rename: Rename) -> Bool {
+  @get(month_of(now), rename.name) is none and every month: YearMonth {
+    every name: Name {
+      if age(month, now) <= 12 and @get(month, name) is not none {
+        if name == rename.name {
+          @owner(month, name) == rename.former
+        } else {
+          @owner(month, name) != rename.name
+        }
+      }
+    }
+  }
+}
+
 // Whether the new name finds a kept statement that isn't the renamed peer's own.
 pub fn Ledger.would_merge(self, now: Hour, rename: Rename) -> Bool {
+  claim result or @is_free_for(now, rename)
+
   @owners.any(((month, _), owner) => owner == rename.name and not has_expired(month, now))
     or @months.any((month, statements) => {
       statements.has(rename.name)
@@ -149,11 +173,62 @@ pub fn Ledger.would_merge(self, now: Hour, rename: Rename) -> Bool {
 
 // The current month's statement takes the new name, and the final ones only change their owner.
 pub fn Ledger.rename(edit self, now: Hour, rename: Rename) {
+  spec before = old self
+  spec current = month_of(now)
+
+  claim every month: YearMonth {
+    every name: Name {
+      if month != current or (name != rename.former and name != rename.name) {
+        identical(@get(month, name), before.get(month, name))
+      }
+    }
+  }
+
+  claim identical(
+    @get(current, rename.name),
+    before.get(current, rename.former) else before.get(current, rename.name),
+  )
+  claim rename.former == rename.name or @get(current, rename.former) is none
+  claim every month: YearMonth {
+    every name: Name {
+      if month != current and @get(month, name) is not none {
+        @owner(month, name)
+          == if before.owner(month, name) == rename.former {
+            rename.name
+          } else {
+            before.owner(month, name)
+          }
+      }
+    }
+  }
+
+  claim if before.is_balanced() { @is_balanced() }
+
   for _, edit owner in @owners {
     if owner == rename.former { owner = rename.name }
   }
 
+  spec passed_on = @owners
+  prove every key: (YearMonth, Name) {
+    passed_on.get(key)
+      == if before.owners.get(key) == rename.former { rename.name } else { before.owners.get(key) }
+  }
+
   for month, statements in @months {
+    invariant every done: YearMonth {
+      every name: Name {
+        @owners.get((done, name))
+          == if name == rename.former
+              and done != current
+              and not _rest.has(done)
+              and before.get(done, name) is not none {
+                passed_on.get((done, name)) else rename.name
+              } else {
+                passed_on.get((done, name))
+              }
+      }
+    }
+
     if month != month_of(now) and statements.has(rename.former) {
       _ = @owners.get_or_insert((month, rename.former), rename.name)
     }
@@ -166,6 +241,12 @@ pub fn Ledger.rename(edit self, now: Hour, rename: Rename) {
 // The name on the statement that a query for this peer finds. One that bears the very name comes
 // first, so that no rename changes the reply for a final one.
 fn Ledger.name_in(self, month: YearMonth, peer: Name) -> Name {
+  claim if @get(month, peer) is not none { result == peer }
+  claim result == peer or @owner(month, result) == peer
+  claim every name: Name {
+    if @get(month, peer) is none and @owner(month, name) == peer { @owner(month, result) == peer }
+  }
+
   if @months.get(month) is some(statements) and statements.has(peer) { return peer }
   for (its_month, name), owner in @owners {
     if its_month == month and owner == peer { return name }

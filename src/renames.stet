@@ -19,22 +19,39 @@ pub Merge is Shown {
 }
 
 // The peer is listed, or is hidden with traffic that hasn't expired.
+pub spec fn Monitor.is_known(self, name: Name, now: Hour) -> Bool {
+  @roster.lists(name) or @after(name, max(now, @hour) - 720, :samples) > 0
+}
+
 fn Monitor.knows(self, name: Name, now: Hour) -> Bool {
+  claim result == @is_known(name, now)
+
   @roster.peers.any(agreement => agreement.name == name)
     or (@peers.get(name) is some(peer) and peer.window.total(max(now, @hour)).samples > 0)
 }
 
-spec fn Monitor.would_merge(self, rename: Rename, now: Hour) -> Bool {
-  @knows(rename.former, now)
-    and (@knows(rename.name, now) or @ledger.would_merge(max(now, @hour), rename))
+pub spec fn Monitor.would_merge_any(self, roster: Roster, now: Hour) -> Bool {
+  any rename in roster.renames() {
+    @is_known(rename.former, now)
+      and (@is_known(rename.name, now) or @ledger.would_merge(max(now, @hour), rename))
+  }
 }
 
-pub spec fn Monitor.would_merge_any(self, roster: Roster, now: Hour) -> Bool {
-  roster.renames().any(rename => @would_merge(rename, now))
+// These are just the roster's renames whose former name is known, and each new name is free.
+pub spec fn Monitor.are_due(self, renames: [Rename], roster: Roster, now: Hour) -> Bool {
+  every rename: Rename {
+    renames.has(rename) == (roster.renames().has(rename) and @is_known(rename.former, now))
+  }
+    and every rename in renames {
+      not @is_known(rename.name, now) and @ledger.is_free_for(max(now, @hour), rename)
+    }
 }
 
 // The renames that are still to be made. It fails if any of them would merge two peers.
 pub fn Monitor.renames_due(self, roster: Roster, now: Hour) -> List<Rename> {
+  claim fails == @would_merge_any(roster, now)
+  claim if succeeds { @are_due(result, roster, now) }
+
   due = roster.renames().filter(rename => @knows(rename.former, now))
   for rename in due {
     if @knows(rename.name, now) { fail Merge { rename, reason: :still_known } }
@@ -46,15 +63,133 @@ pub fn Monitor.renames_due(self, roster: Roster, now: Hour) -> List<Rename> {
   due
 }
 
+// `later` is the name that these renames give to the peer that was `earlier`.
+spec fn becomes(renames: [Rename], earlier: Name, later: Name) -> Bool {
+  any rename in renames { rename.former == earlier and rename.name == later }
+    or (later == earlier and every rename in renames { rename.former != earlier })
+}
+
+// Each renamed peer's window, count and statement for this month have moved whole to its new name,
+// and every other peer's are untouched.
+spec fn have_moved(before: Monitor, after: Monitor, renames: [Rename], month: YearMonth) -> Bool {
+  every rename in renames {
+    after.peers.get(rename.name) == before.peers.get(rename.former)
+      and not after.peers.has(rename.former)
+      and identical(after.ledger.get(month, rename.name), before.ledger.get(month, rename.former))
+      and after.ledger.get(month, rename.former) is none
+  }
+    and every name: Name {
+      if not renames.any(rename => rename.former == name or rename.name == name) {
+        after.peers.get(name) == before.peers.get(name)
+          and identical(after.ledger.get(month, name), before.ledger.get(month, name))
+      }
+    }
+}
+
+// Each interface is still its peer's, with the same baseline and `last_heard`.
+spec fn have_kept_links(before: Monitor, after: Monitor, renames: [Rename]) -> Bool {
+  every interface: Interface {
+    match before.links.get(interface) {
+      none => not after.links.has(interface)
+      some(earlier) => after.links.get(interface) is some(link)
+        and link == Link { ..earlier, peer: link.peer }
+        and becomes(renames, earlier.peer, link.peer)
+    }
+  }
+}
+
+// Each statement for any month but this one is still its peer's.
+spec fn have_kept_owners(
+  before: Ledger,
+  after: Ledger,
+  renames: [Rename],
+  current: YearMonth,
+) -> Bool {
+  every month: YearMonth {
+    every name: Name {
+      if month != current and before.get(month, name) is not none {
+        becomes(renames, before.owner(month, name), after.owner(month, name))
+      }
+    }
+  }
+}
+
+// No statement for any month but this one was made, changed or lost.
+pub spec fn leaves_other_months(before: Ledger, after: Ledger, current: YearMonth) -> Bool {
+  every month: YearMonth {
+    every name: Name {
+      if month != current { identical(after.get(month, name), before.get(month, name)) }
+    }
+  }
+}
+
 // Makes every rename that's due and returns them, or fails and makes none.
 pub fn Monitor.rename_peers(edit self, roster: Roster, now: Hour) -> List<Rename> {
+  spec before = old self
+  spec month = month_of(max(now, before.hour))
+
+  claim fails == before.would_merge_any(roster, now)
+  claim if succeeds { before.are_due(result, roster, now) } else { identical(self, before) }
+  claim if succeeds and result.is_empty() { identical(self, before) }
+  claim if succeeds and roster.has_clear_renames() {
+    have_moved(before, self, result, month)
+      and have_kept_links(before, self, result)
+      and have_kept_owners(before.ledger, @ledger, result, month)
+  }
+
+  claim leaves_other_months(before.ledger, @ledger, month)
+  claim if before.ledger.is_balanced() { @ledger.is_balanced() }
+  claim @hour == before.hour and @outbox == before.outbox and identical(@retired, before.retired)
+
   due = @renames_due(roster, now)
-  for rename in due { @rename(rename, now) }
+  for at, rename in due {
+    invariant if at == 0 { identical(self, before) }
+    invariant @hour == before.hour
+      and @outbox == before.outbox
+      and identical(@retired, before.retired)
+    invariant leaves_other_months(before.ledger, @ledger, month)
+    invariant if before.ledger.is_balanced() { @ledger.is_balanced() }
+    invariant if roster.has_clear_renames() { have_moved(before, self, due[..at], month) }
+    invariant if roster.has_clear_renames() { have_kept_links(before, self, due[..at]) }
+    invariant if roster.has_clear_renames() {
+      have_kept_owners(before.ledger, @ledger, due[..at], month)
+    }
+
+    @rename(rename, now)
+    prove if roster.has_clear_renames() {
+      rename.former != rename.name and every done in due[..at] {
+        done.former != rename.former
+          and done.name != rename.name
+          and done.former != rename.name
+          and done.name != rename.former
+      }
+    }
+  }
+
   due
 }
 
 // Anything that the new name still has in `peers` has expired, and is dropped.
 fn Monitor.rename(edit self, rename: Rename, now: Hour) {
+  spec before = old self
+  spec month = month_of(max(now, before.hour))
+
+  claim before.peers.has(rename.former)
+  claim if rename.former != rename.name and before.ledger.get(month, rename.name) is none {
+    have_moved(before, self, [rename], month)
+  }
+
+  claim have_kept_links(before, self, [rename])
+  claim have_kept_owners(before.ledger, @ledger, [rename], month)
+  claim leaves_other_months(before.ledger, @ledger, month)
+  claim if before.ledger.is_balanced() { @ledger.is_balanced() }
+  claim @hour == before.hour and @outbox == before.outbox and identical(@retired, before.retired)
+  claim every name: Name {
+    if @roster.lists(name) {
+      name == rename.name or (name != rename.former and before.roster.lists(name))
+    }
+  }
+
   peer = @peers.swap_remove(rename.former) else panic("a known peer has a window")
   @peers[rename.name] = peer
   for edit agreement in @roster.peers {

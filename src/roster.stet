@@ -24,6 +24,11 @@ pub data Rename { former: Name, name: Name }
 
 // Each `formerly`, whether or not there's still a peer of that name.
 pub fn Roster.renames(self) -> List<Rename> {
+  claim every rename: Rename {
+    result.has(rename)
+      == @peers.any(peer => peer.name == rename.name and peer.formerly == rename.former)
+  }
+
   @peers.filter_map(peer => Rename { former: try peer.formerly, name: peer.name })
 }
 
@@ -47,9 +52,19 @@ spec fn shares_no_interface(peers: [Agreement]) -> Bool {
   }
 }
 
+// No former name is listed, and each goes with just one new name.
+pub spec fn Roster.has_clear_renames(self) -> Bool {
+  every rename in @renames() {
+    not @lists(rename.former) and every other in @renames() {
+      (other.former == rename.former) == (other.name == rename.name)
+    }
+  }
+}
+
 // Returns what's wrong with the roster as a whole, if anything is.
 fn Roster.problem(self) -> LogLine? {
   claim if result is none { has_unique_names(@peers) and shares_no_interface(@peers) }
+  claim if result is none { @has_clear_renames() }
 
   if @peers.size > max_peers { return "there are over {max_peers} peers" }
 
@@ -80,8 +95,25 @@ fn Roster.problem(self) -> LogLine? {
 }
 
 fn Roster.problem_with_former_names(self, listed: Set<Name>) -> LogLine? {
+  claim if result is none {
+    every rename in @renames() {
+      not listed.has(rename.former) and every other in @renames() {
+        if other.former == rename.former { other == rename }
+      }
+    }
+  }
+
+  renames = @renames()
   var former_names = Set<Name>()
-  for rename in @renames() {
+  for at, rename in renames {
+    invariant every done in renames[..at] {
+      former_names.has(done.former)
+        and not listed.has(done.former)
+        and every other in renames[..at] {
+          if other.former == done.former { other == done }
+        }
+    }
+
     if listed.has(rename.former) {
       return "the peer {rename.name} is formerly {rename.former}, which is still listed"
     }
@@ -94,7 +126,9 @@ fn Roster.problem_with_former_names(self, listed: Set<Name>) -> LogLine? {
 
 pub fn load(file: Path) -> Roster {
   claim if succeeds {
-    has_unique_names(result.peers) and shares_no_interface(result.peers)
+    has_unique_names(result.peers)
+      and shares_no_interface(result.peers)
+      and result.has_clear_renames()
   }
 
   roster = settings.json_file<Roster>(file)

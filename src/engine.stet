@@ -9,8 +9,8 @@ import server/state_machine
 import ./calendar { month_of }
 import ./ledger { age, StatementQuery, Statements }
 import ./monitor {
-  are_changes_of, BreachChange, has_gained, has_stated, Merge, Monitor, Query, Recorded, Report,
-  Sample,
+  are_changes_of, BreachChange, has_gained, has_kept_histories, has_stated, Merge, Monitor, Query,
+  Recorded, Report, Sample,
 }
 import ./outbox { Entry, Notable }
 import ./peer_log
@@ -63,14 +63,86 @@ fn precheck(state: Monitor, command: Command) {
   }
 }
 
+// No peer's statement for this month changes until it's dropped.
+spec fn keeps_month(before: Monitor, after: Monitor, month: YearMonth) -> Bool {
+  every name: Name {
+    age(month, after.hour) > 12
+      or identical(after.ledger.get(month, name), before.ledger.get(month, name))
+  }
+}
+
+// A month that was final stays so, and is kept as it was.
+spec fn keeps_final_statements(before: Monitor, after: Monitor) -> Bool {
+  every month: YearMonth {
+    if month < month_of(before.hour) {
+      month < month_of(after.hour) and keeps_month(before, after, month)
+    }
+  }
+}
+
+// Nothing leaves the outbox until it has been logged.
+spec fn keeps_unlogged(before: Monitor, after: Monitor, command: Command) -> Bool {
+  every entry in before.outbox.entries {
+    after.outbox.entries.has(entry) or (command is :logged(number) and entry.number < number)
+  }
+}
+
 // A start makes its renames, takes up its roster and begins its hour, all in one command. The
 // renames go by what has expired or is final in that hour, so no crash may come in between.
 fn carry_out(edit state: Monitor, command: Command) -> Answer {
+  spec before = old state
+
+  claim fails == (command is :start(roster, hour) and before.would_merge_any(roster, hour))
+  claim if fails { identical(state, before) }
+  claim keeps_final_statements(before, state)
+  claim if before.ledger.is_balanced() { state.ledger.is_balanced() }
+  claim keeps_unlogged(before, state, command)
+
+  // Only a start renames anyone.
+  claim if command is not :start(_, _) {
+    succeeds
+      and has_gained(before, state, result.recorded)
+      and has_stated(before, state, result.recorded)
+      and are_changes_of(state.outbox.changes_since(before.outbox), before, state)
+  }
+
+  claim if succeeds and command is :start(roster, hour) {
+    state.roster == roster and state.hour == max(hour, before.hour)
+  }
+
+  // A start loses no peer's traffic, and joins no two.
+  claim if succeeds and command is :start(roster, _) and roster.has_clear_renames() {
+    has_kept_histories(before, state, roster.renames())
+  }
+
+  // It leaves no former name to be renamed again, whatever the next start's clock says.
+  claim if succeeds and command is :start(roster, _) and roster.has_clear_renames() {
+    every rename in roster.renames() {
+      every next: Hour { not state.is_known(rename.former, next) }
+    }
+  }
+
+  // A start in a later month leaves the month that it finds as it is, names and all.
+  claim if command is :start(_, hour) and month_of(hour) > month_of(before.hour) {
+    keeps_month(before, state, month_of(before.hour))
+  }
+
+  proof if command is :start(_, hour) {
+    calendar.months_follow_hours(before.hour, max(hour, before.hour))
+  }
+
   :start(roster, hour) = command else return apply(edit state, command)
   renames = state.rename_peers(roster, hour) catch e { fail Refusal.merge(e) }
+  spec renamed = state
+  spec due = renames
   state.outbox.add_renames(renames)
   _ = apply(edit state, command)
-  apply(edit state, :advance(hour))
+  answer = apply(edit state, :advance(hour))
+  proof if roster.has_clear_renames() {
+    monitor.start_keeps_histories(before, renamed, state, due, roster, hour)
+  }
+
+  answer
 }
 
 // This is all of a command but its renames, so each peer has the same name before and after.
@@ -87,15 +159,7 @@ fn apply(edit state: Monitor, command: Command) -> Answer {
   claim succeeds and has_stated(before, state, result.recorded)
   claim if before.ledger.is_balanced() { state.ledger.is_balanced() }
 
-  // A month that was final stays so, and no peer's statement for it changes until it's dropped.
-  claim every month: YearMonth {
-    if month < month_of(before.hour) {
-      month < month_of(state.hour) and every name: Name {
-        age(month, state.hour) > 12
-          or identical(state.ledger.get(month, name), before.ledger.get(month, name))
-      }
-    }
-  }
+  claim keeps_final_statements(before, state)
 
   // Nor does a start in a later month change the month that it finds.
   claim if command is :start(_, hour) and month_of(hour) > month_of(before.hour) {
@@ -106,7 +170,9 @@ fn apply(edit state: Monitor, command: Command) -> Answer {
   claim succeeds and match command {
     :set_roster(roster) | :start(roster, _) =>
       state.roster == roster and state.hour == before.hour and result.recorded.is_empty()
-    :advance(hour) => state.hour == max(before.hour, hour) and result.recorded.is_empty()
+    :advance(hour) => state.roster == before.roster
+      and state.hour == max(before.hour, hour)
+      and result.recorded.is_empty()
     :record(arrived, samples) =>
       state.hour == max(before.hour, hour_of(arrived)) and result.recorded.size == samples.size
     :logged(_) => state.hour == before.hour and result.recorded.is_empty()
@@ -119,10 +185,7 @@ fn apply(edit state: Monitor, command: Command) -> Answer {
     }
   }
 
-  // Nothing leaves the outbox until it has been logged.
-  claim every entry in before.outbox.entries {
-    state.outbox.entries.has(entry) or (command is :logged(number) and entry.number < number)
-  }
+  claim keeps_unlogged(before, state, command)
 
   var changes = List<BreachChange>(), notable = List<Notable>(), recorded = List<Recorded?>()
   match command {

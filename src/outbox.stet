@@ -36,6 +36,9 @@ pub fn Outbox.add(edit self, take changes: List<BreachChange>, take samples: Lis
 }
 
 pub fn Outbox.add_renames(edit self, take renames: List<Rename>) {
+  claim every entry in old @entries { @entries.has(entry) }
+  claim renames.is_empty() or @entries.last()?.renames == renames
+
   if renames.is_empty() { return }
   @entries.push(Entry { number: @next_number, renames, changes: [], samples: [] })
   @next_number += 1

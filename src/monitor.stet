@@ -1,6 +1,6 @@
 // The whole state, and the rules that change it. Nothing here waits or reads the clock, since a
 // restart runs the same changes again.
-part renames
+part renames, proofs/whole_start
 
 import bytes { Bytes }
 import json { Json }

@@ -1,0 +1,91 @@
+// Proves what a whole start does to the peers that it renames. The server doesn't call any of this.
+part of monitor
+
+// In the later state's window and month, `later` has just the traffic that `earlier` had.
+spec fn has_traffic_of(after: Monitor, later: Name, before: Monitor, earlier: Name) -> Bool {
+  opaque
+
+  every measure: Measure {
+    after.after(later, after.hour - 720, measure)
+        == before.after(earlier, after.hour - 720, measure)
+      and after.ledger.total(month_of(after.hour), later, measure)
+        == before.ledger.total(month_of(after.hour), earlier, measure)
+  }
+}
+
+spec fn has_same_traffic(before: Monitor, after: Monitor) -> Bool {
+  every name: Name { has_traffic_of(after, name, before, name) }
+}
+
+// Each peer that was known has just its own traffic, under its new name if it has one.
+pub spec fn has_kept_histories(before: Monitor, after: Monitor, renames: [Rename]) -> Bool {
+  every earlier: Name {
+    every later: Name {
+      if before.is_known(earlier, after.hour) and becomes(renames, earlier, later) {
+        has_traffic_of(after, later, before, earlier)
+      }
+    }
+  }
+}
+
+// `renamed` is the state between a start's renames and the rest of it.
+pub proof fn start_keeps_histories(
+  before: Monitor,
+  renamed: Monitor,
+  after: Monitor,
+  due: [Rename],
+  roster: Roster,
+  now: Hour,
+) {
+  require roster.has_clear_renames() and before.are_due(due, roster, now)
+  require after.hour == max(now, before.hour) and after.roster == roster
+  require have_moved(before, renamed, due, month_of(after.hour))
+  require has_same_traffic(renamed, after)
+  claim has_kept_histories(before, after, roster.renames())
+  claim every rename in roster.renames() {
+    every next: Hour { not after.is_known(rename.former, next) }
+  }
+
+  prove every rename in due { has_traffic_of(after, rename.name, before, rename.former) }
+  prove every name: Name {
+    if not due.any(rename => rename.former == name or rename.name == name) {
+      has_traffic_of(after, name, before, name)
+    }
+  }
+
+  prove every name: Name {
+    before.is_known(name, after.hour) == before.is_known(name, now)
+  }
+
+  prove every rename in roster.renames() {
+    if before.is_known(rename.former, now) {
+      has_traffic_of(after, rename.name, before, rename.former)
+    }
+  }
+
+  prove every name: Name {
+    if before.is_known(name, now) and every rename in roster.renames() { rename.former != name } {
+      not due.any(rename => rename.former == name or rename.name == name)
+    }
+  }
+
+  prove every rename in roster.renames() { not after.roster.lists(rename.former) }
+  prove every rename in roster.renames() { roster.lists(rename.name) }
+  prove every rename in roster.renames() {
+    renamed.after(rename.former, after.hour - 720, :samples) <= 0
+  }
+
+  prove every name: Name {
+    after.after(name, after.hour - 720, :samples) == renamed.after(name, after.hour - 720, :samples)
+  } by {
+    prove has_traffic_of(after, name, renamed, name)
+  }
+
+  prove every name: Name {
+    every start: Int {
+      if start >= after.hour - 720 {
+        after.after(name, start, :samples) <= after.after(name, after.hour - 720, :samples)
+      }
+    }
+  }
+}

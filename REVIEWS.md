@@ -1,5 +1,34 @@
 # Reviews
 
+## 2027-01-07, second review, at 6841b5d
+One small bug was found, a missing warning. No new wrong total, count, flag or statement was. The first review's bug, further down, is still open, and acme, A and B are as they are there.
+
+### Bug: a clock that goes back into the previous hour gets no warning
+**Input**, with the real `main` on a simulated clock:
+1. On 31 March 2027 at 23:00, A sends its baseline.
+2. The clock is wrongly set an hour ahead, and reads 00:05 on 1 April. It's then corrected to 23:06 on 31 March.
+3. At 23:11, A adds 3000/1000. At 23:16 the collector is restarted.
+
+**The right answer** includes the warning `the clock is behind the windows`. NOTES.md says that if the clock moves back, the windows "wait for it with a warning", and that "`hour` and the log give that away".
+
+**The program** logs nothing, before the restart or after it. March is final with no peers, and the 3000/1000 is in April. Those figures follow the rules, but nothing in the log says that the month closed early, and by midnight `hour` looks right again. Going back 114 minutes, from 00:55 to 23:01, is just as silent. Going back from 01:05 to 23:06 does get the warning.
+
+### For the owner to decide
+Each of these was seen. None is clearly ruled out, but each could hurt.
+- **One silent router can flag a balanced peer.** A adds 3000/1000 in every hour of March, while B carries 1000/3000 but isn't heard. The log says "breach began", and March is final with `breach` true and 744 hours measured, though the peer carried 1 to 1. The flag ends in the hour after B reports. README.md says that one interface's sample is enough, but the log has no line about B's silence.
+- **An idle link can be flagged beside totals of 0/0.** A adds 3000/1000 in each of two hours, and then reports unchanged counters every hour, as a port that's shut down would. Thirty days later acme is flagged for an hour, with 0/0 and a "breach began" line. The ticket about silent routers ended this only for a router that sends nothing.
+- **A line that the log can't take is lost for good.** With the data on a working disk and standard error on a full one, 500 flags began, and a restart with a working log had no line for any of them. A reader of the log that paused lost 11,352 of 20,000 resets, and got a line with that count. The server library logs that way, but NOTES.md can be read as promising more: "If a failing disk or a stop holds the line up, it's written later."
+- **A burst on the hour can overflow the socket, with no line.** With the largest roster and full windows, 10,000 samples sent in 39 ms as a real hour began lost 2,570. The same burst lost none in mid-hour, and nor did one on the hour that was spread over 250 ms. Only one hour was tried. The next sample makes up the bytes, but for routers that report just once, on the hour, a peer whose samples are all lost has a blind evaluation.
+- **Nothing says when the quota of unlisted interfaces is full.** After 100,000 of them, a further one sent two samples a terabyte apart. Once it was listed, a repeat of the first became its baseline, and its next sample charged the peer that terabyte.
+
+### What was tried, and held
+- **A separate model of the rules in README.md and NOTES.md,** against the real `main` on a simulated clock: 1,000 runs of 70 steps, half of them after 724 lopsided hours. They mixed wraps, reboots, lost and repeated samples, renames, moves, limits, kills, power failures, and clock jumps to the edges of months and of expiry. Replies, apart from `ratio`, and lines about flags and renames were compared. Four of the first 400 runs differed. With the first review's bug put into the model, all 1,000 agreed.
+- **Upgrades:** data from five earlier builds, back to the first, opens with its totals and takes a rename. Going back to any of them is refused, and loses nothing. A refused rename leaves the last build's data as it was, and that build still starts.
+- **Stops:** after SIGTERM during a flood, a start or unread replies, another build opens the data. SIGINT and SIGHUP lose nothing that was shown.
+- **Less memory,** with the largest roster and thirteen months: 512 MB works. From 384 MB down to 192 MB it counts and answers, but can't save a snapshot, and says so. At 128 MB it drops samples, says so, and left a query unanswered for 20 seconds. One peer runs in 16 MB.
+- **Load:** 10,000 samples a second for over two minutes lost none, across two snapshots. Nor did 600 dashboards that each sent five queries at once cost a sample, though a further query waited 10 seconds.
+- **Connections and settings:** half-closed connections, CRLF, queries sent ahead, and 20,000 on one connection; keys that are long, have spaces or newlines, or aren't UTF-8; and a peers.json that's a link or has a byte order mark.
+
 ## 2027-01-07, at a662aa5
 One bug was found, and it needs a start in one particular hour. In the cases below, acme has a limit of 2 and the interfaces A and B, as in the ticket, and "3000/1000" is bytes in and out.
 

@@ -1363,3 +1363,65 @@ test "data that was saved before there were renames opens, and its peer can be r
     expect peer_columns("2027-03", "name in_bytes out_bytes") == ["zenith 31 11"]
   })
 }
+
+// ## Starts that can't listen
+
+type Listener = samples | dashboard
+
+// Expects a start with this roster to say that the port is in use, to save nothing and to log
+// nothing about a peer.
+fn expect_cannot_listen(minute: Str, peers: Str, taken: Listener) {
+  send_sigterm()
+  set_clock(minute)
+  write_file("peers.json", peers)
+  saved = saved_files()
+  match taken {
+    :samples => scenarios.udp_listen_at("squatter", 9000)
+    :dashboard => scenarios.listen_at("squatter", 8090)
+  }
+
+  result = run_command(arguments)
+  close("squatter")
+  expect result.exit_code == 1 and result.stderr.contains("in use") and result.stdout == ""
+  expect not result.stderr.contains("peer=")
+  expect saved_files() == saved
+}
+
+test "a start that can't listen renames no peer and moves no interface" {
+  with_traffic_in_march(a => {
+    moved = roster_of([listing("acme", ports: on_b), listing("beta", ports: on_a)])
+    since = checkpoint()
+    expect_cannot_listen("2027-03-05 10:20", each(the_rename, moved), each(Listener.all))
+
+    restart_at("2027-03-05 10:30", acme_alone)
+    expect totals("acme") == "3000/1000" and rename_lines(since).is_empty()
+    a.add(500, 500)
+    expect totals("acme") == "3500/1500" and peer_columns("2027-03", "name") == ["acme"]
+  })
+}
+
+test "a start that can't listen ends no flag" {
+  with_breach_in_march(_ => {
+    since = checkpoint()
+    expect_cannot_listen("2027-03-31 05:20", acme_at_4, each(Listener.all))
+    restart_at("2027-03-31 05:30", acme_alone)
+    expect standing() == (725, true) and breach_lines(since).is_empty()
+  })
+}
+
+test "a start that can't listen begins no hour, so its clock expires nothing" {
+  with_traffic_in_march(_ => {
+    expect_cannot_listen("2028-06-01 00:00", acme_alone, each(Listener.all))
+    restart_at("2027-03-05 10:30", acme_alone)
+    expect totals("acme") == "3000/1000" and peer_columns("2027-03", "name") == ["acme"]
+  })
+}
+
+test "a refused start exits with 2 even if it couldn't have listened" {
+  with_beta_hidden(() => {
+    send_sigterm()
+    scenarios.udp_listen_at("squatter", 9000)
+    scenarios.listen_at("other squatter", 8090)
+    expect_start_refused([listing("beta", formerly: "acme")], "can't rename acme to beta")
+  })
+}

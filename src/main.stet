@@ -27,6 +27,10 @@ claim never uses Engine except [
   engine.keep_time,
 ]
 
+// No command reaches the state until both addresses are open, so a start that can't listen changes
+// nothing.
+claim before engine.execute(_) { Udp.listen returned :ok(_) and Net.listen returned :ok(_) }
+
 // The key is only used to verify, so the server can't be made to sign a sample.
 claim never uses keys except [wire.load_key, keys.verify]
 

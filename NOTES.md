@@ -15,7 +15,7 @@
 9. A final statement never changes until it's dropped, whatever happens to the roster or the clock.
 10. A rename alone changes no total, count or flag, and loses no traffic.
 11. However often the collector restarts or crashes, a rename happens once, and never joins two peers' traffic.
-12. A start that's refused changes nothing.
+12. A start that's refused, or can't listen, changes nothing.
 
 ## Other rules
 - A limit applies in both directions, so a limit of 2 is exceeded when either carries more than twice the other.
@@ -45,4 +45,5 @@
 - A first sample, a wrap, a reset, a rename or a breach change is saved along with its line for the log. If a failing disk or a stop holds the line up, it's written later. A stop just after it was written may repeat it. A flag that has changed back by the time its line is due, as can happen during a start, gets no line.
 - Queries are answered one at a time, in order, and leave the collector about half of the core. When memory is short they wait for it, and a dashboard that stops reading a large reply is cut off after 2 seconds. A connection that's silent for a minute is closed.
 - A roster has at most 1,000 peers and 10,000 interfaces, and lists none twice. A name is 1 to 64 letters, digits, hyphens, underscores or dots. A limit is at least 1, with at most two decimal places.
+- A start that's refused exits with 2 even if it couldn't have listened. One that can't listen still creates an empty data folder if there's none, and leaves any held-up lines for the next start.
 - On a full disk the server starts and answers from what it saved, unless the roster has changed. Then it exits, and doesn't go on with the old one.

@@ -33,8 +33,8 @@ pub type Refusal =
   | unchanged(Hour)  // A command that would change nothing then needs no room on the disk.
   | merge(Merge)
 
-pub type Question = status(Query) | statements(StatementQuery) | unlogged
-pub type Finding = status(Report?) | statements(Statements?) | unlogged(List<Entry>)
+pub type Question = status(Query) | statements(StatementQuery) | merge(Roster, Hour) | unlogged
+pub type Finding = status(Report?) | statements(Statements?) | merge(Merge?) | unlogged(List<Entry>)
 
 pub shared port Engine = state_machine.Machine<Monitor, Command, Question, Answer, Refusal, Finding>
 
@@ -42,6 +42,10 @@ pub fn look_up(state: Monitor, question: Question) -> Finding {
   match question {
     :status(query) => :status(state.report(query))
     :statements(query) => :statements(state.statements(query))
+    :merge(roster, hour) => {
+      _ = state.renames_due(roster, hour) catch merge { return :merge(merge) }
+      :merge(none)
+    }
     :unlogged => :unlogged(state.outbox.entries)
   }
 }
@@ -224,8 +228,8 @@ fn apply(edit state: Monitor, command: Command) -> Answer {
   Answer { hour: state.hour, recorded }
 }
 
-// Loads the state from `folder`, brings it up to date, and keeps it while `serve` runs.
-pub fn run(folder: Path, roster: Roster, serve: concurrent fn() fails error.Error) {
+// Loads the state from `folder`, and keeps it while `body` runs. That alone changes nothing.
+pub fn open(folder: Path, body: concurrent fn() fails error.Error) {
   state_machine.run(
     Engine,
     folder,
@@ -233,19 +237,31 @@ pub fn run(folder: Path, roster: Roster, serve: concurrent fn() fails error.Erro
     execute: carry_out,
     look_up: look_up,
     precheck: precheck,
-    serve: () => {
-      _ = execute(:start(roster, hour_of(Clock.now())))
-      _ = catch_up()
-      tasks.cancel_when(() => serve(), keep_log)
-    },
+    serve: body,
   )
 }
+
+// Fails if a start with this roster would be refused, and changes nothing either way.
+pub fn check_start(roster: Roster) {
+  finding = state_machine.look_up(Engine, :merge(roster, hour_of(Clock.now())))
+  :merge(found) = finding else panic("a finding matches its question")
+  if found is some(merge) { fail refusal_of(merge) }
+}
+
+// Takes up the roster, brings the state up to date, and keeps its log while `serve` runs.
+pub fn start(roster: Roster, serve: concurrent fn() fails error.Error) {
+  _ = execute(:start(roster, hour_of(Clock.now())))
+  _ = catch_up()
+  tasks.cancel_when(() => serve(), keep_log)
+}
+
+fn refusal_of(merge: Merge) -> error.Error { config.exit_error(2, merge.text()) }
 
 fn execute(take command: Command) -> Answer {
   state_machine.execute(Engine, command) catch Refusal(refusal) {
     match refusal {
       :unchanged(hour) => Answer { hour }
-      :merge(merge) => fail config.exit_error(2, merge.text())
+      :merge(merge) => fail refusal_of(merge)
     }
   }
 }

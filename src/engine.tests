@@ -7,6 +7,10 @@ import ./routers { sample }
 with Fs, Disk, FileInfo, FileControl = FakeDisk.new(), Log = FakeLog.new()
 with Engine = state_machine.new()
 
+fn run(folder: Path, roster: Roster, serve: concurrent fn() fails error.Error) {
+  open(folder, () => start(roster, serve))
+}
+
 // ## Time and the log
 // `keep_time` doesn't run in these, so only a start or a sample can begin an hour.
 

@@ -5,9 +5,9 @@ import keys
 import net
 import semaphore
 import serving
+import sockets { Sockets }
 import system
 import tasks
-import server/config
 import server/listener
 import server/state_machine
 import ./collector
@@ -20,7 +20,9 @@ import ./wire
 claim never uses engine.record except [collector.record]
 
 claim never uses Engine except [
-  engine.run,
+  engine.open,
+  engine.check_start,
+  engine.start,
   engine.record,
   engine.report,
   engine.statements,
@@ -50,21 +52,26 @@ data Options is cli.Cli {
   status: net.Address,   // where the dashboard connects, over TCP
 }
 
-fn serve(options: Options, key: keys.Key) {
+// The roster is only taken up once nothing but the disk can stop the start.
+fn serve(options: Options, peers: roster.Roster, key: keys.Key) {
+  engine.check_start(peers)
   _serving = serving.begin()
-  socket = net.listen_udp(options.samples.host, options.samples.port)
-  has_listened = listener.serve(
-    options.status.host,
-    options.status.port,
-    dashboard.options,
-    port => Console.line("listening on {options.status.line_with_port(port)}"),
-    connection => dashboard.handle_connection(edit connection),
-    dashboard.send_goodbye,
-    background: () => {
-      _ = tasks.all(() => collector.run(socket, key), engine.keep_time)
-    },
-  )
-  if not has_listened { fail config.exit_error(1, "can't listen for the dashboard") }
+  samples = net.listen_udp(options.samples.host, options.samples.port)
+  status = net.listen(options.status.host, options.status.port)
+  bound = Sockets.local_address(status)?.endpoint() else panic("a TCP listener has an address")
+  engine.start(peers, () => {
+    Console.line("listening on {options.status.line_with_port(bound.port)}")
+    listener.serve_on(
+      status,
+      dashboard.options,
+      () => Net.accept(status),
+      connection => dashboard.handle_connection(edit connection),
+      dashboard.send_goodbye,
+      background: () => {
+        _ = tasks.all(() => collector.run(samples, key), engine.keep_time)
+      },
+    )
+  })
 }
 
 fn main() {
@@ -73,6 +80,6 @@ fn main() {
   peers = roster.load(options.peers.path())
   key = wire.load_key()
   with Engine = state_machine.new(), Turns = semaphore.Semaphore.new(1) {
-    engine.run(options.data.path(), peers, () => serve(options, key))
+    engine.open(options.data.path(), () => serve(options, peers, key))
   }
 }

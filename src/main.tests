@@ -740,6 +740,10 @@ fn with_acme_and(saved: [(Str, [u8])], minute: Str, scene: fn()) {
 
 fn restart_at(minute: Str, peers: Str) {
   send_sigterm()
+  start_at(minute, peers)
+}
+
+fn start_at(minute: Str, peers: Str) {
   set_clock(minute)
   write_file("peers.json", peers)
   start([])
@@ -1393,7 +1397,7 @@ test "a start that can't listen renames no peer and moves no interface" {
     since = checkpoint()
     expect_cannot_listen("2027-03-05 10:20", each(the_rename, moved), each(Listener.all))
 
-    restart_at("2027-03-05 10:30", acme_alone)
+    start_at("2027-03-05 10:30", acme_alone)
     expect totals("acme") == "3000/1000" and rename_lines(since).is_empty()
     a.add(500, 500)
     expect totals("acme") == "3500/1500" and peer_columns("2027-03", "name") == ["acme"]
@@ -1404,7 +1408,7 @@ test "a start that can't listen ends no flag" {
   with_breach_in_march(_ => {
     since = checkpoint()
     expect_cannot_listen("2027-03-31 05:20", acme_at_4, each(Listener.all))
-    restart_at("2027-03-31 05:30", acme_alone)
+    start_at("2027-03-31 05:30", acme_alone)
     expect standing() == (725, true) and breach_lines(since).is_empty()
   })
 }
@@ -1412,7 +1416,7 @@ test "a start that can't listen ends no flag" {
 test "a start that can't listen begins no hour, so its clock expires nothing" {
   with_traffic_in_march(_ => {
     expect_cannot_listen("2028-06-01 00:00", acme_alone, each(Listener.all))
-    restart_at("2027-03-05 10:30", acme_alone)
+    start_at("2027-03-05 10:30", acme_alone)
     expect totals("acme") == "3000/1000" and peer_columns("2027-03", "name") == ["acme"]
   })
 }

@@ -14,7 +14,7 @@ import ./monitor {
 }
 import ./outbox { Entry, Notable }
 import ./peer_log
-import ./roster { Interface, Name, Roster }
+import ./roster { has_unique_names, Interface, Name, Roster }
 import ./window { Hour, hour_of }
 
 pub type Command =
@@ -119,7 +119,17 @@ fn carry_out(edit state: Monitor, command: Command) -> Answer {
     has_kept_histories(before, state, roster.renames())
   }
 
-  // It leaves no former name to be renamed again, whatever the next start's clock says.
+  // A peer that returns after its traffic has expired inherits no count, and so no flag.
+  claim if succeeds
+      and command is :start(roster, hour)
+      and roster.has_clear_renames()
+      and has_unique_names(roster.peers) {
+    every agreement in roster.peers {
+      if before.is_new(agreement, hour) { state.has_no_count(agreement.name) }
+    }
+  }
+
+  // A start leaves no former name to be renamed again, whatever the next start's clock says.
   claim if succeeds and command is :start(roster, _) and roster.has_clear_renames() {
     every rename in roster.renames() {
       every next: Hour { not state.is_known(rename.former, next) }

@@ -388,6 +388,17 @@ test "the state agrees with the model when renames are many" (turns: Turns) {
   }))
 }
 
+test "the state agrees with the model when a flagged peer returns as its traffic expires" {
+  set_time_limit(120s)
+
+  // These two steps reach the last hour of its traffic. The collector may be down for any hour.
+  var steps: List<Step> = [:turn_clock_back(:hour)]
+  steps.push(each(Step.skip(:almost_window), :pass_unnoticed(:almost_window)))
+  for _ in 0..each(0..=2) { steps.push(each(Step.run(:hour), :pass_unnoticed(:hour))) }
+  steps.insert(each(0, steps.size), :remove(:acme))
+  expect_agreement(:in_breach, steps + [Step.agree(:acme, :usual), :report(:hour), :report(:hour)])
+}
+
 // ## Concurrent callers
 
 type Request = send(Sample) | ask | ask_statement

@@ -103,6 +103,13 @@ pub fn Model.start(edit self, roster: Roster, clock: Int) -> List<Rename>? {
     @numbers[rename.name] = @numbers.swap_remove(rename.former) else panic("it was listed")
   }
 
+  // A peer that returns after its traffic has expired is a new one, apart from its statements.
+  for name in @histories.keys() {
+    if not @knows(name, hour) and not renames.any(each => each.name == name) {
+      @histories.swap_remove(name)
+    }
+  }
+
   @set_roster(roster, clock, renames)
   @advance(clock)
   renames

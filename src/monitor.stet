@@ -68,6 +68,13 @@ pub spec fn Monitor.is_flagged(self, name: Name) -> Bool {
   @roster.lists(name) and @peers.get(name) is some(peer) and peer.streak.length >= 721
 }
 
+// The peer's count is 0, and would be under any other limit.
+pub spec fn Monitor.has_no_count(self, name: Name) -> Bool {
+  @peers.get(name) is some(peer)
+    and peer.streak.length == 0
+    and every limit: Limit { peer.streak.count_under(limit) == 0 }
+}
+
 // `changes` has each flag that changed, and no other.
 pub spec fn are_changes_of(changes: [BreachChange], before: Monitor, after: Monitor) -> Bool {
   every change: BreachChange {

@@ -30,6 +30,12 @@ fn Monitor.knows(self, name: Name, now: Hour) -> Bool {
     or (@peers.get(name) is some(peer) and peer.window.total(max(now, @hour)).samples > 0)
 }
 
+// A start with this agreement finds no history for it, under either of its names.
+pub spec fn Monitor.is_new(self, agreement: Agreement, now: Hour) -> Bool {
+  not @is_known(agreement.name, now)
+    and not (agreement.formerly is some(former) and @is_known(former, now))
+}
+
 pub spec fn Monitor.would_merge_any(self, roster: Roster, now: Hour) -> Bool {
   any rename in roster.renames() {
     @is_known(rename.former, now)

@@ -16,6 +16,7 @@
 10. A rename alone changes no total, count or flag, and loses no traffic.
 11. However often the collector restarts or crashes, a rename happens once, and never joins two peers' traffic.
 12. A start that's refused, or can't listen, changes nothing.
+13. A peer that returns after its traffic has expired inherits no count or flag, whenever the collector was down.
 
 ## Other rules
 - A limit applies in both directions, so a limit of 2 is exceeded when either carries more than twice the other.

@@ -151,9 +151,14 @@ fn carry_out(edit state: Monitor, command: Command) -> Answer {
   spec due = renames
   state.outbox.add_renames(renames)
   _ = apply(edit state, command)
+  spec listed = state
   answer = apply(edit state, :advance(hour))
   proof if roster.has_clear_renames() {
     monitor.start_keeps_histories(before, renamed, state, due, roster, hour)
+  }
+
+  proof if roster.has_clear_renames() and has_unique_names(roster.peers) {
+    monitor.start_gives_new_peers_no_count(before, renamed, listed, state, due, hour)
   }
 
   answer
@@ -191,6 +196,12 @@ fn apply(edit state: Monitor, command: Command) -> Answer {
       state.hour == max(before.hour, hour_of(arrived)) and result.recorded.size == samples.size
     :logged(_) => state.hour == before.hour and result.recorded.is_empty()
   }
+
+  claim if command is :start(roster, hour) and has_unique_names(roster.peers) {
+    monitor.lists_unknown_afresh(before, state, hour)
+  }
+
+  claim if command is :advance(hour) { monitor.has_kept_counts_down(before, state, hour) }
 
   // No sample in a batch is skipped, or taken for another peer's.
   claim if command is :record(_, samples) {

@@ -156,7 +156,11 @@ pub fn Monitor.set_roster(edit self, roster: Roster, now: Hour) -> List<BreachCh
 
   claim if has_unique_names(roster.peers) {
     every agreement in roster.peers {
-      has_taken_limit(before.peers.get(agreement.name), @peers.get(agreement.name), agreement.limit)
+      has_taken_limit(
+        if before.is_known(agreement.name, now) { before.peers.get(agreement.name) } else { none },
+        @peers.get(agreement.name),
+        agreement.limit,
+      )
     }
   }
 
@@ -174,7 +178,8 @@ pub fn Monitor.set_roster(edit self, roster: Roster, now: Hour) -> List<BreachCh
 
   were_flagged = @flagged()
   links = @links_for(roster)
-  take_limits(edit @peers, roster.peers)
+  known = roster.peers.map(agreement => agreement.name).filter(name => @knows(name, now))
+  take_limits(edit @peers, roster.peers, Set.of(known))
   retire(edit @retired, @links)
   @retired.retain((interface, _) => not links.has(interface))
   @links = links
@@ -259,7 +264,9 @@ spec fn is_kept_or_new(before: Link?, link: Link) -> Bool {
   }
 }
 
-fn take_limits(edit peers: Map<Name, Peer>, agreements: [Agreement]) {
+// A peer that isn't `known` starts with no count. It may still be here, since its expired traffic
+// is only forgotten as an hour begins.
+fn take_limits(edit peers: Map<Name, Peer>, agreements: [Agreement], known: Set<Name>) {
   spec before = old peers
   for at, agreement in agreements {
     invariant every name: Name { has_same_window(before.get(name), peers.get(name)) }
@@ -270,13 +277,21 @@ fn take_limits(edit peers: Map<Name, Peer>, agreements: [Agreement]) {
 
     invariant if has_unique_names(agreements) {
       every done in agreements[..at] {
-        has_taken_limit(before.get(done.name), peers.get(done.name), done.limit)
+        has_taken_limit(
+          if known.has(done.name) { before.get(done.name) } else { none },
+          peers.get(done.name),
+          done.limit,
+        )
       }
     }
 
     fresh = Peer { window: Window.new(), streak: Streak.new(agreement.limit) }
     edit peer = peers.get_or_insert(agreement.name, fresh)
-    peer.streak.set_limit(agreement.limit)
+    if known.has(agreement.name) {
+      peer.streak.set_limit(agreement.limit)
+    } else {
+      peer.streak = Streak.new(agreement.limit)
+    }
   }
 }
 
@@ -337,15 +352,7 @@ pub fn Monitor.advance(edit self, hour: Hour) -> List<BreachChange> {
 
   // An hour in which nothing was counted for a peer never brings it closer to a flag, under the
   // limit that it has or any other.
-  claim every name, peer in @peers {
-    if not before.was_measured(name, hour - 1) {
-      before.peers.get(name) is some(earlier)
-        and peer.streak.length <= earlier.streak.length
-        and every limit: Limit {
-          peer.streak.count_under(limit) <= earlier.streak.count_under(limit)
-        }
-    }
-  }
+  claim spares_unmeasured(before, self, hour - 1)
 
   // No peer loses bytes that are still in its window, even one that has left the roster.
   claim has_gained(before, self, [])
@@ -377,6 +384,19 @@ pub fn Monitor.advance(edit self, hour: Hour) -> List<BreachChange> {
   @ledger.forget_expired(hour)
   @update_standings()
   changes_between(were_flagged, @flagged())
+}
+
+// No count is higher for a peer that had no sample counted in this hour.
+spec fn spares_unmeasured(before: Monitor, after: Monitor, hour: Int) -> Bool {
+  every name, peer in after.peers {
+    if not before.was_measured(name, hour) {
+      before.peers.get(name) is some(earlier)
+        and peer.streak.length <= earlier.streak.length
+        and every limit: Limit {
+          peer.streak.count_under(limit) <= earlier.streak.count_under(limit)
+        }
+    }
+  }
 }
 
 fn Peer.begin_hour(edit self, hour: Hour) {

@@ -104,6 +104,15 @@ spec fn have_kept_links(before: Monitor, after: Monitor, renames: [Rename]) -> B
   }
 }
 
+// Only a new name has joined the roster.
+spec fn lists_no_others(before: Monitor, after: Monitor, renames: [Rename]) -> Bool {
+  every name: Name {
+    if after.roster.lists(name) {
+      before.roster.lists(name) or renames.any(rename => rename.name == name)
+    }
+  }
+}
+
 // Each statement for any month but this one is still its peer's.
 spec fn have_kept_owners(
   before: Ledger,
@@ -146,6 +155,7 @@ pub fn Monitor.rename_peers(edit self, roster: Roster, now: Hour) -> List<Rename
   claim leaves_other_months(before.ledger, @ledger, month)
   claim if before.ledger.is_balanced() { @ledger.is_balanced() }
   claim @hour == before.hour and @outbox == before.outbox and identical(@retired, before.retired)
+  claim if succeeds { lists_no_others(before, self, result) }
 
   due = @renames_due(roster, now)
   for at, rename in due {
@@ -154,6 +164,7 @@ pub fn Monitor.rename_peers(edit self, roster: Roster, now: Hour) -> List<Rename
       and @outbox == before.outbox
       and identical(@retired, before.retired)
     invariant leaves_other_months(before.ledger, @ledger, month)
+    invariant lists_no_others(before, self, due[..at])
     invariant if before.ledger.is_balanced() { @ledger.is_balanced() }
     invariant if roster.has_clear_renames() { have_moved(before, self, due[..at], month) }
     invariant if roster.has_clear_renames() { have_kept_links(before, self, due[..at]) }

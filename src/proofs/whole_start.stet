@@ -1,4 +1,4 @@
-// Proves what a whole start does to the peers that it renames. The server doesn't call any of this.
+// Proves what a whole start does to renamed and new peers. The server doesn't call any of this.
 part of monitor
 
 // In the later state's window and month, `later` has just the traffic that `earlier` had.
@@ -86,6 +86,59 @@ pub proof fn start_keeps_histories(
       if start >= after.hour - 720 {
         after.after(name, start, :samples) <= after.after(name, after.hour - 720, :samples)
       }
+    }
+  }
+}
+
+// Each listed peer that wasn't known before has no count.
+pub spec fn lists_unknown_afresh(before: Monitor, after: Monitor, now: Hour) -> Bool {
+  every agreement in after.roster.peers {
+    if not before.is_known(agreement.name, now) { after.has_no_count(agreement.name) }
+  }
+}
+
+// No count has grown, unless this hour has begun and the one before it was measured.
+pub spec fn has_kept_counts_down(before: Monitor, after: Monitor, now: Hour) -> Bool {
+  if now > before.hour {
+    spares_unmeasured(before, after, now - 1)
+  } else {
+    identical(after.peers, before.peers)
+  }
+}
+
+// `renamed` is the state after a start's renames, and `listed` is the one before its new hour.
+pub proof fn start_gives_new_peers_no_count(
+  before: Monitor,
+  renamed: Monitor,
+  listed: Monitor,
+  after: Monitor,
+  due: [Rename],
+  now: Hour,
+) {
+  spec roster = after.roster
+
+  require roster.has_clear_renames() and has_unique_names(roster.peers)
+  require before.are_due(due, roster, now) and lists_no_others(before, renamed, due)
+  require have_moved(before, renamed, due, month_of(max(now, before.hour)))
+  require renamed.hour == before.hour and listed.hour == before.hour and listed.roster == roster
+  require has_gained(renamed, listed, []) and lists_unknown_afresh(renamed, listed, now)
+  require has_kept_counts_down(listed, after, now)
+
+  claim every agreement in roster.peers {
+    if before.is_new(agreement, now) { after.has_no_count(agreement.name) }
+  }
+
+  prove every agreement in roster.peers {
+    if before.is_new(agreement, now) { after.has_no_count(agreement.name) }
+  } by {
+    spec name = agreement.name
+    if before.is_new(agreement, now) {
+      prove roster.lists(name)
+      prove not due.any(rename => rename.former == name or rename.name == name)
+      prove not renamed.is_known(name, now)
+      prove listed.has_no_count(name)
+      prove listed.after(name, max(now, before.hour) - 720, :samples) <= 0
+      prove if now > listed.hour { not listed.was_measured(name, now - 1) }
     }
   }
 }

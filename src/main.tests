@@ -1478,3 +1478,60 @@ test "a peer that leaves and returns within the hour after its traffic expired i
     expect standing() == (0, false) and breach_lines(since).is_empty()
   })
 }
+
+// ## A mistyped former name
+
+const the_slip = roster_of([listing("zenith", formerly: "Acme")])
+const slip_line = `warn: neither name is known peer="zenith" formerly="Acme"`
+
+fn warnings(since: scenarios.Checkpoint) -> List<Text> {
+  since.log_lines().filter(line => line.starts_with("warn:"))
+}
+
+test "a mistyped former name gets a warning, and can be put right by way of the old roster" {
+  with_traffic_in_march(_ => {
+    since = checkpoint()
+    restart_at("2027-03-05 10:20", the_slip)
+    expect totals("zenith") == "0/0" and warnings(since) == [slip_line]
+
+    restart_at("2027-03-05 10:25", acme_alone)
+    restart_at("2027-03-05 10:30", the_rename)
+    expect totals("zenith") == "3000/1000"
+    restart_at("2027-03-05 10:35", the_rename)
+    restart_at("2027-03-05 10:40", roster_of([listing("zenith", formerly: "acme", limit: 4)]))
+    expect totals("zenith") == "3000/1000" and warnings(since) == [slip_line]
+  })
+}
+
+test "a mistyped former name can be put right after a baseline, but not after a counted sample" {
+  with_traffic_in_march(a => {
+    restart_at("2027-03-05 10:20", the_slip)
+    a.add(1, 1)
+    is_counted = each(false, true)
+    if is_counted { a.add(0, 0) }
+    send_sigterm()
+    expect_start_refused([listing("zenith", formerly: "acme")], "which is still known")
+
+    start_at("2027-03-05 10:25", acme_alone)
+    if is_counted {
+      send_sigterm()
+      expect_start_refused([listing("zenith", formerly: "acme")], "which is still known")
+    } else {
+      restart_at("2027-03-05 10:30", the_rename)
+      expect totals("zenith") == "3000/1000"
+    }
+  })
+}
+
+test "whatever fails during a start with a mistyped former name, the warning is logged" {
+  with_traffic_in_march(_ => {
+    send_sigterm()
+    write_file("peers.json", the_slip)
+    since = checkpoint()
+    simulate(() => start([]))
+
+    power_loss()
+    start([])
+    expect totals("zenith") == "0/0" and since.log_lines().has(slip_line)
+  })
+}

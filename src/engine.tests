@@ -246,6 +246,7 @@ fn Trial.send(edit self, command: Command) -> ignorable List<Rename>? {
   }
 
   _ = carry_out(edit @real, command)
+  if command is :start(_, _) { peer_log.write(@real.outbox.entries) }
   entry = @real.outbox.entries.last() else return []
   renames = @real.outbox.entries.flat_map(each => each.renames)
   for rename in renames {
@@ -289,8 +290,12 @@ fn Trial.set_roster(edit self, take roster: Roster) {
     }
   }
 
+  warnings = @model.warnings_for(roster, @clock)
+  Log.lines.clear()
   renames = @send(:start(roster, @clock))
   expect renames == @model.start(roster, @clock)
+  expect Log.lines.filter(line => line.starts_with("warn:") and line.contains("formerly"))
+    == if renames is none { [] } else { warnings }
   if renames is not none { @send(:advance(@clock)) }
 }
 

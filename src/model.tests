@@ -86,6 +86,15 @@ fn Model.has_others_statements(self, rename: Rename, hour: Int) -> Bool {
   })
 }
 
+// The warnings that a start logs, unless it's refused.
+pub fn Model.warnings_for(self, roster: Roster, clock: Int) -> List<Text> {
+  roster.peers.filter_map(agreement => {
+    former = try agreement.formerly
+    if [agreement.name, former].any(name => @knows(name, max(clock, @hour))) { return none }
+    "warn: neither name is known peer=\"{agreement.name}\" formerly=\"{former}\""
+  })
+}
+
 // Returns the renames that it made, or none if it's refused.
 pub fn Model.start(edit self, roster: Roster, clock: Int) -> List<Rename>? {
   hour = max(clock, @hour)

@@ -29,9 +29,9 @@
 - Hours that the collector was down for get no evaluation. They neither count toward a breach nor clear one, and a single evaluation is made when it's back. That one is blind, unless a sample was counted in the hour just before.
 - A start takes up a changed limit before it begins a new hour. So a count that the change leaves at 721 may first be shown as 722.
 - A count that an earlier build saved has no ratios. Its evaluations are taken to exceed the saved limit and any lower one, and no higher one. Earlier ones exceed none.
-- A peer that's taken out of the roster is hidden, and gets its history back if it returns before that has expired. It's still evaluated meanwhile, with nothing counted for it, but the log follows the dashboard: a flag ends when its peer leaves, and begins if the peer returns in breach. A peer that returns later is a new one, apart from its statements, which go by name. One whose name changes without `formerly` is new altogether, and once it has been listed, `formerly` can't join the two.
+- A peer that's taken out of the roster is hidden, and gets its history back if it returns before that has expired. It's still evaluated meanwhile, with nothing counted for it, but the log follows the dashboard: a flag ends when its peer leaves, and begins if the peer returns in breach. A peer that returns later is a new one, apart from its statements, which go by name. One whose name changes without `formerly` is new altogether, and once a sample has been counted for it, `formerly` can't join the two.
 - Whether a name is still known, and which statements are still kept, goes by the start's clock, or by the windows' hour if that's later. So traffic that expired while the collector was down has expired. A hidden peer is known if any sample was counted for it in the window, even one that added no bytes.
-- When `formerly` does nothing, the former name's statements stay with that name.
+- When `formerly` does nothing, the former name's statements stay with that name. Only the start that first lists the peer warns of it, even on an empty data folder, since the new name is known from then on.
 - A start in a later month leaves the month that it finds under the former name, as it does every final month.
 - A name has another peer's statements if `statement MONTH NAME` finds one, in any kept month, that isn't the renamed peer's own. So a peer can take back its own former name, but no other can be renamed to it while a final statement bears it.
 - A name that a peer had only between two renames finds just the final statements that bear it.
@@ -43,7 +43,7 @@
 - A statement has every interface that its peer had in the month, and a month has every name, so a reply can exceed a roster's quotas. At many times those, dashboards that keep asking for it can crowd out a burst of samples.
 - In a `statement` query, as in `status`, a word that couldn't be a peer's name is a `bad_query`, and so is an extra word.
 - A sample that's malformed, wrongly signed, for an unlisted interface, a duplicate or older is dropped, and so is one that can't be queued or saved. Each reason is logged at most once a minute. One that overflows the socket's buffer, or is still queued at a stop, is dropped with no line. A datagram of any size but 76 bytes is malformed.
-- A first sample, a wrap, a reset, a rename or a breach change is saved along with its line for the log. If a failing disk or a stop holds the line up, it's written later. A stop just after it was written may repeat it. A flag that has changed back by the time its line is due, as can happen during a start, gets no line.
+- A first sample, a wrap, a reset, a rename, a `formerly` that matches nobody or a breach change is saved along with its line for the log. If a failing disk or a stop holds the line up, it's written later. A stop just after it was written may repeat it. A flag that has changed back by the time its line is due, as can happen during a start, gets no line.
 - Queries are answered one at a time, in order, and leave the collector about half of the core. When memory is short they wait for it, and a dashboard that stops reading a large reply is cut off after 2 seconds. A connection that's silent for a minute is closed.
 - A roster has at most 1,000 peers and 10,000 interfaces, and lists none twice. A name is 1 to 64 letters, digits, hyphens, underscores or dots. A limit is at least 1, with at most two decimal places.
 - A start that's refused exits with 2 even if it couldn't have listened. One that can't listen still creates an empty data folder if there's none, and leaves any held-up lines for the next start.

@@ -146,10 +146,11 @@ fn carry_out(edit state: Monitor, command: Command) -> Answer {
   }
 
   :start(roster, hour) = command else return apply(edit state, command)
+  unmatched = state.unmatched_renames(roster, hour)
   renames = state.rename_peers(roster, hour) catch e { fail Refusal.merge(e) }
   spec renamed = state
   spec due = renames
-  state.outbox.add_renames(renames)
+  state.outbox.add_renames(renames, unmatched)
   _ = apply(edit state, command)
   spec listed = state
   answer = apply(edit state, :advance(hour))

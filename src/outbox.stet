@@ -11,6 +11,7 @@ pub data Notable { sample: Sample, recorded: Recorded }
 pub data Entry {
   number: Int,
   renames: List<Rename> = [],
+  unmatched: List<Rename> = [],  // Neither name was known, so the former one may be mistyped.
   changes: List<BreachChange>,
   samples: List<Notable>,
 }
@@ -35,12 +36,13 @@ pub fn Outbox.add(edit self, take changes: List<BreachChange>, take samples: Lis
   @next_number += 1
 }
 
-pub fn Outbox.add_renames(edit self, take renames: List<Rename>) {
+pub fn Outbox.add_renames(edit self, take renames: List<Rename>, take unmatched: List<Rename>) {
   claim every entry in old @entries { @entries.has(entry) }
   claim renames.is_empty() or @entries.last()?.renames == renames
+  claim unmatched.is_empty() or @entries.last()?.unmatched == unmatched
 
-  if renames.is_empty() { return }
-  @entries.push(Entry { number: @next_number, renames, changes: [], samples: [] })
+  if renames.is_empty() and unmatched.is_empty() { return }
+  @entries.push(Entry { number: @next_number, renames, unmatched, changes: [], samples: [] })
   @next_number += 1
 }
 

@@ -2,7 +2,7 @@
 import logging
 import ./monitor { BreachChange, Sample }
 import ./outbox { Entry, Notable }
-import ./roster { Interface, Name }
+import ./roster { Interface, Name, Rename }
 
 pub type Fields = List<(LogLine, LogLine)>
 
@@ -17,16 +17,19 @@ pub fn sample_fields(sample: Sample, peer: Name) -> Fields {
   fields
 }
 
+fn rename_fields(rename: Rename) -> Fields {
+  [("peer", "{rename.name}"), ("formerly", "{rename.former}")]
+}
+
 // A rename's line comes after those that were held up under the former name.
 pub fn write(entries: [Entry]) {
   var written = 0
   for at, entry in entries {
-    if entry.renames.is_empty() { continue }
+    if entry.renames.is_empty() and entry.unmatched.is_empty() { continue }
     write_changes_and_samples(entries[written..at])
     written = at
-    for rename in entry.renames {
-      logging.info("peer renamed", [("peer", "{rename.name}"), ("formerly", "{rename.former}")])
-    }
+    for rename in entry.renames { logging.info("peer renamed", rename_fields(rename)) }
+    for rename in entry.unmatched { logging.warn("neither name is known", rename_fields(rename)) }
   }
 
   write_changes_and_samples(entries[written..])

@@ -69,6 +69,11 @@ pub fn Monitor.renames_due(self, roster: Roster, now: Hour) -> List<Rename> {
   due
 }
 
+// The renames that find no peer under either name.
+pub fn Monitor.unmatched_renames(self, roster: Roster, now: Hour) -> List<Rename> {
+  roster.renames().filter(rename => not @knows(rename.former, now) and not @knows(rename.name, now))
+}
+
 // `later` is the name that these renames give to the peer that was `earlier`.
 spec fn becomes(renames: [Rename], earlier: Name, later: Name) -> Bool {
   any rename in renames { rename.former == earlier and rename.name == later }

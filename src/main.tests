@@ -1535,3 +1535,66 @@ test "whatever fails during a start with a mistyped former name, the warning is 
     expect totals("zenith") == "0/0" and since.log_lines().has(slip_line)
   })
 }
+
+// ## A clock that's behind
+
+fn clock_warnings(since: scenarios.Checkpoint) -> Int {
+  since.log_lines().count(line => line.starts_with("warn: the clock is behind the windows"))
+}
+
+test "a clock that goes back into the previous hour gets a warning, until it has caught up" {
+  with_acme("2027-03-31 23:00", () => {
+    var a = send_baseline(port_a)
+    corrected = checkpoint()
+    go_to("2027-04-01 00:05")
+    go_to("2027-03-31 23:06")
+    expect clock_warnings(corrected) == 1
+
+    go_to("2027-03-31 23:11")
+    a.add(3_000, 1_000)
+    expect peer_columns("2027-04", "name in_bytes out_bytes") == ["acme 3000 1000"]
+
+    send_sigterm()
+    restarted = checkpoint()
+    start_at("2027-03-31 23:16", acme_alone)
+    expect clock_warnings(restarted) == 1
+
+    set_clock("2027-03-31 23:59")
+    wait(1m)
+    midnight = checkpoint()
+    wait(2m)
+    expect clock_warnings(midnight) == 0
+  })
+}
+
+test "the warning about the clock repeats every 30 seconds" {
+  with_acme("2027-04-01 00:05", () => {
+    since = checkpoint()
+    set_clock(each("2027-03-31 23:06", "2027-03-31 22:06"))
+    wait(29s)
+    expect clock_warnings(since) == 1
+    wait(41s)
+    expect clock_warnings(since) == 3
+  })
+}
+
+test "a clock that was in the previous hour is followed at once when it's set forward" {
+  with_acme("2027-04-01 00:05", () => {
+    go_to("2027-03-31 23:06")
+    go_to("2027-04-01 01:00")
+    expect status("acme").text_at("hour") == "2027-04-01T01:00:00.000Z"
+  })
+}
+
+test "samples that arrive without a pause as an hour begins bring no warning about the clock" {
+  with_acme("2027-03-05 10:59", () => {
+    var a = send_baseline(port_a)
+    since = checkpoint()
+    set_disk_fault(each(scenarios.DiskFault.ok, :slow(700ms)))
+    move_clock(moment_at("2027-03-05 11:00") - 1s - 100ms * each(0..10) - Clock.now())
+    while Clock.now() < moment_at("2027-03-05 11:00") + 1s { a.add(3, 1) }
+    wait(5s)
+    expect days("2027-03 acme") == ["2027-03-05 {a.inbound} {a.outbound} 2"]
+    expect clock_warnings(since) == 0
+  })
+}

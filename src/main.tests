@@ -1,6 +1,7 @@
 // These tests run the real main on a simulated network, disk and clock.
 import codec
 import json
+import time
 import server/scenarios {
   Reply, checkpoint, close, kill, move_clock, power_loss, run_command, send_sigterm, set_disk_fault,
   start, udp_connect_to, wait, write_bytes, write_file,
@@ -1596,5 +1597,28 @@ test "samples that arrive without a pause as an hour begins bring no warning abo
     wait(5s)
     expect days("2027-03 acme") == ["2027-03-05 {a.inbound} {a.outbound} 2"]
     expect clock_warnings(since) == 0
+  })
+}
+
+type Minute = u8 where it < 59
+type Hours = u8 where it < 4
+data Setting { hour: Hours, minute: Minute, is_restart: Bool }
+type Settings = List<Setting> where it.size <= 4
+
+test "however the clock is set, there's a warning just if it's before the windows' hour" (
+  settings: Settings,
+) {
+  set_time_limit(120s)
+  with_acme("2027-03-31 23:00", () => {
+    for setting in settings {
+      hour = moment_at("2027-03-31 22:00") + 1h * Int(setting.hour)
+      if setting.is_restart { send_sigterm() }
+      move_clock(hour + 1m * Int(setting.minute) - Clock.now())
+      since = checkpoint()
+      if setting.is_restart { start([]) } else { wait(31s) }
+
+      windows = time.parse(status("acme").text_at("hour")) else panic("it's a time")
+      expect (clock_warnings(since) > 0) == (hour < windows)
+    }
   })
 }

@@ -17,6 +17,7 @@
 11. However often the collector restarts or crashes, a rename happens once, and never joins two peers' traffic.
 12. A start that's refused, or can't listen, changes nothing.
 13. A peer that returns after its traffic has expired inherits no count or flag, whenever the collector was down.
+14. The warning about the clock is given only when the clock really is behind the windows.
 
 ## Other rules
 - A limit applies in both directions, so a limit of 2 is exceeded when either carries more than twice the other.
@@ -36,7 +37,7 @@
 - A name has another peer's statements if `statement MONTH NAME` finds one, in any kept month, that isn't the renamed peer's own. So a peer can take back its own former name, but no other can be renamed to it while a final statement bears it.
 - A name that a peer had only between two renames finds just the final statements that bear it.
 - A hidden peer that returns in breach under a new name gets a line for its flag, as it would under its old one.
-- The windows never move back. If the clock does, they wait for it with a warning, and count new samples in their latest hour. So a clock that's wrongly set ahead expires history for good, and makes months final or drops them early. There's to be no way to recover from that, but an empty data folder.
+- The windows never move back. If the clock does, they wait for it, and count new samples in their latest hour. While it's in any earlier hour, the log gets a warning at a start, a second later, and then every 30 seconds. So a clock that's wrongly set ahead expires history for good, and makes months final or drops them early. There's to be no way to recover from that, but an empty data folder.
 - When the windows can't follow the clock, as on a full disk or after a clock that was set ahead is corrected, the dashboard still gets the last figures, however old. Only `hour` and the log give that away.
 - A statement's `limit` and `breach` stand still while its peer is out of the roster, and follow `status` again if it returns in that month, even with no further sample. A start is in a later month if its clock says so.
 - The month of the upgrade has only the samples counted since, and nothing marks it as partial but its `days` and `hours_measured`.

@@ -273,7 +273,7 @@ pub fn check_start(roster: Roster) {
 // Takes up the roster, brings the state up to date, and keeps its log while `serve` runs.
 pub fn start(roster: Roster, serve: concurrent fn() fails error.Error) {
   _ = execute(:start(roster, hour_of(Clock.now())))
-  _ = catch_up()
+  if catch_up() is some(windows) { _ = warn_if_behind(windows) }
   tasks.cancel_when(() => serve(), keep_log)
 }
 
@@ -305,28 +305,32 @@ pub fn statements(query: StatementQuery) -> Statements? {
   found
 }
 
-// Moves the windows to the current hour. If it can't, it logs why and returns false.
-fn catch_up() -> Bool {
-  now = hour_of(Clock.now())
-  answer = execute(:advance(now)) catch e {
+// Moves the windows to the current hour, and returns theirs. If it can't, it logs why.
+fn catch_up() -> Hour? {
+  answer = execute(:advance(hour_of(Clock.now()))) catch e {
     if not tasks.is_canceled() { logging.error("can't begin a new hour", [("reason", "{e}")]) }
-    return false
+    return none
   }
 
-  // A sample may have just begun the next hour.
-  if answer.hour > now + 1 {
-    logging.warn("the clock is behind the windows", [("hour", "{window.start_of(answer.hour)}")])
-    return false
-  }
+  answer.hour
+}
 
+// It reads the clock afresh, since a sample may have begun the windows' hour a moment ago.
+fn warn_if_behind(windows: Hour) -> Bool {
+  if hour_of(Clock.now()) >= windows { return false }
+  logging.warn("the clock is behind the windows", [("hour", "{window.start_of(windows)}")])
   true
 }
 
 // Keeps the windows moving even when no samples arrive. It polls, since the date may jump.
 pub fn keep_time() {
-  var pause = 1s
+  var pause = 1s, quiet_until = Clock.monotonic()
   while tasks.sleep(pause) is :woke {
-    pause = if catch_up() { 1s } else { 30s }
+    caught_up = catch_up()
+    pause = if caught_up is none { 30s } else { 1s }
+    if caught_up is some(windows) and Clock.monotonic() >= quiet_until and warn_if_behind(windows) {
+      quiet_until = Clock.monotonic() + 30s
+    }
   }
 }
 

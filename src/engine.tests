@@ -21,6 +21,8 @@ fn restart(roster: Roster, inbound: Str) {
   }
 }
 
+fn is_on_time() -> Bool { catch_up() == hour_of(Clock.now()) }
+
 fn breach_lines() -> List<Text> {
   _ = tasks.sleep(1ms)  // The log has a task of its own.
   Log.lines.filter(line => line.contains("breach"))
@@ -46,9 +48,9 @@ test "the first sample of an hour counts in that hour, for all of its thirty day
     _ = record([sample(0, 1, 1, 5, 5)])
 
     _ = tasks.sleep(719h)
-    expect catch_up() and acme_inbound() == "5"
+    expect is_on_time() and acme_inbound() == "5"
     _ = tasks.sleep(1h)
-    expect catch_up() and acme_inbound() == "0"
+    expect is_on_time() and acme_inbound() == "0"
   })
 }
 
@@ -140,7 +142,7 @@ test "peers whose flags change in the same hour are all logged" {
     for n in u64(1)..=721 {
       _ = record([sample(2, 1, n, 0, n), sample(0, 1, n, 3 * n, n)])
       _ = tasks.sleep(1h)
-      expect catch_up()
+      expect is_on_time()
     }
   })
 

@@ -6,33 +6,17 @@ import io
 import json
 import net
 import settings
-import sha256
 import tasks
 import time { YearMonth }
-import server/state_machine
-import ../src/counters { Reading }
-import ../src/engine { Answer, Command, Engine, Refusal }
-import ../src/monitor { Monitor, Sample }
-import ../src/roster { Agreement, Interface, Limit, Name, Roster }
+import ../src/monitor { Monitor }
+import ../src/roster { Name, Roster }
 import ../src/window { Hour }
-
-const key = "0123456789abcdef0123456789abcdef"
-const peer_count = 1_000
-const history_hours = 725
-const outbound_step: u64 = 1 << 60  // The counters wrap every few hours.
-
-fn largest_roster(limit: Limit = 2, interface_count: Size = 10) -> Roster {
-  peers = List.filled_by(peer_count, peer => Agreement {
-    name: "as{peer}",
-    limit,
-    interfaces: List.filled_by(interface_count, index => Interface {
-      router: u32(peer),
-      index: u32(index),
-    }),
-  })
-
-  Roster { peers }
+import ./rig {
+  ask, datagram, largest_roster, outbound_step, peer_count, report_on, save_history, start_server,
+  stop_cleanly,
 }
+
+const history_hours = 725
 
 // Each of these is as long as a name can be, and they differ only at the end.
 fn long_name(peer: Int, round: Int) -> Name { "{round}-as{peer}".pad_start(64, 'x') }
@@ -65,17 +49,6 @@ fn busy_hours(months: [YearMonth]) -> List<Hour> {
   hours
 }
 
-// An odd peer takes in three times what it sends out.
-fn report_on(edit state: Monitor, index: Int, sequence: u64) {
-  outbound = sequence *% outbound_step
-  for peer in 0..peer_count {
-    inbound = if peer % 2 == 1 { outbound *% 3 } else { outbound }
-    reading = Reading { epoch: 1, sequence, inbound, outbound }
-    interface = Interface { router: u32(peer), index: u32(index) }
-    _ = state.record(Sample { interface, reading }, window.start_of(state.hour))
-  }
-}
-
 // A peer's interfaces take turns to report.
 fn aged_monitor(months: [YearMonth]) -> Monitor {
   var state = Monitor.new()
@@ -91,50 +64,6 @@ fn aged_monitor(months: [YearMonth]) -> Monitor {
   state
 }
 
-fn refuse(edit _state: Monitor, _command: Command) -> Answer { fail Refusal.unchanged(0) }
-
-fn save_history(months: [YearMonth]) {
-  with Engine = state_machine.new() {
-    state_machine.run(
-      Engine,
-      "data",
-      () => aged_monitor(months),
-      execute: refuse,
-      look_up: engine.look_up,
-      serve: () => {},
-    )
-  }
-}
-
-fn start_server(port: net.Port) -> exec.Child {
-  program = Env.get("PROGRAM") else panic("PROGRAM isn't set")
-  address = "127.0.0.1:{port}"
-  arguments = "--peers peers.json --data data --samples {address} --status {address}"
-  command = exec.any_program(program, arguments.words().map(word => Text(word)))
-  variables: List<exec.EnvVar> = [
-    exec.EnvVar { name: "SAMPLE_KEY", value: key },
-    exec.EnvVar { name: "STET_MEMORY", value: "1G" },  // It's what README.md asks for.
-  ]
-  start = exec.Start { output: :pipe, settings: variables }
-  :started(server) = exec.start(command, start) else panic("the server didn't start")
-  if Exec.stream(server, :output)?.next() is none { panic("the server didn't listen") }
-  server
-}
-
-fn stop_cleanly(take server: exec.Child) {
-  if exec.stop(server, :term, 30s) is not :exited(0) { panic("the server didn't stop cleanly") }
-}
-
-fn datagram(peer: Int, index: Int, sequence: u64, count: u64) -> List<u8> {
-  var bytes = copy "PRM1".bytes
-  bytes.put_be32(u32(peer))
-  bytes.put_be32(u32(index))
-  for field in [2, sequence, count, count] { bytes.put_be64(field) }
-  signature = sha256.hmac_bytes(key, bytes)
-  bytes.extend(signature)
-  bytes
-}
-
 // Every router has rebooted, and reports on all of its interfaces.
 fn send_round(port: net.Port, sequence: u64, count: u64) {
   :ok(socket) = Udp.connect("127.0.0.1", port) else panic("there's no socket")
@@ -145,14 +74,6 @@ fn send_round(port: net.Port, sequence: u64, count: u64) {
 
     if peer % 10 == 0 { _ = tasks.sleep(2ms) }
   }
-}
-
-fn ask(port: net.Port, query: Str = "status") -> List<u8> {
-  connection = net.connect("127.0.0.1", port)
-  connection.add("{query}\n".bytes)
-  var reply = List<u8>()
-  while not reply.ends_with("\n") { reply.extend(connection.next() else panic("no reply")) }
-  reply
 }
 
 // Whether each peer has its history, its flag, and just this many more bytes.
@@ -238,7 +159,7 @@ fn main() {
   port = settings.port("PORT") else panic("PORT isn't set")
   io.save("peers.json", json.encode(largest_roster()))
   months = kept_months()
-  save_history(months)
+  save_history(() => aged_monitor(months))
 
   // The first interface adds its new count alone, and the other nine only get their baselines.
   first = start_server(port)

@@ -20,6 +20,9 @@ const max_batch_size = 1_000
 // No datagram is larger. The runtime would drop one that was, and log that in its own way.
 const max_datagram_size = 65_535
 
+// Opens the socket that routers send their samples to.
+pub fn listen(host: net.Host, port: net.Port) -> net.Socket { net.listen_udp(host, port) }
+
 pub fn run(socket: net.Socket, key: keys.Key) {
   _ = queue.Queue<Signed>.new(max_waiting).with_handle(
     inbox => tasks.all(

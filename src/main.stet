@@ -56,7 +56,7 @@ data Options is cli.Cli {
 fn serve(options: Options, peers: roster.Roster, key: keys.Key) {
   engine.check_start(peers)
   _serving = serving.begin()
-  samples = net.listen_udp(options.samples.host, options.samples.port)
+  samples = collector.listen(options.samples.host, options.samples.port)
   status = net.listen(options.status.host, options.status.port)
   bound = Sockets.local_address(status)?.endpoint() else panic("a TCP listener has an address")
   engine.start(peers, () => {

@@ -1,0 +1,96 @@
+// Every interface of the largest roster sends a sample at once, with every window full, and all
+// 10,000 have to be counted.
+import error
+import exec
+import net
+import settings
+import tasks
+import unix { Process }
+import server/state_machine
+import ../src/collector
+import ../src/engine { Engine }
+import ../src/monitor { Monitor }
+import ../src/window { Hour }
+import ../src/wire
+import ./rig { datagram, key, largest_roster, peer_count, report_on, save_history }
+
+const round_size = 10 * peer_count
+
+// Each peer has had a sample counted in each of the 720 hours up to this one.
+fn full_windows(last: Hour) -> Monitor {
+  var state = Monitor.new()
+  _ = state.set_roster(largest_roster(), state.hour)
+  for index in 0..10 { report_on(edit state, index, sequence: 0) }
+  for turn in 0..720 {
+    _ = state.advance(last - 719 + turn)
+    report_on(edit state, turn % 10, sequence: u64(turn / 10 + 1))
+  }
+
+  state
+}
+
+// Sends a sample from each interface, spread evenly over this time.
+fn send_round(port: net.Port, sequence: u64, spread: Duration) {
+  datagrams = List.filled_by(round_size, at => datagram(at / 10, at % 10, sequence, count: 0))
+  :ok(socket) = Udp.connect("127.0.0.1", port) else panic("there's no socket")
+  began = Clock.monotonic()
+  for at, bytes in datagrams {
+    while Clock.monotonic() - began < spread * at / round_size {}
+    _ = Udp.write(socket, bytes)
+  }
+}
+
+// Waits for `count` to reach a whole round.
+fn expect_round(when: LogLine, count: fn() -> Int fails error.Error) {
+  for _ in 0..100 {
+    if count() == round_size { return }
+    _ = tasks.sleep(100ms)
+  }
+
+  panic("only {count()} of the samples that were sent {when} were counted")
+}
+
+// Runs this script again in another process, to play a part.
+fn play(part: Text) {
+  :ok(script) = Process.program_path() else panic("the script can't find itself")
+  start = exec.Start { error: :inherit, settings: [exec.EnvVar { name: "SAMPLE_KEY", value: key }] }
+  :started(child) =
+    exec.start(exec.any_program(script, [part]), start) else panic("the {part} didn't start")
+  if Exec.wait(child) is not :exited(0) { panic("the {part} failed") }
+}
+
+// The real clock can't be hurried, so this runs the collector on windows that are an hour behind
+// it. The burst's first sample then begins an hour, as it does when routers report on the hour.
+fn collect_on_the_hour(port: net.Port) {
+  began = Clock.now()
+  save_history(() => full_windows(window.hour_of(began) - 1))
+  signing_key = wire.load_key()
+  with Engine = state_machine.new() {
+    engine.open("data", () => {
+      socket = collector.listen("127.0.0.1", port)
+      tasks.cancel_when(
+        () => {
+          play("routers")
+          expect_round("on the hour", () => {
+            report = engine.report(:all) else panic("there's always a report of all peers")
+            report.peers.sum(
+              peer => peer.interfaces.count(
+                each => each.last_heard is some(heard) and heard >= began
+              )
+            )
+          })
+        },
+        () => collector.run(socket, signing_key),
+      )
+    })
+  }
+}
+
+fn main() {
+  port = settings.port("PORT") else panic("PORT isn't set")
+  match Env.args().first()?.text() else "" {
+    "routers" => send_round(port, 0, spread: 50ms)
+    "collector" => collect_on_the_hour(port)
+    else => play("collector")
+  }
+}

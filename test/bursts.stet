@@ -1,10 +1,12 @@
 // Every interface of the largest roster sends a sample at once, with every window full, and all
 // 10,000 have to be counted.
-import error
 import exec
+import io
+import json
 import net
 import settings
 import tasks
+import time
 import unix { Process }
 import server/state_machine
 import ../src/collector
@@ -12,7 +14,10 @@ import ../src/engine { Engine }
 import ../src/monitor { Monitor }
 import ../src/window { Hour }
 import ../src/wire
-import ./rig { datagram, key, largest_roster, peer_count, report_on, save_history }
+import ./rig {
+  ask, datagram, key, largest_roster, peer_count, report_on, save_history, start_server,
+  stop_cleanly,
+}
 
 const round_size = 10 * peer_count
 
@@ -41,7 +46,7 @@ fn send_round(port: net.Port, sequence: u64, spread: Duration) {
 }
 
 // Waits for `count` to reach a whole round.
-fn expect_round(when: LogLine, count: fn() -> Int fails error.Error) {
+fn expect_round<E>(when: LogLine, count: fn() -> Int fails E) {
   for _ in 0..100 {
     if count() == round_size { return }
     _ = tasks.sleep(100ms)
@@ -86,11 +91,38 @@ fn collect_on_the_hour(port: net.Port) {
   }
 }
 
+// Whatever keeps the built server from reading, as a new hour or a snapshot does, and for however
+// long, a round has to wait for it.
+fn collect_while_held_up(port: net.Port) {
+  io.save("peers.json", json.encode(largest_roster()))
+  server = start_server(port)
+  began = Clock.now()
+  if Exec.signal(server, :stop, false) is not :done or Exec.wait(server) is not :stopped(_) {
+    panic("the server didn't pause")
+  }
+
+  send_round(port, 1, spread: 0s)
+  _ = Exec.signal(server, :cont, false)
+  expect_round("during a pause", () => {
+    reply = json.parse(ask(port))
+    reply.at("peers").items().list().sum(peer => {
+      peer.at("interfaces").items().list().count(each => {
+        time.parse(each.at("last_heard").opt_text() else "") is some(heard) and heard >= began
+      })
+    })
+  })
+
+  stop_cleanly(server)
+}
+
 fn main() {
   port = settings.port("PORT") else panic("PORT isn't set")
   match Env.args().first()?.text() else "" {
     "routers" => send_round(port, 0, spread: 50ms)
     "collector" => collect_on_the_hour(port)
-    else => play("collector")
+    else => {
+      play("collector")
+      collect_while_held_up(port)
+    }
   }
 }

@@ -6,14 +6,18 @@ import logging
 import net
 import queue
 import rate_limit
+import sockets { Datagrams }
 import tasks
 import ./engine
 import ./peer_log { Fields, interface_fields, sample_fields }
 import ./roster
 import ./wire { Signed }
 
-// Samples wait in a queue while the disk syncs, since the socket's own buffer holds only a few
-// hundred. There's room for several from every interface at once.
+// Nothing reads the socket while an hour begins or a snapshot is made, so its buffer needs room for
+// a sample from every interface. The system charges far more for a datagram than its own size.
+const socket_buffer_size = 2_048 * roster.max_interfaces
+
+// Samples wait in a queue while the disk syncs. There's room for several from every interface.
 const max_waiting = 4 * roster.max_interfaces
 const max_batch_size = 1_000
 
@@ -21,7 +25,16 @@ const max_batch_size = 1_000
 const max_datagram_size = 65_535
 
 // Opens the socket that routers send their samples to.
-pub fn listen(host: net.Host, port: net.Port) -> net.Socket { net.listen_udp(host, port) }
+pub fn listen(host: net.Host, port: net.Port) -> net.Socket {
+  socket = net.listen_udp(host, port)
+
+  // Linux gives what it may, and says nothing. Another system may refuse, and keep the usual size.
+  if Datagrams.set_option(socket, :receive_buffer, :number(socket_buffer_size)) is :failed(e) {
+    logging.warn("can't make room for a burst of samples", [("reason", "{e}")])
+  }
+
+  socket
+}
 
 pub fn run(socket: net.Socket, key: keys.Key) {
   _ = queue.Queue<Signed>.new(max_waiting).with_handle(

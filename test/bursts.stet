@@ -115,7 +115,18 @@ fn collect_while_held_up(port: net.Port) {
   stop_cleanly(server)
 }
 
+// README.md asks for this much, and no program can have a larger buffer than the system allows.
+fn allows_large_buffers() -> Bool {
+  allowed = io.read("/proc/sys/net/core/rmem_max").utf8_lossy().trim().to_int()
+  allowed is some(size) and size >= 4 << 20
+}
+
 fn main() {
+  if not allows_large_buffers() {
+    skip_file = settings.path("SKIP_FILE") else panic("SKIP_FILE isn't set")
+    return io.save(skip_file, "net.core.rmem_max is under 4 MiB")
+  }
+
   port = settings.port("PORT") else panic("PORT isn't set")
   match Env.args().first()?.text() else "" {
     "routers" => send_round(port, 0, spread: 50ms)

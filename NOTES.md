@@ -1,7 +1,7 @@
 # Notes
 
 ## Open questions
-- Should a rename be an exception to rule 9? Statements follow a renamed peer, but a final one never changes, and a name is part of it. For now rule 9 wins. Once acme is zenith, `statement MONTH zenith` finds a final month's statement, but that still says acme, is listed as acme, and is still the reply to `statement MONTH acme`, even if a new acme is listed.
+None.
 
 ## Rules that must always hold
 1. No phantom traffic: whatever reboots, wraps, or arrives late or twice, a peer is never charged more bytes than its interfaces carried.
@@ -32,6 +32,7 @@
 - A count that an earlier build saved has no ratios. Its evaluations are taken to exceed the saved limit and any lower one, and no higher one. Earlier ones exceed none.
 - A peer that's taken out of the roster is hidden, and gets its history back if it returns before that has expired. It's still evaluated meanwhile, with nothing counted for it, but the log follows the dashboard: a flag ends when its peer leaves, and begins if the peer returns in breach. A peer that returns later is a new one, apart from its statements, which go by name. One whose name changes without `formerly` is new altogether, and once a sample has been counted for it, `formerly` can't join the two.
 - Whether a name is still known, and which statements are still kept, goes by the start's clock, or by the windows' hour if that's later. So traffic that expired while the collector was down has expired. A hidden peer is known if any sample was counted for it in the window, even one that added no bytes.
+- A final statement keeps its name through a rename, and that name still finds it, even if a new peer has taken the name.
 - When `formerly` does nothing, the former name's statements stay with that name. Only the start that first lists the peer warns of it, even on an empty data folder, since the new name is known from then on.
 - A start in a later month leaves the month that it finds under the former name, as it does every final month.
 - A name has another peer's statements if `statement MONTH NAME` finds one, in any kept month, that isn't the renamed peer's own. So a peer can take back its own former name, but no other can be renamed to it while a final statement bears it.

@@ -31,7 +31,9 @@ claim never uses Engine except [
 
 // No command reaches the state until both addresses are open, so a start that can't listen changes
 // nothing.
-claim before engine.execute(_) { Udp.listen returned :ok(_) and Net.listen returned :ok(_) }
+claim before state_machine.execute(_, _) {
+  Udp.listen returned :ok(_) and Net.listen returned :ok(_)
+}
 
 // The key is only used to verify, so the server can't be made to sign a sample.
 claim never uses keys except [wire.load_key, keys.verify]

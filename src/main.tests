@@ -26,24 +26,49 @@ const arguments = "--peers peers.json --data data --samples 127.0.0.1:9000 --sta
 const top: u64 = 0xffff_ffff_ffff_ffff
 const terabyte: u64 = 1_000_000_000_000
 
-fn with_server(scene: fn()) { with_key(shared_key, scene) }
+// Sets up a machine on which the server hasn't been started yet. `snapshot` is what an earlier
+// build left in the data folder, in hex.
+fn with_machine(peers: Str, key: Str = shared_key, snapshot: Str? = none, scene: fn()) {
+  saved = codec.from_hex((snapshot else "").replace("\n", "")) else panic("it's hex")
+  spare = "\n{"-".repeat(62)}\n"
+  var files: List<(Str, [u8])> = [("peers.json", peers)]
+  if snapshot is not none {
+    files.append([("data/state_machine.0", spare), ("data/state_machine.1", saved)])
+  }
 
-fn with_key(key: Str, scene: fn()) {
-  scenarios.run(
-    main,
-    settings: ["SAMPLE_KEY={key}"] + arguments.words().list(),
-    files: [("peers.json", two_peers)],
-    () => {
-      udp_connect_to("router", 9000)
-      scene()
-    },
-  )
+  settings = ["SAMPLE_KEY={key}"] + arguments.words().list()
+  scenarios.run(main, autostart: false, settings: settings, files: files, scene)
+}
+
+// Starts the server, and connects a router to it. With no `minute`, it's 09:00 on 1 March 2027.
+fn with_server(
+  peers: Str = two_peers,
+  minute: Str? = none,
+  key: Str = shared_key,
+  snapshot: Str? = none,
+  scene: fn(),
+) {
+  with_machine(peers, key, snapshot, () => {
+    if minute is some(now) { set_clock(now) }
+    start([])
+    udp_connect_to("router", 9000)
+    scene()
+  })
+}
+
+type Stop = sigterm | kill | power_loss
+
+fn stop(how: Stop) {
+  match how {
+    :sigterm => send_sigterm()
+    :kill => kill()
+    :power_loss => power_loss()
+  }
 }
 
 // Expects a start with this roster and key to be refused, for this reason.
 fn expect_refused(peers: Str, key: Str, reason: Str) {
-  files: List<(Str, [u8])> = [("peers.json", peers)]
-  scenarios.run(main, autostart: false, settings: ["SAMPLE_KEY={key}"], files: files, () => {
+  with_machine(peers, key, () => {
     result = run_command(arguments)
     expect result.exit_code == 2 and result.stderr.contains(reason)
   })
@@ -120,7 +145,7 @@ test "no reply or line in the log depends on the key" {
     shared_key,
     "a longer secret, which has nothing in common with the other",
   )
-  with_key(key, () => {
+  with_server(key: key, () => {
     since = checkpoint()
     send_bytes(datagram(sample(1, 1, 0, 0, 0), key))
     send_bytes(datagram(sample(1, 1, 1, 5, 6), key: "not the operator's key"))
@@ -141,9 +166,7 @@ test "no reply or line in the log depends on the key" {
 }
 
 test "the refusal of a short key doesn't depend on it" {
-  settings = ["SAMPLE_KEY={each("short", "fifteen-letters")}"]
-  files: List<(Str, [u8])> = [("peers.json", two_peers)]
-  scenarios.run(main, autostart: false, settings: settings, files: files, () => {
+  with_machine(two_peers, key: each("short", "fifteen-letters"), () => {
     result = run_command(arguments)
     expect result.stdout == "" and result.stderr == "error: SAMPLE_KEY: it's under 16 bytes\n"
   })
@@ -320,8 +343,7 @@ test "a month over the limit is flagged and logged, across a crash, until the tr
     send(sample(1, 1, 800, 3_000, 3_000))
     skip_hour()
     expect status("acme").json_at("peers.0.breach") == "false"
-    expect since.log_lines().filter(line => line.contains("breach"))
-      == [`warn: breach began peer="acme"`, `info: breach ended peer="acme"`]
+    expect breach_lines(since) == [began, ended]
   })
 }
 
@@ -337,12 +359,7 @@ test "after any kind of stop, the totals are back and replayed samples add nothi
   with_server(() => {
     for (contents, _) in history[..3] { send(contents) }
     shown = status("acme").body
-    match each(0..3) {
-      0 => send_sigterm()
-      1 => kill()
-      else => power_loss()
-    }
-
+    stop(each(Stop.all))
     start([])
     expect status("acme").body == shown
     for (contents, _) in history { send(contents) }
@@ -447,7 +464,7 @@ test "samples that wait for a slow disk are each counted and logged as their own
 test "a start on a full disk still answers with what was saved" {
   with_server(() => {
     for (contents, _) in history { send(contents) }
-    if each(true, false) { kill() } else { send_sigterm() }
+    stop(each(Stop.kill, :sigterm))
     set_disk_fault(:full)
     move_clock(1h)
     start([])
@@ -491,8 +508,7 @@ test "a breach that begins while a sync fails is logged once the disk works" {
     set_disk_fault(:ok)
     wait(1m)
     expect status("acme").json_at("peers.0.breach") == "true"
-    expect since.log_lines().filter(line => line.contains("breach"))
-      == [`warn: breach began peer="acme"`]
+    expect breach_lines(since) == [began]
   })
 }
 
@@ -503,17 +519,11 @@ test "a breach that's being saved as the server stops is logged once" {
     since = checkpoint()
     set_disk_fault(:slow(3s))
     skip_hour()
-    match each(0..3) {
-      0 => send_sigterm()
-      1 => kill()
-      else => power_loss()
-    }
-
+    stop(each(Stop.all))
     set_disk_fault(:ok)
     start([])
     expect status("acme").json_at("peers.0.breach") == "true"
-    expect since.log_lines().filter(line => line.contains("breach"))
-      == [`warn: breach began peer="acme"`]
+    expect breach_lines(since) == [began]
   })
 }
 
@@ -678,7 +688,7 @@ test "a blind evaluation only ends the run for the limits that it's within" {
 
 // What a build that saved no ratios left in its data folder, in the hour when a scene begins. acme
 // has a limit of 2 and a count of 800.
-const old_snapshot = """
+const snapshot_without_ratios = """
   0a0a0a0a0a0a0a0a0a0a0a0a0a0a0a0a0a0a0a0a0a0a0a0a0a0a0a0a0a0a0a0a0a0a0a0a0a0a0a0a0a0a0a0a0a0a3334
   3335393831383630202332203333360a0a343439363637323034203020538624730c9a189d26a51df168fbbb64821f1b
   a1a0010183a09f5cb783da1e0004083ea168064461636d6582dc1ea23684bf16b2762bd3bdf419b80b19282303010082
@@ -689,15 +699,7 @@ const old_snapshot = """
   """
 
 test "data that was saved without ratios keeps its count, for the saved limit and any lower one" {
-  snapshot = codec.from_hex(old_snapshot.replace("\n", "")) else panic("it's hex")
-  spare = "\n{"-".repeat(62)}\n"
-  files: List<(Str, [u8])> = [
-    ("peers.json", two_peers),
-    ("data/state_machine.0", spare),
-    ("data/state_machine.1", snapshot),
-  ]
-  settings = ["SAMPLE_KEY={shared_key}"] + arguments.words().list()
-  scenarios.run(main, settings: settings, files: files, () => {
+  with_server(snapshot: snapshot_without_ratios, () => {
     expect standing() == (800, true) and totals("acme") == "6000/2000"
     restart_with_limit("2.01")
     expect standing() == (0, false)
@@ -725,19 +727,7 @@ fn go_to(minute: Str) {
 }
 
 // Starts the server at this time, with acme alone in its roster.
-fn with_acme(minute: Str, scene: fn()) { with_acme_and([], minute, scene) }
-
-fn with_acme_and(saved: [(Str, [u8])], minute: Str, scene: fn()) {
-  settings = ["SAMPLE_KEY={shared_key}"] + arguments.words().list()
-  var files: List<(Str, [u8])> = [("peers.json", acme_alone)]
-  files.extend(saved)
-  scenarios.run(main, autostart: false, settings: settings, files: files, () => {
-    set_clock(minute)
-    start([])
-    udp_connect_to("router", 9000)
-    scene()
-  })
-}
+fn with_acme(minute: Str, scene: fn()) { with_server(acme_alone, minute, scene) }
 
 fn restart_at(minute: Str, peers: Str) {
   send_sigterm()
@@ -931,11 +921,8 @@ const snapshot_without_statements = """
   """
 
 test "statements begin with the first sample that's counted after an upgrade" {
-  snapshot = codec.from_hex(snapshot_without_statements.replace("\n", "")) else panic("it's hex")
-  spare = "\n{"-".repeat(62)}\n"
-  saved: List<(Str, [u8])> = [("data/state_machine.0", spare), ("data/state_machine.1", snapshot)]
   today = each("2027-01-10", "2027-01-11")
-  with_acme_and(saved, "{today} 09:30", () => {
+  with_server(acme_alone, "{today} 09:30", snapshot: snapshot_without_statements, () => {
     expect totals("acme") == "3000/1000" and statement("2027-01 acme") == no_statement
     send(sample(7, 1, 2, 3_030, 1_010))
     shown = statement("2027-01 acme")
@@ -954,12 +941,7 @@ test "after any kind of stop, statements are back, and an hour isn't measured ag
     a.run_steady(1, 3_000, 1_000)
     a.add(30, 10)
     shown = [statement("2027-01 acme"), statement("2027-02 acme")]
-    match each(0..3) {
-      0 => send_sigterm()
-      1 => kill()
-      else => power_loss()
-    }
-
+    stop(each(Stop.all))
     start([])
     a.send_counts()
     expect [statement("2027-01 acme"), statement("2027-02 acme")] == shown
@@ -1353,10 +1335,7 @@ const snapshot_without_renames = """
   """
 
 test "data that was saved before there were renames opens, and its peer can be renamed" {
-  snapshot = codec.from_hex(snapshot_without_renames.replace("\n", "")) else panic("it's hex")
-  spare = "\n{"-".repeat(62)}\n"
-  saved: List<(Str, [u8])> = [("data/state_machine.0", spare), ("data/state_machine.1", snapshot)]
-  with_acme_and(saved, "2027-03-01 00:30", () => {
+  with_server(acme_alone, "2027-03-01 00:30", snapshot: snapshot_without_renames, () => {
     expect totals("acme") == "3030/1010" and standing() == (1, false)
     expect days("2027-02 acme") == ["2027-02-28 3000 1000 1"]
     final = february()

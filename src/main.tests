@@ -10,17 +10,45 @@ import server/scenarios {
 import ./calendar { moment_at }
 import ./counters { Reading }
 import ./monitor { Sample }
-import ./roster { Interface }
+import ./roster { Interface, Limit }
 import ./routers { datagram, sample, shared_key }
 
 with scenarios
 
-const two_peers = """
-  \{"peers": [
-    \{"name": "acme", "limit": 2, "interfaces": [\{"router": 1, "index": 1}]},
-    \{"name": "bolt", "limit": 1.5, "interfaces": [\{"router": 1, "index": 2}]}
-  ]}
-  """
+// A and B are acme's, unless a test says otherwise.
+const interface_a = Interface { router: 1, index: 7 }
+const interface_b = Interface { router: 2, index: 3 }
+const interface_c = Interface { router: 3, index: 1 }
+
+// One peer in peers.json. A roster is a list of these.
+fn listing(
+  name: Str,
+  interfaces: [Interface] = [interface_a, interface_b],
+  limit: Limit = 2,
+  formerly: Str? = none,
+) -> Text {
+  former = if formerly is some(earlier) { "\"formerly\": \"{earlier}\", " } else { "" }
+  listed = interfaces.map(each => "\{\"router\": {each.router}, \"index\": {each.index}}")
+  "\{\"name\": \"{name}\", {former}\"limit\": {limit.text().without_trailing_zeros()}, "
+    + "\"interfaces\": [{listed.join(", ")}]}"
+}
+
+fn peers_json(peers: [Text]) -> Text { "\{\"peers\": [{peers.join(", ")}]}" }
+
+fn write_roster(peers: [Text]) { write_file("peers.json", peers_json(peers)) }
+
+const acme_alone: List<Text> = [listing("acme")]
+const acme_at_4: List<Text> = [listing("acme", limit: 4)]
+const the_rename: List<Text> = [listing("zenith", formerly: "acme")]
+const the_slip: List<Text> = [listing("zenith", formerly: "Acme")]
+
+// acme has index 1 of router 1, and a second peer has another of its interfaces.
+fn two_peers(acme_limit: Limit = 2, second: Str = "bolt", second_index: u32 = 2) -> List<Text> {
+  [
+    listing("acme", [Interface { router: 1, index: 1 }], acme_limit),
+    listing(second, [Interface { router: 1, index: second_index }], limit: 1.5),
+  ]
+}
 
 const arguments = "--peers peers.json --data data --samples 127.0.0.1:9000 --status 127.0.0.1:8090"
 const top: u64 = 0xffff_ffff_ffff_ffff
@@ -28,10 +56,11 @@ const terabyte: u64 = 1_000_000_000_000
 
 // Sets up a machine on which the server hasn't been started yet. `snapshot` is what an earlier
 // build left in the data folder, in hex.
-fn with_machine(peers: Str, key: Str = shared_key, snapshot: Str? = none, scene: fn()) {
+fn with_machine(peers: [Text], key: Str = shared_key, snapshot: Str? = none, scene: fn()) {
   saved = codec.from_hex((snapshot else "").replace("\n", "")) else panic("it's hex")
   spare = "\n{"-".repeat(62)}\n"
-  var files: List<(Str, [u8])> = [("peers.json", peers)]
+  roster = peers_json(peers)
+  var files: List<(Str, [u8])> = [("peers.json", roster)]
   if snapshot is not none {
     files.append([("data/state_machine.0", spare), ("data/state_machine.1", saved)])
   }
@@ -42,7 +71,7 @@ fn with_machine(peers: Str, key: Str = shared_key, snapshot: Str? = none, scene:
 
 // Starts the server, and connects a router to it. With no `minute`, it's 09:00 on 1 March 2027.
 fn with_server(
-  peers: Str = two_peers,
+  peers: [Text] = two_peers(),
   minute: Str? = none,
   key: Str = shared_key,
   snapshot: Str? = none,
@@ -67,7 +96,7 @@ fn stop(how: Stop) {
 }
 
 // Expects a start with this roster and key to be refused, for this reason.
-fn expect_refused(peers: Str, key: Str, reason: Str) {
+fn expect_refused(peers: [Text], key: Str, reason: Str) {
   with_machine(peers, key, () => {
     result = run_command(arguments)
     expect result.exit_code == 2 and result.stderr.contains(reason)
@@ -115,7 +144,7 @@ test "the dashboard can ask for every peer, or for one" {
 test "a peer with the longest name can be asked for" {
   name = "x".repeat(64)
   with_server(() => {
-    write_file("peers.json", two_peers.replace("bolt", name))
+    write_roster(two_peers(second: name))
     start([])
     expect status(name).text_at("peers.0.name") == name
   })
@@ -130,12 +159,11 @@ test "a line that isn't a query closes the connection" {
 }
 
 test "a roster that gives an interface to two peers stops the start" {
-  peers = two_peers.replace(`"index": 2`, `"index": 1`)
-  expect_refused(peers, shared_key, "interface 1 of router 1 is listed twice")
+  expect_refused(two_peers(second_index: 1), shared_key, "interface 1 of router 1 is listed twice")
 }
 
 test "a missing or short key stops the start" {
-  expect_refused(two_peers, each("", "short"), "SAMPLE_KEY")
+  expect_refused(two_peers(), each("", "short"), "SAMPLE_KEY")
 }
 
 // Everything that's expected here is the same for each key, so none of it can give one away.
@@ -166,7 +194,7 @@ test "no reply or line in the log depends on the key" {
 }
 
 test "the refusal of a short key doesn't depend on it" {
-  with_machine(two_peers, key: each("short", "fifteen-letters"), () => {
+  with_machine(two_peers(), key: each("short", "fifteen-letters"), () => {
     result = run_command(arguments)
     expect result.stdout == "" and result.stderr == "error: SAMPLE_KEY: it's under 16 bytes\n"
   })
@@ -183,7 +211,7 @@ test "a shutdown doesn't wait for an idle dashboard" {
 
 test "a restart takes up a changed roster" {
   with_server(() => {
-    write_file("peers.json", two_peers.replace("bolt", "crux"))
+    write_roster(two_peers(second: "crux"))
     start([])
     expect ask("status bolt").text_at("error") == "unknown_peer"
     expect ask("status crux").text_at("peers.0.in_bytes") == "0"
@@ -218,7 +246,7 @@ test "a sample that was sent before its interface was listed adds nothing when i
   with_server(() => {
     send(sample(9, 1, 1, 0, 0))
     send(sample(9, 1, 2, terabyte, 0))
-    write_file("peers.json", two_peers.replace(`"index": 2`, `"index": 9`))
+    write_roster(two_peers(second_index: 9))
     start([])
 
     send(sample(9, 1, 1, 0, 0))
@@ -475,7 +503,7 @@ test "a start on a full disk still answers with what was saved" {
 test "a changed roster that can't be saved stops the start" {
   with_server(() => {
     send_sigterm()
-    write_file("peers.json", two_peers.replace("bolt", "crux"))
+    write_roster(two_peers(second: "crux"))
     set_disk_fault(:full)
     since = checkpoint()
     expect run_command(arguments).exit_code == 1
@@ -613,9 +641,9 @@ test "the evaluation that ends an outage raises no flag, but one after a sample 
   })
 }
 
-fn restart_with_limit(limit: Str) {
+fn restart_with_limit(limit: Limit) {
   send_sigterm()
-  write_file("peers.json", two_peers.replace(`"limit": 2`, "\"limit\": {limit}"))
+  write_roster(two_peers(acme_limit: limit))
   start([])
 }
 
@@ -632,19 +660,19 @@ test "a real breach outlasts a limit that's a little higher, and is back after a
     var feed = send_baseline()
     feed.run_steady(800, 3_000, 1_000)
     expect standing() == (800, true)
-    restart_with_limit("1.5")
+    restart_with_limit(1.5)
     expect standing() == (800, true)
-    restart_with_limit("2.01")
+    restart_with_limit(2.01)
     expect standing() == (721, true)
     feed.run_steady(1, 3_000, 1_000)
     expect standing() == (722, true) and breach_lines(since) == [began]
 
-    restart_with_limit("20")
+    restart_with_limit(20)
     expect standing() == (0, false) and breach_lines(since) == [began, ended]
     feed.run_steady(2, 3_000, 1_000)
-    restart_with_limit("2")
+    restart_with_limit(2)
     expect standing() == (721, true) and breach_lines(since) == [began, ended, began]
-    restart_with_limit("3")
+    restart_with_limit(3)
     expect standing() == (0, false)
   })
 }
@@ -655,7 +683,7 @@ test "a lowered limit flags a peer that has been over it all month" {
     var feed = send_baseline()
     feed.run_steady(800, 1_500, 1_000)
     expect standing() == (0, false)
-    restart_with_limit("1.2")
+    restart_with_limit(1.2)
     expect standing() == (721, true) and breach_lines(since) == [began]
   })
 }
@@ -666,14 +694,14 @@ test "a raised limit keeps the evaluations since the latest one that's within it
     feed.run_steady(1, 5_000, 2_000)
     feed.run_steady(4, 4_000, 1_000)
     expect standing() == (5, false)
-    restart_with_limit("3")
+    restart_with_limit(3)
     expect standing() == (3, false)
   })
 }
 
 test "a blind evaluation only ends the run for the limits that it's within" {
   with_server(() => {
-    restart_with_limit("4")
+    restart_with_limit(4)
     var feed = send_baseline()
     feed.run_steady(1, 9_000, 1_000)
     feed.run_steady(1, 3_000, 1_000)
@@ -681,7 +709,7 @@ test "a blind evaluation only ends the run for the limits that it's within" {
     expect standing() == (2, false)
     skip_hour()
     expect standing() == (0, false)
-    restart_with_limit("2")
+    restart_with_limit(2)
     expect standing() == (2, false)
   })
 }
@@ -701,20 +729,14 @@ const snapshot_without_ratios = """
 test "data that was saved without ratios keeps its count, for the saved limit and any lower one" {
   with_server(snapshot: snapshot_without_ratios, () => {
     expect standing() == (800, true) and totals("acme") == "6000/2000"
-    restart_with_limit("2.01")
+    restart_with_limit(2.01)
     expect standing() == (0, false)
-    restart_with_limit(each("2", "1.5"))
+    restart_with_limit(each(2, 1.5))
     expect standing() == (721, true)
   })
 }
 
 // ## Statements
-
-const port_a = Interface { router: 1, index: 7 }
-const port_b = Interface { router: 2, index: 3 }
-
-const acme_alone = `{"peers": [{"name": "acme", "limit": 2, "interfaces": [`
-  + `{"router": 1, "index": 7}, {"router": 2, "index": 3}]}]}`
 
 const no_statement = `{"error":"no_statement"}`
 
@@ -729,14 +751,14 @@ fn go_to(minute: Str) {
 // Starts the server at this time, with acme alone in its roster.
 fn with_acme(minute: Str, scene: fn()) { with_server(acme_alone, minute, scene) }
 
-fn restart_at(minute: Str, peers: Str) {
+fn restart_at(minute: Str, peers: [Text]) {
   send_sigterm()
   start_at(minute, peers)
 }
 
-fn start_at(minute: Str, peers: Str) {
+fn start_at(minute: Str, peers: [Text]) {
   set_clock(minute)
-  write_file("peers.json", peers)
+  write_roster(peers)
   start([])
 }
 
@@ -774,7 +796,7 @@ fn interfaces(words: Str) -> List<Text> {
 
 test "a month is given by day and by interface, and once it's final the clock can't reopen it" {
   with_acme("2027-01-30 10:00", () => {
-    var a = send_baseline(port_a), b = send_baseline(port_b)
+    var a = send_baseline(interface_a), b = send_baseline(interface_b)
     go_to("2027-01-30 10:10")
     b.add(500, 500)
     go_to("2027-01-30 10:40")
@@ -810,11 +832,9 @@ test "a month is given by day and by interface, and once it's final the clock ca
 
 test "an interface that moves is in each peer's statement, with that peer's bytes" {
   with_acme("2027-03-05 10:00", () => {
-    var a = send_baseline(port_a)
+    var a = send_baseline(interface_a)
     a.add(1_000, 1_000)
-    peers = `{"peers": [{"name": "acme", "limit": 2, "interfaces": [{"router": 2, "index": 3}]},`
-      + `{"name": "Zeta", "limit": 2, "interfaces": [{"router": 1, "index": 7}]}]}`
-    restart_at("2027-03-05 14:00", peers)
+    restart_at("2027-03-05 14:00", [listing("acme", [interface_b]), listing("Zeta", [interface_a])])
     a.add(700, 700)
     a.add(200, 100)
 
@@ -844,7 +864,7 @@ test "a statement counts wraps and resets, and no duplicate" {
 
 test "a missing statement leaves the connection open, and a kept month may have no peers" {
   with_acme("2027-01-10 12:00", () => {
-    for port in [port_a, port_b] { _ = send_baseline(port) }
+    for interface in [interface_a, interface_b] { _ = send_baseline(interface) }
     for words in ["2027-01 acme", "2027-01 nobody", "2027-02", "2025-12", "0000-01", "9999-12"] {
       reply = ask("statement {words}")
       expect reply.body.trim() == no_statement and not reply.is_closed()
@@ -867,12 +887,10 @@ test "a statement needs a well-formed month, and at most one name" {
   })
 }
 
-const acme_at_4 = acme_alone.replace(`"limit": 2`, `"limit": 4`)
-
 test "a final statement outlasts a later start's limit, and its peer, for twelve months" {
   set_time_limit(120s)
   with_acme("2027-01-01 00:00", () => {
-    var a = send_baseline(port_a)
+    var a = send_baseline(interface_a)
     a.run_steady(743, 3_000, 1_000)
     a.add(3_000, 1_000)
     restart_at("2027-02-02 09:00", acme_at_4)
@@ -885,7 +903,7 @@ test "a final statement outlasts a later start's limit, and its peer, for twelve
 
     january = [statement("2027-01"), statement("2027-01 acme")]
     expect every reply in january { reply.contains(`"final":true`) }
-    restart_at("2027-02-03 09:00", `{"peers": []}`)
+    restart_at("2027-02-03 09:00", [])
     expect status("acme").text_at("error") == "unknown_peer"
     go_to("2028-01-31 23:59")
     expect [statement("2027-01"), statement("2027-01 acme")] == january
@@ -896,7 +914,7 @@ test "a final statement outlasts a later start's limit, and its peer, for twelve
 
 test "a start changes the limit of the current month, unless its clock is in a later one" {
   with_acme("2027-01-31 23:00", () => {
-    var a = send_baseline(port_a)
+    var a = send_baseline(interface_a)
     a.add(3_000, 1_000)
     (minute, expected) = each(
       ("2026-12-15 12:00", "4.00 false"),
@@ -937,7 +955,7 @@ test "statements begin with the first sample that's counted after an upgrade" {
 
 test "after any kind of stop, statements are back, and an hour isn't measured again" {
   with_acme("2027-01-31 23:00", () => {
-    var a = send_baseline(port_a)
+    var a = send_baseline(interface_a)
     a.run_steady(1, 3_000, 1_000)
     a.add(30, 10)
     shown = [statement("2027-01 acme"), statement("2027-02 acme")]
@@ -952,7 +970,7 @@ test "after any kind of stop, statements are back, and an hour isn't measured ag
 
 test "whatever fails as a month ends, a shown statement stands and each byte is in just one" {
   with_acme("2027-01-31 23:00", () => {
-    var a = send_baseline(port_a)
+    var a = send_baseline(interface_a)
     a.add(100, 10)
     shown = simulate(() => {
       a.add(200, 20)
@@ -979,11 +997,11 @@ test "whatever fails as a month ends, a shown statement stands and each byte is 
 
 test "whatever fails during a later month's start, its limit doesn't reach back" {
   with_acme("2027-01-31 23:00", () => {
-    var a = send_baseline(port_a)
+    var a = send_baseline(interface_a)
     a.add(3_000, 1_000)
     send_sigterm()
     set_clock("2027-02-02 09:00")
-    write_file("peers.json", acme_at_4)
+    write_roster(acme_at_4)
     simulate(() => start([]))
 
     power_loss()
@@ -995,7 +1013,7 @@ test "whatever fails during a later month's start, its limit doesn't reach back"
 
 test "traffic that's missed in an outage lands in the day that it's reported" {
   with_acme("2027-01-30 12:00", () => {
-    var a = send_baseline(port_a)
+    var a = send_baseline(interface_a)
     a.add(30, 10)
     restart_at("2027-02-02 09:00", acme_alone)
     a.add(3_000, 1_000)
@@ -1006,23 +1024,11 @@ test "traffic that's missed in an outage lands in the day that it's reported" {
 
 // ## Renames
 
-const on_a = `{"router": 1, "index": 7}`
-const on_b = `{"router": 2, "index": 3}`
-const on_both = "{on_a}, {on_b}"
-
-// One peer in peers.json.
-fn listing(name: Str, formerly: Str? = none, ports: Str = on_both, limit: Int = 2) -> Text {
-  former = if formerly is some(earlier) { "\"formerly\": \"{earlier}\", " } else { "" }
-  "\{\"name\": \"{name}\", {former}\"limit\": {limit}, \"interfaces\": [{ports}]}"
-}
-
-fn roster_of(peers: [Text]) -> Text { "\{\"peers\": [{peers.join(", ")}]}" }
-
 // A and B send their baselines as March begins, and A adds 3000/1000 on the 5th at 10:10.
 fn with_traffic_in_march(scene: fn(edit Feed)) {
   with_acme("2027-03-01 00:00", () => {
-    var a = send_baseline(port_a)
-    _ = send_baseline(port_b)
+    var a = send_baseline(interface_a)
+    _ = send_baseline(interface_b)
     go_to("2027-03-05 10:10")
     a.add(3_000, 1_000)
     scene(edit a)
@@ -1036,7 +1042,7 @@ fn saved_files() -> List<List<u8>?> {
 // Expects a start with these peers to be refused, and to save nothing.
 fn expect_start_refused(peers: [Text], reason: Str) {
   saved = saved_files()
-  write_file("peers.json", roster_of(peers))
+  write_roster(peers)
   result = run_command(arguments)
   expect result.exit_code == 2 and result.stderr.contains(reason) and result.stdout == ""
   expect saved_files() == saved
@@ -1045,25 +1051,22 @@ fn expect_start_refused(peers: [Text], reason: Str) {
 test "a former name that's listed, shared or no name at all stops the start" {
   zenith = listing("zenith", formerly: "acme")
   refusals: List<(List<Text>, Text)> = [
-    ([zenith, listing("acme", ports: "")], "zenith is formerly acme, which is still listed"),
+    ([zenith, listing("acme", [])], "zenith is formerly acme, which is still listed"),
     ([listing("zenith", formerly: "zenith")], "zenith is formerly zenith, which is still listed"),
-    ([zenith, listing("apex", formerly: "acme", ports: "")], "two peers are formerly acme"),
+    ([zenith, listing("apex", [], formerly: "acme")], "two peers are formerly acme"),
     ([listing("zenith", formerly: "a b")], "formerly: must be 1 to 64 letters"),
   ]
   with_traffic_in_march(_ => {
     for (peers, reason) in refusals {
       send_sigterm()
       expect_start_refused(peers, reason)
-      write_file("peers.json", acme_alone)
+      write_roster(acme_alone)
       start([])
       expect totals("acme") == "3000/1000"
     }
   })
 }
 
-const the_rename = roster_of([listing("zenith", formerly: "acme")])
-const on_c = `{"router": 3, "index": 1}`
-const port_c = Interface { router: 3, index: 1 }
 const renamed_line = `info: peer renamed peer="zenith" formerly="acme"`
 
 fn rename_lines(since: scenarios.Checkpoint) -> List<Text> {
@@ -1092,11 +1095,11 @@ test "a renamed peer goes on as it was, through a kill, a tidied roster and anot
     kill()
     start([])
     expect [status("zenith").body, statement("2027-03 zenith")] == shown
-    restart_at("2027-03-05 10:50", roster_of([listing("zenith")]))
+    restart_at("2027-03-05 10:50", [listing("zenith")])
     expect [status("zenith").body, statement("2027-03 zenith")] == shown
 
-    peers = [listing("apex", formerly: "zenith"), listing("acme", ports: on_c)]
-    restart_at("2027-03-05 10:55", roster_of(peers))
+    peers = [listing("apex", formerly: "zenith"), listing("acme", [interface_c])]
+    restart_at("2027-03-05 10:55", peers)
     expect totals("apex") == "3500/1500"
     expect peer_columns("2027-03 apex", "name in_bytes out_bytes") == ["apex 3500 1500"]
     expect totals("acme") == "0/0" and statement("2027-03 acme") == no_statement
@@ -1107,7 +1110,7 @@ test "a renamed peer goes on as it was, through a kill, a tidied roster and anot
 // A adds 3000/1000 at ten past every hour, from 1 March at 00:10 to the 31st at 05:10.
 fn with_breach_in_march(scene: fn(edit Feed)) {
   with_acme("2027-03-01 00:00", () => {
-    var a = send_baseline(port_a), b = send_baseline(port_b)
+    var a = send_baseline(interface_a), b = send_baseline(interface_b)
     for hour in 0..=725 {
       move_clock(moment_at("2027-03-01 00:10") + 1h * hour - Clock.now())
       a.add(3_000, 1_000)
@@ -1132,10 +1135,10 @@ test "a limit and interfaces that change along with the name follow the usual ru
   with_breach_in_march(b => {
     since = checkpoint()
     peers = [
-      listing("zenith", formerly: "acme", ports: on_a, limit: 4),
-      listing("beta", ports: on_b),
+      listing("zenith", [interface_a], limit: 4, formerly: "acme"),
+      listing("beta", [interface_b]),
     ]
-    restart_at("2027-03-31 05:30", roster_of(peers))
+    restart_at("2027-03-31 05:30", peers)
     expect totals("zenith") == "2160000/720000" and standing("zenith") == (0, false)
     expect breach_lines(since) == [`info: breach ended peer="zenith"`]
     expect peer_columns("2027-03 zenith", "in_bytes out_bytes limit breach")
@@ -1148,13 +1151,13 @@ test "a limit and interfaces that change along with the name follow the usual ru
 
 test "a hidden peer is renamed, and a former name that nobody had does nothing" {
   with_traffic_in_march(a => {
-    restart_at("2027-03-06 10:00", roster_of([]))
+    restart_at("2027-03-06 10:00", [])
     peers = [
-      listing("zenith", formerly: "acme", ports: on_a),
-      listing("beta", formerly: "nobody", ports: on_b),
+      listing("zenith", [interface_a], formerly: "acme"),
+      listing("beta", [interface_b], formerly: "nobody"),
     ]
     since = checkpoint()
-    restart_at("2027-03-08 10:00", roster_of(peers))
+    restart_at("2027-03-08 10:00", peers)
     expect rename_lines(since) == [renamed_line]
     expect totals("zenith") == "3000/1000" and totals("beta") == "0/0"
     a.add(700, 700)
@@ -1167,8 +1170,8 @@ test "a hidden peer is renamed, and a former name that nobody had does nothing" 
 // acme has 3000/1000 and beta has 70/70, and then a restart takes beta out.
 fn with_beta_hidden(scene: fn()) {
   with_acme("2027-03-01 00:00", () => {
-    restart_at("2027-03-01 00:00", roster_of([listing("acme"), listing("beta", ports: on_c)]))
-    var a = send_baseline(port_a), c = send_baseline(port_c)
+    restart_at("2027-03-01 00:00", [listing("acme"), listing("beta", [interface_c])])
+    var a = send_baseline(interface_a), c = send_baseline(interface_c)
     go_to("2027-03-05 10:10")
     a.add(3_000, 1_000)
     c.add(70, 70)
@@ -1184,7 +1187,7 @@ test "a rename onto a peer that's still known stops the start, and changes nothi
       [listing("beta", formerly: "acme")],
       "can't rename acme to beta, which is still known",
     )
-    write_file("peers.json", roster_of([listing("acme"), listing("beta", ports: on_c)]))
+    write_roster([listing("acme"), listing("beta", [interface_c])])
     start([])
     expect totals("acme") == "3000/1000" and totals("beta") == "70/70"
   })
@@ -1199,18 +1202,18 @@ test "a rename onto another peer's statements stops the start, whose clock expir
       "can't rename acme to beta, which has another peer's statements",
     )
     set_clock("2027-03-05 12:00")
-    write_file("peers.json", acme_alone)
+    write_roster(acme_alone)
     start([])
     expect totals("acme") == "3000/1000"
 
-    restart_at("2028-04-01 00:00", roster_of([listing("beta", formerly: "acme")]))
+    restart_at("2028-04-01 00:00", [listing("beta", formerly: "acme")])
     expect status("beta").text_at("peers.0.interfaces.0.last_heard").starts_with("2027-03-05")
   })
 }
 
 test "a flag's line that a crash held up comes before the rename's" {
   with_acme("2027-03-01 00:00", () => {
-    var a = send_baseline(port_a)
+    var a = send_baseline(interface_a)
     a.run_steady(720, 3, 1)
     a.add(3, 1)
     since = checkpoint()
@@ -1220,7 +1223,7 @@ test "a flag's line that a crash held up comes before the rename's" {
     set_disk_fault(:ok)
     expect since.log_lines().is_empty()
 
-    write_file("peers.json", roster_of([listing("zenith", formerly: "acme", limit: 4)]))
+    write_roster([listing("zenith", limit: 4, formerly: "acme")])
     start([])
     expect since.log_lines().filter(line => line.contains("peer="))
       == [began, renamed_line, `info: breach ended peer="zenith"`]
@@ -1231,7 +1234,7 @@ fn february() -> List<Text> { [statement("2027-02"), statement("2027-02 acme")] 
 
 test "the new name finds a final statement, which neither the rename nor a new acme changes" {
   with_acme("2027-02-28 23:00", () => {
-    var a = send_baseline(port_a)
+    var a = send_baseline(interface_a)
     a.add(3_000, 1_000)
     final = february().map(reply => reply.replace(`"final":false`, `"final":true`))
     if each(true, false) { go_to("2027-03-01 00:00") }
@@ -1240,9 +1243,9 @@ test "the new name finds a final statement, which neither the rename nor a new a
     expect february() == final and statement("2027-02 zenith") == final[1]
     expect peer_columns("2027-03", "name in_bytes") == ["zenith 30"]
 
-    peers = [listing("apex", formerly: "zenith"), listing("acme", ports: on_c)]
-    restart_at("2027-04-01 00:00", roster_of(peers))
-    var c = send_baseline(port_c)
+    peers = [listing("apex", formerly: "zenith"), listing("acme", [interface_c])]
+    restart_at("2027-04-01 00:00", peers)
+    var c = send_baseline(interface_c)
     c.add(70, 70)
     expect february() == final and statement("2027-02 apex") == final[1]
     expect peer_columns("2027-03 apex", "name in_bytes") == ["zenith 30"]
@@ -1253,10 +1256,10 @@ test "the new name finds a final statement, which neither the rename nor a new a
 
 test "a peer whose traffic expired while the collector was down isn't renamed" {
   with_traffic_in_march(_ => {
-    restart_at("2027-03-06 10:00", roster_of([]))
+    restart_at("2027-03-06 10:00", [])
     since = checkpoint()
     restart_at("2027-04-04 10:00", the_rename)
-    restart_at("2027-03-06 10:00", roster_of([listing("zenith", formerly: "acme", limit: 4)]))
+    restart_at("2027-03-06 10:00", [listing("zenith", limit: 4, formerly: "acme")])
     expect totals("zenith") == "0/0" and rename_lines(since).is_empty()
     expect statement("2027-03 zenith") == no_statement
     expect peer_columns("2027-03 acme", "in_bytes") == ["3000"]
@@ -1267,7 +1270,7 @@ test "whatever fails during a rename, it happens once, is logged and loses nothi
   with_traffic_in_march(a => {
     before = [status("acme").body, statement("2027-03 acme")]
     send_sigterm()
-    write_file("peers.json", the_rename)
+    write_roster(the_rename)
     since = checkpoint()
     simulate(() => start([]))
 
@@ -1285,11 +1288,11 @@ test "whatever fails during a rename, it happens once, is logged and loses nothi
 
 test "whatever fails during a later month's rename, a clock that goes back splits no month" {
   with_acme("2027-02-28 23:00", () => {
-    var a = send_baseline(port_a)
+    var a = send_baseline(interface_a)
     a.add(3_000, 1_000)
     send_sigterm()
     set_clock("2027-03-01 00:00")
-    write_file("peers.json", the_rename)
+    write_roster(the_rename)
     simulate(() => start([]))
 
     power_loss()
@@ -1307,12 +1310,12 @@ test "whatever fails during a later month's rename, a clock that goes back split
 test "a rename that can't be saved stops the start, and leaves the peer as it was" {
   with_traffic_in_march(_ => {
     send_sigterm()
-    write_file("peers.json", the_rename)
+    write_roster(the_rename)
     set_disk_fault(:full)
     since = checkpoint()
     expect run_command(arguments).exit_code == 1
     set_disk_fault(:ok)
-    write_file("peers.json", acme_alone)
+    write_roster(acme_alone)
     start([])
     expect totals("acme") == "3000/1000" and rename_lines(since).is_empty()
   })
@@ -1354,10 +1357,10 @@ type Listener = samples | dashboard
 
 // Expects a start with this roster to say that the port is in use, to save nothing and to log
 // nothing about a peer.
-fn expect_cannot_listen(minute: Str, peers: Str, taken: Listener) {
+fn expect_cannot_listen(minute: Str, peers: [Text], taken: Listener) {
   send_sigterm()
   set_clock(minute)
-  write_file("peers.json", peers)
+  write_roster(peers)
   saved = saved_files()
   match taken {
     :samples => scenarios.udp_listen_at("squatter", 9000)
@@ -1373,7 +1376,7 @@ fn expect_cannot_listen(minute: Str, peers: Str, taken: Listener) {
 
 test "a start that can't listen renames no peer and moves no interface" {
   with_traffic_in_march(a => {
-    moved = roster_of([listing("acme", ports: on_b), listing("beta", ports: on_a)])
+    moved = [listing("acme", [interface_b]), listing("beta", [interface_a])]
     since = checkpoint()
     expect_cannot_listen("2027-03-05 10:20", each(the_rename, moved), each(Listener.all))
 
@@ -1416,7 +1419,7 @@ test "a refused start exits with 2 even if it couldn't have listened" {
 // Its last traffic expires on 30 April at 05:00.
 fn with_acme_back_at(minute: Str, scene: fn(scenarios.Checkpoint)) {
   with_breach_in_march(_ => {
-    restart_at("2027-03-31 05:30", roster_of([]))
+    restart_at("2027-03-31 05:30", [])
     go_to("2027-03-31 05:40")
     since = checkpoint()
     restart_at(minute, acme_alone)
@@ -1428,7 +1431,7 @@ test "a peer whose traffic expired while the collector was down returns as a new
   with_acme_back_at("2027-04-30 05:10", since => {
     expect totals("acme") == "0/0" and standing() == (0, false)
 
-    var a = Feed { interface: port_a, sequence: 1_000, inbound: terabyte, outbound: terabyte }
+    var a = Feed { interface: interface_a, sequence: 1_000, inbound: terabyte, outbound: terabyte }
     a.send_counts()
     a.add(30, 10)
     go_to("2027-04-30 06:00")
@@ -1452,7 +1455,7 @@ test "a peer that leaves and returns within the hour after its traffic expired i
   with_breach_in_march(_ => {
     go_to("2027-04-30 05:10")
     expect totals("acme") == "0/0" and standing() == (725, true)
-    restart_at("2027-04-30 05:20", roster_of([]))
+    restart_at("2027-04-30 05:20", [])
     since = checkpoint()
     restart_at("2027-04-30 05:30", acme_alone)
     expect standing() == (0, false) and breach_lines(since).is_empty()
@@ -1461,7 +1464,6 @@ test "a peer that leaves and returns within the hour after its traffic expired i
 
 // ## A mistyped former name
 
-const the_slip = roster_of([listing("zenith", formerly: "Acme")])
 const slip_line = `warn: neither name is known peer="zenith" formerly="Acme"`
 
 fn warnings(since: scenarios.Checkpoint) -> List<Text> {
@@ -1478,7 +1480,7 @@ test "a mistyped former name gets a warning, and can be put right by way of the 
     restart_at("2027-03-05 10:30", the_rename)
     expect totals("zenith") == "3000/1000"
     restart_at("2027-03-05 10:35", the_rename)
-    restart_at("2027-03-05 10:40", roster_of([listing("zenith", formerly: "acme", limit: 4)]))
+    restart_at("2027-03-05 10:40", [listing("zenith", limit: 4, formerly: "acme")])
     expect totals("zenith") == "3000/1000" and warnings(since) == [slip_line]
   })
 }
@@ -1506,7 +1508,7 @@ test "a mistyped former name can be put right after a baseline, but not after a 
 test "whatever fails during a start with a mistyped former name, the warning is logged" {
   with_traffic_in_march(_ => {
     send_sigterm()
-    write_file("peers.json", the_slip)
+    write_roster(the_slip)
     since = checkpoint()
     simulate(() => start([]))
 
@@ -1524,7 +1526,7 @@ fn clock_warnings(since: scenarios.Checkpoint) -> Int {
 
 test "a clock that goes back into the previous hour gets a warning, until it has caught up" {
   with_acme("2027-03-31 23:00", () => {
-    var a = send_baseline(port_a)
+    var a = send_baseline(interface_a)
     corrected = checkpoint()
     go_to("2027-04-01 00:05")
     go_to("2027-03-31 23:06")
@@ -1568,7 +1570,7 @@ test "a clock that was in the previous hour is followed at once when it's set fo
 
 test "samples that arrive without a pause as an hour begins bring no warning about the clock" {
   with_acme("2027-03-05 10:59", () => {
-    var a = send_baseline(port_a)
+    var a = send_baseline(interface_a)
     since = checkpoint()
     set_disk_fault(each(scenarios.DiskFault.ok, :slow(700ms)))
     move_clock(moment_at("2027-03-05 11:00") - 1s - 100ms * each(0..10) - Clock.now())

@@ -15,6 +15,8 @@ import ./routers { datagram, sample, shared_key }
 
 with scenarios
 
+// ## Rosters
+
 // A and B are acme's, unless a test says otherwise.
 const interface_a = Interface { router: 1, index: 7 }
 const interface_b = Interface { router: 2, index: 3 }
@@ -50,13 +52,18 @@ fn two_peers(acme_limit: Limit = 2, second: Str = "bolt", second_index: u32 = 2)
   ]
 }
 
+// ## Starting and stopping
+
 const arguments = "--peers peers.json --data data --samples 127.0.0.1:9000 --status 127.0.0.1:8090"
-const top: u64 = 0xffff_ffff_ffff_ffff
-const terabyte: u64 = 1_000_000_000_000
 
 // Sets up a machine on which the server hasn't been started yet. `snapshot` is what an earlier
 // build left in the data folder, in hex.
-fn with_machine(peers: [Text], key: Str = shared_key, snapshot: Str? = none, scene: fn()) {
+fn with_machine(
+  peers: [Text] = two_peers(),
+  key: Str = shared_key,
+  snapshot: Str? = none,
+  scene: fn(),
+) {
   saved = codec.from_hex((snapshot else "").replace("\n", "")) else panic("it's hex")
   spare = "\n{"-".repeat(62)}\n"
   roster = peers_json(peers)
@@ -85,6 +92,9 @@ fn with_server(
   })
 }
 
+// Starts the server at this time, with acme alone in its roster.
+fn with_acme(minute: Str, scene: fn()) { with_server(acme_alone, minute, scene) }
+
 type Stop = sigterm | kill | power_loss
 
 fn stop(how: Stop) {
@@ -95,28 +105,45 @@ fn stop(how: Stop) {
   }
 }
 
-// Expects a start with this roster and key to be refused, for this reason.
-fn expect_refused(peers: [Text], key: Str, reason: Str) {
-  with_machine(peers, key, () => {
-    result = run_command(arguments)
-    expect result.exit_code == 2 and result.stderr.contains(reason)
-  })
+fn start_at(minute: Str, peers: [Text]) {
+  set_clock(minute)
+  write_roster(peers)
+  start([])
 }
 
-// The server never replies to a datagram.
-fn send_bytes(bytes: [u8]) {
-  expect write_bytes("router", bytes, 100ms).bytes().is_empty()
+fn restart_at(minute: Str, peers: [Text]) {
+  send_sigterm()
+  start_at(minute, peers)
 }
 
-fn send(contents: Sample) { send_bytes(datagram(contents)) }
+fn restart_with_limit(limit: Limit) {
+  send_sigterm()
+  write_roster(two_peers(acme_limit: limit))
+  start([])
+}
 
-fn ask(query: Str) -> Reply { write_bytes("dashboard", "{query}\n", 5s) }
+fn saved_files() -> List<List<u8>?> {
+  [0, 1].map(number => scenarios.read_file_bytes("data/state_machine.{number}"))
+}
 
-// Each call has a connection of its own, so waits and restarts don't affect it.
-fn status(name: Str) -> Reply {
-  reply = write_bytes("visitor", "status {name}\n", 5s)
-  close("visitor")
-  reply
+// Expects a start with these peers to be refused, and to save nothing.
+fn expect_start_refused(peers: [Text], reason: Str) {
+  saved = saved_files()
+  write_roster(peers)
+  result = run_command(arguments)
+  expect result.exit_code == 2 and result.stderr.contains(reason) and result.stdout == ""
+  expect saved_files() == saved
+}
+
+// ## The clock
+
+// A minute is written as "2027-01-30 10:40".
+fn set_clock(minute: Str) { move_clock(moment_at(minute) - Clock.now()) }
+
+// Lets the running server notice the time.
+fn go_to(minute: Str) {
+  set_clock(minute)
+  wait(2s)
 }
 
 // The server looks at the clock once a second, and then takes a moment to save.
@@ -125,10 +152,173 @@ fn skip_hour() {
   wait(2s)
 }
 
+// ## Sending samples
+
+const top: u64 = 0xffff_ffff_ffff_ffff
+const terabyte: u64 = 1_000_000_000_000
+
+// The server never replies to a datagram.
+fn send_bytes(bytes: [u8]) {
+  expect write_bytes("router", bytes, 100ms).bytes().is_empty()
+}
+
+fn send(contents: Sample) { send_bytes(datagram(contents)) }
+
+// One interface's counters, as its router keeps them.
+data Feed { interface: Interface, sequence: u64 = 0, inbound: u64 = 0, outbound: u64 = 0 }
+
+// The usual one is acme's in `two_peers`.
+fn send_baseline(interface: Interface = Interface { router: 1, index: 1 }) -> Feed {
+  feed = Feed { interface }
+  feed.send_counts()
+  feed
+}
+
+fn Feed.send_counts(self) {
+  reading = Reading { epoch: 1, sequence: @sequence, inbound: @inbound, outbound: @outbound }
+  send(Sample { interface: @interface, reading })
+}
+
+fn Feed.add(edit self, inbound: u64, outbound: u64) {
+  @sequence += 1
+  @inbound += inbound
+  @outbound += outbound
+  @send_counts()
+}
+
+// Adds these bytes and then begins the next hour, this many times.
+fn Feed.run_steady(edit self, hours: Int, inbound: u64, outbound: u64) {
+  for _ in 0..hours {
+    @add(inbound, outbound)
+    skip_hour()
+  }
+}
+
+// ## Asking the server
+
+// Every call uses the same connection.
+fn ask(query: Str) -> Reply { write_bytes("dashboard", "{query}\n", 5s) }
+
+// Each call has a connection of its own, so waits and restarts don't affect it.
+fn ask_once(query: Str) -> Reply {
+  reply = write_bytes("visitor", "{query}\n", 5s)
+  close("visitor")
+  reply
+}
+
+fn status(name: Str) -> Reply { ask_once("status {name}") }
+
+// The peer's bytes in and out, such as "3000/1000".
 fn totals(name: Str) -> Text {
   reply = status(name)
   "{reply.text_at("peers.0.in_bytes")}/{reply.text_at("peers.0.out_bytes")}"
 }
+
+// The peer's `hours_over_limit` and `breach`.
+fn standing(name: Str = "acme") -> (Int, Bool) {
+  reply = status(name)
+  (reply.int_at("peers.0.hours_over_limit"), reply.json_at("peers.0.breach") == "true")
+}
+
+const no_statement = `{"error":"no_statement"}`
+
+// The reply to `statement` and these words.
+fn statement(words: Str) -> Text { ask_once("statement {words}").body.trim() }
+
+// Both replies for acme's February.
+fn february() -> List<Text> { [statement("2027-02"), statement("2027-02 acme")] }
+
+// These fields of each item in one of a reply's lists, such as "2027-01-30 3500 1500".
+fn columns(list: json.Node, names: Str) -> List<Text> {
+  list.items().map(item => {
+    names.words().map(name => item.at(name).json().replace(`"`, "")).join(" ")
+  })
+}
+
+fn peer_columns(words: Str, names: Str) -> List<Text> {
+  reply = json.parse(statement(words))
+  columns(reply.at("peers"), names)
+}
+
+fn days(words: Str) -> List<Text> {
+  reply = json.parse(statement(words))
+  columns(reply.at("peers").item(0).at("days"), "day in_bytes out_bytes hours_measured")
+}
+
+fn interfaces(words: Str) -> List<Text> {
+  reply = json.parse(statement(words))
+  columns(
+    reply.at("peers").item(0).at("interfaces"),
+    "router index in_bytes out_bytes wraps resets",
+  )
+}
+
+// ## Reading the log
+
+const began = `warn: breach began peer="acme"`
+const ended = `info: breach ended peer="acme"`
+const renamed_line = `info: peer renamed peer="zenith" formerly="acme"`
+const slip_line = `warn: neither name is known peer="zenith" formerly="Acme"`
+
+fn breach_lines(since: scenarios.Checkpoint) -> List<Text> {
+  since.log_lines().filter(line => line.contains("breach"))
+}
+
+fn rename_lines(since: scenarios.Checkpoint) -> List<Text> {
+  since.log_lines().filter(line => line.contains("renamed"))
+}
+
+fn warnings(since: scenarios.Checkpoint) -> List<Text> {
+  since.log_lines().filter(line => line.starts_with("warn:"))
+}
+
+fn clock_warnings(since: scenarios.Checkpoint) -> Int {
+  since.log_lines().count(line => line.starts_with("warn: the clock is behind the windows"))
+}
+
+// ## Histories that scenes begin with
+
+// A and B send their baselines as March begins, and A adds 3000/1000 on the 5th at 10:10. The
+// scene gets A.
+fn with_traffic_in_march(scene: fn(edit Feed)) {
+  with_acme("2027-03-01 00:00", () => {
+    var a = send_baseline(interface_a)
+    _ = send_baseline(interface_b)
+    go_to("2027-03-05 10:10")
+    a.add(3_000, 1_000)
+    scene(edit a)
+  })
+}
+
+// A adds 3000/1000 at ten past every hour, from 1 March at 00:10 to the 31st at 05:10, which
+// leaves acme flagged. The scene gets B, which has sent only its baseline.
+fn with_breach_in_march(scene: fn(edit Feed)) {
+  with_acme("2027-03-01 00:00", () => {
+    var a = send_baseline(interface_a), b = send_baseline(interface_b)
+    for hour in 0..=725 {
+      move_clock(moment_at("2027-03-01 00:10") + 1h * hour - Clock.now())
+      a.add(3_000, 1_000)
+    }
+
+    expect standing() == (725, true)
+    scene(edit b)
+  })
+}
+
+// acme has 3000/1000 and beta has 70/70, and then a restart takes beta out.
+fn with_beta_hidden(scene: fn()) {
+  with_acme("2027-03-01 00:00", () => {
+    restart_at("2027-03-01 00:00", [listing("acme"), listing("beta", [interface_c])])
+    var a = send_baseline(interface_a), c = send_baseline(interface_c)
+    go_to("2027-03-05 10:10")
+    a.add(3_000, 1_000)
+    c.add(70, 70)
+    restart_at("2027-03-05 11:00", acme_alone)
+    scene()
+  })
+}
+
+// ## Queries, keys, samples and failures
 
 test "the dashboard can ask for every peer, or for one" {
   with_server(() => {
@@ -159,11 +349,13 @@ test "a line that isn't a query closes the connection" {
 }
 
 test "a roster that gives an interface to two peers stops the start" {
-  expect_refused(two_peers(second_index: 1), shared_key, "interface 1 of router 1 is listed twice")
+  with_machine(() => {
+    expect_start_refused(two_peers(second_index: 1), "interface 1 of router 1 is listed twice")
+  })
 }
 
 test "a missing or short key stops the start" {
-  expect_refused(two_peers(), each("", "short"), "SAMPLE_KEY")
+  with_machine(key: each("", "short"), () => expect_start_refused(two_peers(), "SAMPLE_KEY"))
 }
 
 // Everything that's expected here is the same for each key, so none of it can give one away.
@@ -194,7 +386,7 @@ test "no reply or line in the log depends on the key" {
 }
 
 test "the refusal of a short key doesn't depend on it" {
-  with_machine(two_peers(), key: each("short", "fifteen-letters"), () => {
+  with_machine(key: each("short", "fifteen-letters"), () => {
     result = run_command(arguments)
     expect result.stdout == "" and result.stderr == "error: SAMPLE_KEY: it's under 16 bytes\n"
   })
@@ -574,41 +766,6 @@ test "a clock that's set back is logged, and loses no traffic" {
 
 // ## When a peer is flagged
 
-// The counters of one of acme's interfaces.
-data Feed { interface: Interface, sequence: u64 = 0, inbound: u64 = 0, outbound: u64 = 0 }
-
-fn Feed.send_counts(self) {
-  reading = Reading { epoch: 1, sequence: @sequence, inbound: @inbound, outbound: @outbound }
-  send(Sample { interface: @interface, reading })
-}
-
-fn send_baseline(interface: Interface = Interface { router: 1, index: 1 }) -> Feed {
-  feed = Feed { interface }
-  feed.send_counts()
-  feed
-}
-
-fn Feed.add(edit self, inbound: u64, outbound: u64) {
-  @sequence += 1
-  @inbound += inbound
-  @outbound += outbound
-  @send_counts()
-}
-
-// Adds these bytes and then begins the next hour, this many times.
-fn Feed.run_steady(edit self, hours: Int, inbound: u64, outbound: u64) {
-  for _ in 0..hours {
-    @add(inbound, outbound)
-    skip_hour()
-  }
-}
-
-// The peer's `hours_over_limit` and `breach`.
-fn standing(name: Str = "acme") -> (Int, Bool) {
-  reply = status(name)
-  (reply.int_at("peers.0.hours_over_limit"), reply.json_at("peers.0.breach") == "true")
-}
-
 test "two lopsided hours and then a silent router never make a flag" {
   with_server(() => {
     since = checkpoint()
@@ -639,19 +796,6 @@ test "the evaluation that ends an outage raises no flag, but one after a sample 
     feed.run_steady(1, 0, 0)
     expect standing() == (721, true)
   })
-}
-
-fn restart_with_limit(limit: Limit) {
-  send_sigterm()
-  write_roster(two_peers(acme_limit: limit))
-  start([])
-}
-
-const began = `warn: breach began peer="acme"`
-const ended = `info: breach ended peer="acme"`
-
-fn breach_lines(since: scenarios.Checkpoint) -> List<Text> {
-  since.log_lines().filter(line => line.contains("breach"))
 }
 
 test "a real breach outlasts a limit that's a little higher, and is back after a mistyped one" {
@@ -737,62 +881,6 @@ test "data that was saved without ratios keeps its count, for the saved limit an
 }
 
 // ## Statements
-
-const no_statement = `{"error":"no_statement"}`
-
-fn set_clock(minute: Str) { move_clock(moment_at(minute) - Clock.now()) }
-
-// Lets the running server notice the time.
-fn go_to(minute: Str) {
-  set_clock(minute)
-  wait(2s)
-}
-
-// Starts the server at this time, with acme alone in its roster.
-fn with_acme(minute: Str, scene: fn()) { with_server(acme_alone, minute, scene) }
-
-fn restart_at(minute: Str, peers: [Text]) {
-  send_sigterm()
-  start_at(minute, peers)
-}
-
-fn start_at(minute: Str, peers: [Text]) {
-  set_clock(minute)
-  write_roster(peers)
-  start([])
-}
-
-// The reply to `statement` and these words.
-fn statement(words: Str) -> Text {
-  reply = write_bytes("visitor", "statement {words}\n", 5s)
-  close("visitor")
-  reply.body.trim()
-}
-
-// These fields of each item in one of a reply's lists, such as "2027-01-30 3500 1500".
-fn columns(list: json.Node, names: Str) -> List<Text> {
-  list.items().map(item => {
-    names.words().map(name => item.at(name).json().replace(`"`, "")).join(" ")
-  })
-}
-
-fn peer_columns(words: Str, names: Str) -> List<Text> {
-  reply = json.parse(statement(words))
-  columns(reply.at("peers"), names)
-}
-
-fn days(words: Str) -> List<Text> {
-  reply = json.parse(statement(words))
-  columns(reply.at("peers").item(0).at("days"), "day in_bytes out_bytes hours_measured")
-}
-
-fn interfaces(words: Str) -> List<Text> {
-  reply = json.parse(statement(words))
-  columns(
-    reply.at("peers").item(0).at("interfaces"),
-    "router index in_bytes out_bytes wraps resets",
-  )
-}
 
 test "a month is given by day and by interface, and once it's final the clock can't reopen it" {
   with_acme("2027-01-30 10:00", () => {
@@ -1024,30 +1112,6 @@ test "traffic that's missed in an outage lands in the day that it's reported" {
 
 // ## Renames
 
-// A and B send their baselines as March begins, and A adds 3000/1000 on the 5th at 10:10.
-fn with_traffic_in_march(scene: fn(edit Feed)) {
-  with_acme("2027-03-01 00:00", () => {
-    var a = send_baseline(interface_a)
-    _ = send_baseline(interface_b)
-    go_to("2027-03-05 10:10")
-    a.add(3_000, 1_000)
-    scene(edit a)
-  })
-}
-
-fn saved_files() -> List<List<u8>?> {
-  [0, 1].map(number => scenarios.read_file_bytes("data/state_machine.{number}"))
-}
-
-// Expects a start with these peers to be refused, and to save nothing.
-fn expect_start_refused(peers: [Text], reason: Str) {
-  saved = saved_files()
-  write_roster(peers)
-  result = run_command(arguments)
-  expect result.exit_code == 2 and result.stderr.contains(reason) and result.stdout == ""
-  expect saved_files() == saved
-}
-
 test "a former name that's listed, shared or no name at all stops the start" {
   zenith = listing("zenith", formerly: "acme")
   refusals: List<(List<Text>, Text)> = [
@@ -1065,12 +1129,6 @@ test "a former name that's listed, shared or no name at all stops the start" {
       expect totals("acme") == "3000/1000"
     }
   })
-}
-
-const renamed_line = `info: peer renamed peer="zenith" formerly="acme"`
-
-fn rename_lines(since: scenarios.Checkpoint) -> List<Text> {
-  since.log_lines().filter(line => line.contains("renamed"))
 }
 
 test "a renamed peer goes on as it was, through a kill, a tidied roster and another rename" {
@@ -1104,20 +1162,6 @@ test "a renamed peer goes on as it was, through a kill, a tidied roster and anot
     expect peer_columns("2027-03 apex", "name in_bytes out_bytes") == ["apex 3500 1500"]
     expect totals("acme") == "0/0" and statement("2027-03 acme") == no_statement
     expect rename_lines(since) == [renamed_line, `info: peer renamed peer="apex" formerly="zenith"`]
-  })
-}
-
-// A adds 3000/1000 at ten past every hour, from 1 March at 00:10 to the 31st at 05:10.
-fn with_breach_in_march(scene: fn(edit Feed)) {
-  with_acme("2027-03-01 00:00", () => {
-    var a = send_baseline(interface_a), b = send_baseline(interface_b)
-    for hour in 0..=725 {
-      move_clock(moment_at("2027-03-01 00:10") + 1h * hour - Clock.now())
-      a.add(3_000, 1_000)
-    }
-
-    expect standing() == (725, true)
-    scene(edit b)
   })
 }
 
@@ -1164,19 +1208,6 @@ test "a hidden peer is renamed, and a former name that nobody had does nothing" 
     expect totals("zenith") == "3000/1000"
     a.add(1, 2)
     expect totals("zenith") == "3001/1002"
-  })
-}
-
-// acme has 3000/1000 and beta has 70/70, and then a restart takes beta out.
-fn with_beta_hidden(scene: fn()) {
-  with_acme("2027-03-01 00:00", () => {
-    restart_at("2027-03-01 00:00", [listing("acme"), listing("beta", [interface_c])])
-    var a = send_baseline(interface_a), c = send_baseline(interface_c)
-    go_to("2027-03-05 10:10")
-    a.add(3_000, 1_000)
-    c.add(70, 70)
-    restart_at("2027-03-05 11:00", acme_alone)
-    scene()
   })
 }
 
@@ -1229,8 +1260,6 @@ test "a flag's line that a crash held up comes before the rename's" {
       == [began, renamed_line, `info: breach ended peer="zenith"`]
   })
 }
-
-fn february() -> List<Text> { [statement("2027-02"), statement("2027-02 acme")] }
 
 test "the new name finds a final statement, which neither the rename nor a new acme changes" {
   with_acme("2027-02-28 23:00", () => {
@@ -1464,12 +1493,6 @@ test "a peer that leaves and returns within the hour after its traffic expired i
 
 // ## A mistyped former name
 
-const slip_line = `warn: neither name is known peer="zenith" formerly="Acme"`
-
-fn warnings(since: scenarios.Checkpoint) -> List<Text> {
-  since.log_lines().filter(line => line.starts_with("warn:"))
-}
-
 test "a mistyped former name gets a warning, and can be put right by way of the old roster" {
   with_traffic_in_march(_ => {
     since = checkpoint()
@@ -1519,10 +1542,6 @@ test "whatever fails during a start with a mistyped former name, the warning is 
 }
 
 // ## A clock that's behind
-
-fn clock_warnings(since: scenarios.Checkpoint) -> Int {
-  since.log_lines().count(line => line.starts_with("warn: the clock is behind the windows"))
-}
 
 test "a clock that goes back into the previous hour gets a warning, until it has caught up" {
   with_acme("2027-03-31 23:00", () => {

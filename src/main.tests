@@ -3,10 +3,9 @@ import codec
 import json
 import time
 import server/scenarios {
-  Reply, checkpoint, close, kill, move_clock, power_loss, run_command, send_sigterm, set_disk_fault,
+  checkpoint, close, kill, move_clock, power_loss, Reply, run_command, send_sigterm, set_disk_fault,
   start, udp_connect_to, wait, write_bytes, write_file,
 }
-
 import ./calendar { moment_at }
 import ./counters { Reading }
 import ./monitor { Sample }
@@ -37,7 +36,7 @@ fn listing(
 
 fn peers_json(peers: [Text]) -> Text { "\{\"peers\": [{peers.join(", ")}]}" }
 
-fn write_roster(peers: [Text]) { write_file("peers.json", peers_json(peers)) }
+pub fn write_roster(peers: [Text]) { write_file("peers.json", peers_json(peers)) }
 
 const acme_alone: List<Text> = [listing("acme")]
 const acme_at_4: List<Text> = [listing("acme", limit: 4)]
@@ -45,7 +44,7 @@ const the_rename: List<Text> = [listing("zenith", formerly: "acme")]
 const the_slip: List<Text> = [listing("zenith", formerly: "Acme")]
 
 // acme has index 1 of router 1, and a second peer has another of its interfaces.
-fn two_peers(acme_limit: Limit = 2, second: Str = "bolt", second_index: u32 = 2) -> List<Text> {
+pub fn two_peers(acme_limit: Limit = 2, second: Str = "bolt", second_index: u32 = 2) -> List<Text> {
   [
     listing("acme", [Interface { router: 1, index: 1 }], acme_limit),
     listing(second, [Interface { router: 1, index: second_index }], limit: 1.5),
@@ -54,11 +53,12 @@ fn two_peers(acme_limit: Limit = 2, second: Str = "bolt", second_index: u32 = 2)
 
 // ## Starting and stopping
 
-const arguments = "--peers peers.json --data data --samples 127.0.0.1:9000 --status 127.0.0.1:8090"
+pub const arguments =
+  "--peers peers.json --data data --samples 127.0.0.1:9000 --status 127.0.0.1:8090"
 
 // Sets up a machine on which the server hasn't been started yet. `snapshot` is what an earlier
 // build left in the data folder, in hex.
-fn with_machine(
+pub fn with_machine(
   peers: [Text] = two_peers(),
   key: Str = shared_key,
   snapshot: Str? = none,
@@ -77,7 +77,7 @@ fn with_machine(
 }
 
 // Starts the server, and connects a router to it. With no `minute`, it's 09:00 on 1 March 2027.
-fn with_server(
+pub fn with_server(
   peers: [Text] = two_peers(),
   minute: Str? = none,
   key: Str = shared_key,
@@ -127,7 +127,7 @@ fn saved_files() -> List<List<u8>?> {
 }
 
 // Expects a start with these peers to be refused, and to save nothing.
-fn expect_start_refused(peers: [Text], reason: Str) {
+pub fn expect_start_refused(peers: [Text], reason: Str) {
   saved = saved_files()
   write_roster(peers)
   result = run_command(arguments)
@@ -147,22 +147,22 @@ fn go_to(minute: Str) {
 }
 
 // The server looks at the clock once a second, and then takes a moment to save.
-fn skip_hour() {
+pub fn skip_hour() {
   move_clock(1h)
   wait(2s)
 }
 
 // ## Sending samples
 
-const top: u64 = 0xffff_ffff_ffff_ffff
-const terabyte: u64 = 1_000_000_000_000
+pub const top: u64 = 0xffff_ffff_ffff_ffff
+pub const terabyte: u64 = 1_000_000_000_000
 
 // The server never replies to a datagram.
-fn send_bytes(bytes: [u8]) {
+pub fn send_bytes(bytes: [u8]) {
   expect write_bytes("router", bytes, 100ms).bytes().is_empty()
 }
 
-fn send(contents: Sample) { send_bytes(datagram(contents)) }
+pub fn send(contents: Sample) { send_bytes(datagram(contents)) }
 
 // One interface's counters, as its router keeps them.
 data Feed { interface: Interface, sequence: u64 = 0, inbound: u64 = 0, outbound: u64 = 0 }
@@ -197,7 +197,7 @@ fn Feed.run_steady(edit self, hours: Int, inbound: u64, outbound: u64) {
 // ## Asking the server
 
 // Every call uses the same connection.
-fn ask(query: Str) -> Reply { write_bytes("dashboard", "{query}\n", 5s) }
+pub fn ask(query: Str) -> Reply { write_bytes("dashboard", "{query}\n", 5s) }
 
 // Each call has a connection of its own, so waits and restarts don't affect it.
 fn ask_once(query: Str) -> Reply {
@@ -206,10 +206,10 @@ fn ask_once(query: Str) -> Reply {
   reply
 }
 
-fn status(name: Str) -> Reply { ask_once("status {name}") }
+pub fn status(name: Str) -> Reply { ask_once("status {name}") }
 
 // The peer's bytes in and out, such as "3000/1000".
-fn totals(name: Str) -> Text {
+pub fn totals(name: Str) -> Text {
   reply = status(name)
   "{reply.text_at("peers.0.in_bytes")}/{reply.text_at("peers.0.out_bytes")}"
 }
@@ -320,84 +320,9 @@ fn with_beta_hidden(scene: fn()) {
 
 // ## Queries, keys, samples and failures
 
-test "the dashboard can ask for every peer, or for one" {
-  with_server(() => {
-    expect ask("status").int_at("peers.size") == 2
-
-    bolt = ask("status bolt")
-    expect bolt.int_at("peers.size") == 1
-    expect bolt.text_at("peers.0.name") == "bolt" and bolt.json_at("peers.0.limit") == "1.50"
-    expect ask("status nobody").text_at("error") == "unknown_peer"
-  })
-}
-
-test "a peer with the longest name can be asked for" {
-  name = "x".repeat(64)
-  with_server(() => {
-    write_roster(two_peers(second: name))
-    start([])
-    expect status(name).text_at("peers.0.name") == name
-  })
-}
-
-test "a line that isn't a query closes the connection" {
-  with_server(() => {
-    reply = ask(each("hello\nstatus", "status acme bolt", "x".repeat(300)))
-    expect reply.bytes() == "\{\"error\":\"bad_query\"}\n"
-    expect reply.is_closed()
-  })
-}
-
 test "a roster that gives an interface to two peers stops the start" {
   with_machine(() => {
     expect_start_refused(two_peers(second_index: 1), "interface 1 of router 1 is listed twice")
-  })
-}
-
-test "a missing or short key stops the start" {
-  with_machine(key: each("", "short"), () => expect_start_refused(two_peers(), "SAMPLE_KEY"))
-}
-
-// Everything that's expected here is the same for each key, so none of it can give one away.
-test "no reply or line in the log depends on the key" {
-  key = each(
-    "just sixteen, ok",
-    shared_key,
-    "a longer secret, which has nothing in common with the other",
-  )
-  with_server(key: key, () => {
-    since = checkpoint()
-    send_bytes(datagram(sample(1, 1, 0, 0, 0), key))
-    send_bytes(datagram(sample(1, 1, 1, 5, 6), key: "not the operator's key"))
-    send_bytes("hello")
-    expect ask("status bolt").body.trim()
-      == `{"hour":"2027-03-01T09:00:00.000Z","peers":[`
-        + `{"name":"bolt","limit":1.50,"in_bytes":"0","out_bytes":"0","ratio":null,`
-        + `"hours_over_limit":0,"breach":false,`
-        + `"interfaces":[{"router":1,"index":2,"last_heard":null}]}]}`
-    expect ask("status nobody").body.trim() == `{"error":"unknown_peer"}`
-    expect ask("hello").body.trim() == `{"error":"bad_query"}`
-    expect since.log_lines() == [
-      `info: first sample peer="acme" router=1 index=1 epoch=1`,
-      `warn: dropped a sample reason=bad_signature from="127.0.0.1:40001"`,
-      `warn: dropped a sample reason=malformed from="127.0.0.1:40001"`,
-    ]
-  })
-}
-
-test "the refusal of a short key doesn't depend on it" {
-  with_machine(key: each("short", "fifteen-letters"), () => {
-    result = run_command(arguments)
-    expect result.stdout == "" and result.stderr == "error: SAMPLE_KEY: it's under 16 bytes\n"
-  })
-}
-
-test "a shutdown doesn't wait for an idle dashboard" {
-  with_server(() => {
-    _ = ask("status")
-    since = checkpoint()
-    send_sigterm()
-    expect since.exit_codes() == [0] and checkpoint().at - since.at < 1000
   })
 }
 
@@ -407,136 +332,6 @@ test "a restart takes up a changed roster" {
     start([])
     expect ask("status bolt").text_at("error") == "unknown_peer"
     expect ask("status crux").text_at("peers.0.in_bytes") == "0"
-  })
-}
-
-test "wraps, reboots, duplicates and late samples make no phantom terabyte" {
-  with_server(() => {
-    since = checkpoint()
-    send(sample(1, 1, 10, top - 99, terabyte))
-    expect totals("acme") == "0/0"
-
-    send(sample(1, 1, 12, 200, terabyte + 100))
-    send(sample(1, 1, 12, 200, terabyte + 100))
-    send(sample(1, 1, 11, top - 50, terabyte + 50))
-    expect totals("acme") == "300/100"
-
-    send(sample(1, 2, 0, 40, 10))
-    send(sample(1, 1, 13, 250, terabyte + 150))
-    send(sample(1, 2, 1, 60, 20))
-    expect totals("acme") == "360/120" and totals("bolt") == "0/0"
-    expect status("acme").json_at("peers.0.ratio") == "3"
-
-    expect since.log_lines().filter(line => line.contains("counter")) == [
-      `info: counter wrapped peer="acme" router=1 index=1 epoch=1 direction=in bytes=300`,
-      `info: counters reset peer="acme" router=1 index=1 epoch=2`,
-    ]
-  })
-}
-
-test "a sample that was sent before its interface was listed adds nothing when it comes again" {
-  with_server(() => {
-    send(sample(9, 1, 1, 0, 0))
-    send(sample(9, 1, 2, terabyte, 0))
-    write_roster(two_peers(second_index: 9))
-    start([])
-
-    send(sample(9, 1, 1, 0, 0))
-    send(sample(9, 1, 3, terabyte + 10, 10))
-    send(sample(9, 1, 4, terabyte + 15, 16))
-    expect totals("bolt") == "5/6"
-  })
-}
-
-test "each wrap is logged with its own peer, direction and bytes" {
-  with_server(() => {
-    since = checkpoint()
-    send(sample(2, 7, 1, top - 9, top - 19))
-    send(sample(2, 7, 2, top - 6, 5))
-    send(sample(2, 7, 3, top - 6, top))
-    send(sample(2, 7, 4, 30, 40))
-    expect since.log_lines() == [
-      `info: first sample peer="bolt" router=1 index=2 epoch=7`,
-      `info: counter wrapped peer="bolt" router=1 index=2 epoch=7 direction=out bytes=25`,
-      `info: counter wrapped peer="bolt" router=1 index=2 epoch=7 direction=in bytes=37`,
-      `info: counter wrapped peer="bolt" router=1 index=2 epoch=7 direction=out bytes=41`,
-    ]
-  })
-}
-
-test "each dropped sample is logged with its reason" {
-  with_server(() => {
-    send(sample(1, 1, 5, 0, 0))
-    since = checkpoint()
-    send(sample(1, 1, 4, 0, 0))
-    send(sample(9, 1, 0, 0, 0))
-    send_bytes(datagram(sample(1, 1, 6, 0, 0), key: "not the operator's key"))
-    expect since.log_lines().map(line => Text(line.cut_text(" from=").0)) == [
-      `warn: dropped a sample reason=duplicate_or_older peer="acme" router=1 index=1 epoch=1`,
-      `warn: dropped a sample reason=unlisted_interface router=1 index=9`,
-      `warn: dropped a sample reason=bad_signature`,
-    ]
-  })
-}
-
-test "an interface was last heard when its newest sample arrived" {
-  last_heard = "peers.0.interfaces.0.last_heard"
-  with_server(() => {
-    send(sample(1, 2, 5, 0, 0))
-    expect status("acme").is_time_near(last_heard, 0s)
-    expect status("bolt").json_at(last_heard) == "null"
-
-    move_clock(10m)
-    send(each(sample(1, 2, 5, 0, 0), sample(1, 2, 4, 0, 0), sample(1, 1, 9, 0, 0)))
-    expect status("acme").is_time_near(last_heard, -10m)
-
-    send(sample(1, 2, 6, 0, 0))
-    expect status("acme").is_time_near(last_heard, 0s)
-  })
-}
-
-test "a forged, malformed or unlisted sample changes nothing, and can't flood the log" {
-  with_server(() => {
-    since = checkpoint()
-    send(sample(1, 1, 0, 0, 0))
-    for _ in 0..5 {
-      send_bytes(datagram(sample(1, top, 0, terabyte, 0), key: "not the operator's key"))
-      send_bytes("hello")
-      send(sample(9, 1, 0, terabyte, 0))
-    }
-
-    send(sample(1, 1, 1, 5, 6))
-    expect totals("acme") == "5/6"
-    expect since.log_lines().count(line => line.contains("dropped")) == 3
-  })
-}
-
-test "a datagram of any wrong size is logged as malformed, once a minute" {
-  with_server(() => {
-    since = checkpoint()
-    junk = List.filled(each(75, 77, 9_001, 60_000, 65_507), u8('x'))
-    for _ in 0..3 { send_bytes(junk) }
-    wait(58s)
-    send_bytes(junk)
-    expect since.log_lines().size == 1
-
-    wait(3s)
-    send_bytes(junk)
-    expect since.log_lines().size == 2
-    expect since.log_lines()
-      .all(line => line.starts_with("warn: dropped a sample reason=malformed"))
-  })
-}
-
-test "bytes leave the totals after thirty days, with no sample to prompt it" {
-  with_server(() => {
-    send(sample(1, 1, 0, 0, 0))
-    send(sample(1, 1, 1, 5, 6))
-    move_clock(719h)
-    wait(3s)
-    expect totals("acme") == "5/6"
-    skip_hour()
-    expect totals("acme") == "0/0"
   })
 }
 
@@ -960,18 +755,6 @@ test "a missing statement leaves the connection open, and a kept month may have 
 
     expect ask("statement 2026-01").body.trim() == `{"month":"2026-01","final":true,"peers":[]}`
     expect ask("statement 2027-01").body.trim() == `{"month":"2027-01","final":false,"peers":[]}`
-  })
-}
-
-test "a statement needs a well-formed month, and at most one name" {
-  months = ["", " acme", " 2027-1", " 2027-13", " 2027-00", " 2027-01-10", " +027-01", " 2027-+1"]
-  others = [" 02027-01", " 2027/01", " acme 2027-01", " 2027-01 acme bolt", " 2027-01 a/b"]
-  with_server(() => {
-    for words in months[..] + others[..] {
-      reply = ask("statement{words}")
-      expect reply.body.trim() == `{"error":"bad_query"}` and reply.is_closed()
-      close("dashboard")
-    }
   })
 }
 

@@ -1,7 +1,6 @@
 // These tests run the real main on a simulated network, disk and clock.
 import codec
 import json
-import time
 import server/scenarios {
   checkpoint, close, kill, move_clock, power_loss, Reply, run_command, send_sigterm, set_disk_fault,
   start, udp_connect_to, wait, write_bytes, write_file,
@@ -17,7 +16,7 @@ with scenarios
 // ## Rosters
 
 // A and B are acme's, unless a test says otherwise.
-const interface_a = Interface { router: 1, index: 7 }
+pub const interface_a = Interface { router: 1, index: 7 }
 const interface_b = Interface { router: 2, index: 3 }
 const interface_c = Interface { router: 3, index: 1 }
 
@@ -38,7 +37,7 @@ fn peers_json(peers: [Text]) -> Text { "\{\"peers\": [{peers.join(", ")}]}" }
 
 pub fn write_roster(peers: [Text]) { write_file("peers.json", peers_json(peers)) }
 
-const acme_alone: List<Text> = [listing("acme")]
+pub const acme_alone: List<Text> = [listing("acme")]
 const acme_at_4: List<Text> = [listing("acme", limit: 4)]
 const the_rename: List<Text> = [listing("zenith", formerly: "acme")]
 const the_slip: List<Text> = [listing("zenith", formerly: "Acme")]
@@ -93,11 +92,11 @@ pub fn with_server(
 }
 
 // Starts the server at this time, with acme alone in its roster.
-fn with_acme(minute: Str, scene: fn()) { with_server(acme_alone, minute, scene) }
+pub fn with_acme(minute: Str, scene: fn()) { with_server(acme_alone, minute, scene) }
 
-type Stop = sigterm | kill | power_loss
+pub type Stop = sigterm | kill | power_loss
 
-fn stop(how: Stop) {
+pub fn stop(how: Stop) {
   match how {
     :sigterm => send_sigterm()
     :kill => kill()
@@ -105,7 +104,7 @@ fn stop(how: Stop) {
   }
 }
 
-fn start_at(minute: Str, peers: [Text]) {
+pub fn start_at(minute: Str, peers: [Text]) {
   set_clock(minute)
   write_roster(peers)
   start([])
@@ -116,7 +115,7 @@ fn restart_at(minute: Str, peers: [Text]) {
   start_at(minute, peers)
 }
 
-fn restart_with_limit(limit: Limit) {
+pub fn restart_with_limit(limit: Limit) {
   send_sigterm()
   write_roster(two_peers(acme_limit: limit))
   start([])
@@ -138,10 +137,10 @@ pub fn expect_start_refused(peers: [Text], reason: Str) {
 // ## The clock
 
 // A minute is written as "2027-01-30 10:40".
-fn set_clock(minute: Str) { move_clock(moment_at(minute) - Clock.now()) }
+pub fn set_clock(minute: Str) { move_clock(moment_at(minute) - Clock.now()) }
 
 // Lets the running server notice the time.
-fn go_to(minute: Str) {
+pub fn go_to(minute: Str) {
   set_clock(minute)
   wait(2s)
 }
@@ -165,21 +164,21 @@ pub fn send_bytes(bytes: [u8]) {
 pub fn send(contents: Sample) { send_bytes(datagram(contents)) }
 
 // One interface's counters, as its router keeps them.
-data Feed { interface: Interface, sequence: u64 = 0, inbound: u64 = 0, outbound: u64 = 0 }
+pub data Feed { interface: Interface, sequence: u64 = 0, inbound: u64 = 0, outbound: u64 = 0 }
 
 // The usual one is acme's in `two_peers`.
-fn send_baseline(interface: Interface = Interface { router: 1, index: 1 }) -> Feed {
+pub fn send_baseline(interface: Interface = Interface { router: 1, index: 1 }) -> Feed {
   feed = Feed { interface }
   feed.send_counts()
   feed
 }
 
-fn Feed.send_counts(self) {
+pub fn Feed.send_counts(self) {
   reading = Reading { epoch: 1, sequence: @sequence, inbound: @inbound, outbound: @outbound }
   send(Sample { interface: @interface, reading })
 }
 
-fn Feed.add(edit self, inbound: u64, outbound: u64) {
+pub fn Feed.add(edit self, inbound: u64, outbound: u64) {
   @sequence += 1
   @inbound += inbound
   @outbound += outbound
@@ -187,7 +186,7 @@ fn Feed.add(edit self, inbound: u64, outbound: u64) {
 }
 
 // Adds these bytes and then begins the next hour, this many times.
-fn Feed.run_steady(edit self, hours: Int, inbound: u64, outbound: u64) {
+pub fn Feed.run_steady(edit self, hours: Int, inbound: u64, outbound: u64) {
   for _ in 0..hours {
     @add(inbound, outbound)
     skip_hour()
@@ -215,7 +214,7 @@ pub fn totals(name: Str) -> Text {
 }
 
 // The peer's `hours_over_limit` and `breach`.
-fn standing(name: Str = "acme") -> (Int, Bool) {
+pub fn standing(name: Str = "acme") -> (Int, Bool) {
   reply = status(name)
   (reply.int_at("peers.0.hours_over_limit"), reply.json_at("peers.0.breach") == "true")
 }
@@ -235,12 +234,12 @@ fn columns(list: json.Node, names: Str) -> List<Text> {
   })
 }
 
-fn peer_columns(words: Str, names: Str) -> List<Text> {
+pub fn peer_columns(words: Str, names: Str) -> List<Text> {
   reply = json.parse(statement(words))
   columns(reply.at("peers"), names)
 }
 
-fn days(words: Str) -> List<Text> {
+pub fn days(words: Str) -> List<Text> {
   reply = json.parse(statement(words))
   columns(reply.at("peers").item(0).at("days"), "day in_bytes out_bytes hours_measured")
 }
@@ -255,12 +254,12 @@ fn interfaces(words: Str) -> List<Text> {
 
 // ## Reading the log
 
-const began = `warn: breach began peer="acme"`
-const ended = `info: breach ended peer="acme"`
+pub const began = `warn: breach began peer="acme"`
+pub const ended = `info: breach ended peer="acme"`
 const renamed_line = `info: peer renamed peer="zenith" formerly="acme"`
 const slip_line = `warn: neither name is known peer="zenith" formerly="Acme"`
 
-fn breach_lines(since: scenarios.Checkpoint) -> List<Text> {
+pub fn breach_lines(since: scenarios.Checkpoint) -> List<Text> {
   since.log_lines().filter(line => line.contains("breach"))
 }
 
@@ -272,7 +271,7 @@ fn warnings(since: scenarios.Checkpoint) -> List<Text> {
   since.log_lines().filter(line => line.starts_with("warn:"))
 }
 
-fn clock_warnings(since: scenarios.Checkpoint) -> Int {
+pub fn clock_warnings(since: scenarios.Checkpoint) -> Int {
   since.log_lines().count(line => line.starts_with("warn: the clock is behind the windows"))
 }
 
@@ -332,33 +331,6 @@ test "a restart takes up a changed roster" {
     start([])
     expect ask("status bolt").text_at("error") == "unknown_peer"
     expect ask("status crux").text_at("peers.0.in_bytes") == "0"
-  })
-}
-
-test "a month over the limit is flagged and logged, across a crash, until the traffic evens out" {
-  with_server(() => {
-    since = checkpoint()
-    send(sample(1, 1, 0, 0, 0))
-    for hour in 1..=721 {
-      if hour == 721 { expect status("acme").json_at("peers.0.breach") == "false" }
-      if hour == 400 {
-        kill()
-        start([])
-      }
-
-      send(sample(1, 1, u64(hour), u64(hour) * 3, u64(hour)))
-      skip_hour()
-    }
-
-    flagged = status("acme")
-    expect flagged.json_at("peers.0.breach") == "true"
-    expect flagged.int_at("peers.0.hours_over_limit") == 721
-    expect status("bolt").json_at("peers.0.breach") == "false"
-
-    send(sample(1, 1, 800, 3_000, 3_000))
-    skip_hour()
-    expect status("acme").json_at("peers.0.breach") == "false"
-    expect breach_lines(since) == [began, ended]
   })
 }
 
@@ -507,151 +479,7 @@ test "a sample that can't be synced is never shown" {
   })
 }
 
-// Leaves acme one evaluation short of a breach.
-fn run_to_brink_of_breach() {
-  var feed = send_baseline()
-  feed.run_steady(720, 3, 1)
-  feed.add(3, 1)
-}
-
-test "a breach that begins while a sync fails is logged once the disk works" {
-  with_server(() => {
-    run_to_brink_of_breach()
-    since = checkpoint()
-    set_disk_fault(:error)
-    skip_hour()
-    set_disk_fault(:ok)
-    wait(1m)
-    expect status("acme").json_at("peers.0.breach") == "true"
-    expect breach_lines(since) == [began]
-  })
-}
-
-test "a breach that's being saved as the server stops is logged once" {
-  set_time_limit(120s)
-  with_server(() => {
-    run_to_brink_of_breach()
-    since = checkpoint()
-    set_disk_fault(:slow(3s))
-    skip_hour()
-    stop(each(Stop.all))
-    set_disk_fault(:ok)
-    start([])
-    expect status("acme").json_at("peers.0.breach") == "true"
-    expect breach_lines(since) == [began]
-  })
-}
-
-test "a clock that's set back is logged, and loses no traffic" {
-  with_server(() => {
-    since = checkpoint()
-    send(sample(1, 1, 0, 0, 0))
-    send(sample(1, 1, 1, 10, 1))
-    move_clock(-1_000h)
-    wait(2s)
-    expect since.was_logged("the clock is behind the windows")
-    send(sample(1, 1, 2, 20, 2))
-
-    move_clock(1_001h)
-    wait(1m)
-    expect totals("acme") == "20/2"
-    expect status("acme").int_at("peers.0.hours_over_limit") == 1
-  })
-}
-
 // ## When a peer is flagged
-
-test "two lopsided hours and then a silent router never make a flag" {
-  with_server(() => {
-    since = checkpoint()
-    var feed = send_baseline()
-    feed.run_steady(2, 3_000, 1_000)
-    for _ in 2..=721 {
-      expect standing() == (2, false)
-      skip_hour()
-    }
-
-    expect standing() == (0, false)
-    expect not since.was_logged("breach")
-  })
-}
-
-test "the evaluation that ends an outage raises no flag, but one after a sample of no bytes does" {
-  with_server(() => {
-    var feed = send_baseline()
-    feed.run_steady(720, 3_000, 1_000)
-    feed.add(3_000, 1_000)
-    expect standing() == (720, false)
-
-    send_sigterm()
-    move_clock(10h)
-    start([])
-    expect standing() == (720, false)
-
-    feed.run_steady(1, 0, 0)
-    expect standing() == (721, true)
-  })
-}
-
-test "a real breach outlasts a limit that's a little higher, and is back after a mistyped one" {
-  with_server(() => {
-    since = checkpoint()
-    var feed = send_baseline()
-    feed.run_steady(800, 3_000, 1_000)
-    expect standing() == (800, true)
-    restart_with_limit(1.5)
-    expect standing() == (800, true)
-    restart_with_limit(2.01)
-    expect standing() == (721, true)
-    feed.run_steady(1, 3_000, 1_000)
-    expect standing() == (722, true) and breach_lines(since) == [began]
-
-    restart_with_limit(20)
-    expect standing() == (0, false) and breach_lines(since) == [began, ended]
-    feed.run_steady(2, 3_000, 1_000)
-    restart_with_limit(2)
-    expect standing() == (721, true) and breach_lines(since) == [began, ended, began]
-    restart_with_limit(3)
-    expect standing() == (0, false)
-  })
-}
-
-test "a lowered limit flags a peer that has been over it all month" {
-  with_server(() => {
-    since = checkpoint()
-    var feed = send_baseline()
-    feed.run_steady(800, 1_500, 1_000)
-    expect standing() == (0, false)
-    restart_with_limit(1.2)
-    expect standing() == (721, true) and breach_lines(since) == [began]
-  })
-}
-
-test "a raised limit keeps the evaluations since the latest one that's within it" {
-  with_server(() => {
-    var feed = send_baseline()
-    feed.run_steady(1, 5_000, 2_000)
-    feed.run_steady(4, 4_000, 1_000)
-    expect standing() == (5, false)
-    restart_with_limit(3)
-    expect standing() == (3, false)
-  })
-}
-
-test "a blind evaluation only ends the run for the limits that it's within" {
-  with_server(() => {
-    restart_with_limit(4)
-    var feed = send_baseline()
-    feed.run_steady(1, 9_000, 1_000)
-    feed.run_steady(1, 3_000, 1_000)
-    for _ in 2..720 { skip_hour() }
-    expect standing() == (2, false)
-    skip_hour()
-    expect standing() == (0, false)
-    restart_with_limit(2)
-    expect standing() == (2, false)
-  })
-}
 
 // What a build that saved no ratios left in its data folder, in the hour when a scene begins. acme
 // has a limit of 2 and a count of 800.
@@ -1321,87 +1149,5 @@ test "whatever fails during a start with a mistyped former name, the warning is 
     power_loss()
     start([])
     expect totals("zenith") == "0/0" and since.log_lines().has(slip_line)
-  })
-}
-
-// ## A clock that's behind
-
-test "a clock that goes back into the previous hour gets a warning, until it has caught up" {
-  with_acme("2027-03-31 23:00", () => {
-    var a = send_baseline(interface_a)
-    corrected = checkpoint()
-    go_to("2027-04-01 00:05")
-    go_to("2027-03-31 23:06")
-    expect clock_warnings(corrected) == 1
-
-    go_to("2027-03-31 23:11")
-    a.add(3_000, 1_000)
-    expect peer_columns("2027-04", "name in_bytes out_bytes") == ["acme 3000 1000"]
-
-    send_sigterm()
-    restarted = checkpoint()
-    start_at("2027-03-31 23:16", acme_alone)
-    expect clock_warnings(restarted) == 1
-
-    set_clock("2027-03-31 23:59")
-    wait(1m)
-    midnight = checkpoint()
-    wait(2m)
-    expect clock_warnings(midnight) == 0
-  })
-}
-
-test "the warning about the clock repeats every 30 seconds" {
-  with_acme("2027-04-01 00:05", () => {
-    since = checkpoint()
-    set_clock(each("2027-03-31 23:06", "2027-03-31 22:06"))
-    wait(29s)
-    expect clock_warnings(since) == 1
-    wait(41s)
-    expect clock_warnings(since) == 3
-  })
-}
-
-test "a clock that was in the previous hour is followed at once when it's set forward" {
-  with_acme("2027-04-01 00:05", () => {
-    go_to("2027-03-31 23:06")
-    go_to("2027-04-01 01:00")
-    expect status("acme").text_at("hour") == "2027-04-01T01:00:00.000Z"
-  })
-}
-
-test "samples that arrive without a pause as an hour begins bring no warning about the clock" {
-  with_acme("2027-03-05 10:59", () => {
-    var a = send_baseline(interface_a)
-    since = checkpoint()
-    set_disk_fault(each(scenarios.DiskFault.ok, :slow(700ms)))
-    move_clock(moment_at("2027-03-05 11:00") - 1s - 100ms * each(0..10) - Clock.now())
-    while Clock.now() < moment_at("2027-03-05 11:00") + 1s { a.add(3, 1) }
-    wait(5s)
-    expect days("2027-03 acme") == ["2027-03-05 {a.inbound} {a.outbound} 2"]
-    expect clock_warnings(since) == 0
-  })
-}
-
-type Minute = u8 where it < 59
-type Hours = u8 where it < 4
-data Setting { hour: Hours, minute: Minute, is_restart: Bool }
-type Settings = List<Setting> where it.size <= 4
-
-test "however the clock is set, there's a warning just if it's before the windows' hour" (
-  settings: Settings,
-) {
-  set_time_limit(120s)
-  with_acme("2027-03-31 23:00", () => {
-    for setting in settings {
-      hour = moment_at("2027-03-31 22:00") + 1h * Int(setting.hour)
-      if setting.is_restart { send_sigterm() }
-      move_clock(hour + 1m * Int(setting.minute) - Clock.now())
-      since = checkpoint()
-      if setting.is_restart { start([]) } else { wait(31s) }
-
-      windows = time.parse(status("acme").text_at("hour")) else panic("it's a time")
-      expect (clock_warnings(since) > 0) == (hour < windows)
-    }
   })
 }

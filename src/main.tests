@@ -17,11 +17,11 @@ with scenarios
 
 // A and B are acme's, unless a test says otherwise.
 pub const interface_a = Interface { router: 1, index: 7 }
-const interface_b = Interface { router: 2, index: 3 }
+pub const interface_b = Interface { router: 2, index: 3 }
 const interface_c = Interface { router: 3, index: 1 }
 
 // One peer in peers.json. A roster is a list of these.
-fn listing(
+pub fn listing(
   name: Str,
   interfaces: [Interface] = [interface_a, interface_b],
   limit: Limit = 2,
@@ -38,8 +38,8 @@ fn peers_json(peers: [Text]) -> Text { "\{\"peers\": [{peers.join(", ")}]}" }
 pub fn write_roster(peers: [Text]) { write_file("peers.json", peers_json(peers)) }
 
 pub const acme_alone: List<Text> = [listing("acme")]
-const acme_at_4: List<Text> = [listing("acme", limit: 4)]
-const the_rename: List<Text> = [listing("zenith", formerly: "acme")]
+pub const acme_at_4: List<Text> = [listing("acme", limit: 4)]
+pub const the_rename: List<Text> = [listing("zenith", formerly: "acme")]
 const the_slip: List<Text> = [listing("zenith", formerly: "Acme")]
 
 // acme has index 1 of router 1, and a second peer has another of its interfaces.
@@ -121,7 +121,7 @@ pub fn restart_with_limit(limit: Limit) {
   start([])
 }
 
-fn saved_files() -> List<List<u8>?> {
+pub fn saved_files() -> List<List<u8>?> {
   [0, 1].map(number => scenarios.read_file_bytes("data/state_machine.{number}"))
 }
 
@@ -263,7 +263,7 @@ pub fn breach_lines(since: scenarios.Checkpoint) -> List<Text> {
   since.log_lines().filter(line => line.contains("breach"))
 }
 
-fn rename_lines(since: scenarios.Checkpoint) -> List<Text> {
+pub fn rename_lines(since: scenarios.Checkpoint) -> List<Text> {
   since.log_lines().filter(line => line.contains("renamed"))
 }
 
@@ -279,7 +279,7 @@ pub fn clock_warnings(since: scenarios.Checkpoint) -> Int {
 
 // A and B send their baselines as March begins, and A adds 3000/1000 on the 5th at 10:10. The
 // scene gets A.
-fn with_traffic_in_march(scene: fn(edit Feed)) {
+pub fn with_traffic_in_march(scene: fn(edit Feed)) {
   with_acme("2027-03-01 00:00", () => {
     var a = send_baseline(interface_a)
     _ = send_baseline(interface_b)
@@ -291,7 +291,7 @@ fn with_traffic_in_march(scene: fn(edit Feed)) {
 
 // A adds 3000/1000 at ten past every hour, from 1 March at 00:10 to the 31st at 05:10, which
 // leaves acme flagged. The scene gets B, which has sent only its baseline.
-fn with_breach_in_march(scene: fn(edit Feed)) {
+pub fn with_breach_in_march(scene: fn(edit Feed)) {
   with_acme("2027-03-01 00:00", () => {
     var a = send_baseline(interface_a), b = send_baseline(interface_b)
     for hour in 0..=725 {
@@ -305,7 +305,7 @@ fn with_breach_in_march(scene: fn(edit Feed)) {
 }
 
 // acme has 3000/1000 and beta has 70/70, and then a restart takes beta out.
-fn with_beta_hidden(scene: fn()) {
+pub fn with_beta_hidden(scene: fn()) {
   with_acme("2027-03-01 00:00", () => {
     restart_at("2027-03-01 00:00", [listing("acme"), listing("beta", [interface_c])])
     var a = send_baseline(interface_a), c = send_baseline(interface_c)
@@ -314,168 +314,6 @@ fn with_beta_hidden(scene: fn()) {
     c.add(70, 70)
     restart_at("2027-03-05 11:00", acme_alone)
     scene()
-  })
-}
-
-// ## Queries, keys, samples and failures
-
-test "a roster that gives an interface to two peers stops the start" {
-  with_machine(() => {
-    expect_start_refused(two_peers(second_index: 1), "interface 1 of router 1 is listed twice")
-  })
-}
-
-test "a restart takes up a changed roster" {
-  with_server(() => {
-    write_roster(two_peers(second: "crux"))
-    start([])
-    expect ask("status bolt").text_at("error") == "unknown_peer"
-    expect ask("status crux").text_at("peers.0.in_bytes") == "0"
-  })
-}
-
-// A baseline, a wrap, a reboot and one more, and the totals after each.
-const history: List<(Sample, Text)> = [
-  (sample(1, 1, 0, top - 9, terabyte), "0/0"),
-  (sample(1, 1, 1, 90, terabyte + 10), "100/10"),
-  (sample(1, 2, 0, 200, 20), "300/30"),
-  (sample(1, 2, 1, 600, 60), "700/70"),
-]
-
-test "after any kind of stop, the totals are back and replayed samples add nothing" {
-  with_server(() => {
-    for (contents, _) in history[..3] { send(contents) }
-    shown = status("acme").body
-    stop(each(Stop.all))
-    start([])
-    expect status("acme").body == shown
-    for (contents, _) in history { send(contents) }
-    expect totals("acme") == "700/70"
-  })
-}
-
-test "whatever fails, nothing that was shown is lost and nothing is counted twice" {
-  with_server(() => {
-    for (contents, _) in history[..2] { send(contents) }
-    shown = simulate(() => {
-      send(history[2].0)
-      reply = status("acme")
-      skip_hour()
-      send(history[3].0)
-      reply.body.contains(`"in_bytes":"300"`)  // A fault may leave it empty.
-    })
-
-    power_loss()
-    start([])
-    expect history[(if shown { 2 } else { 1 })..].any(((_, total)) => total == totals("acme"))
-
-    for (contents, _) in history { send(contents) }
-    expect totals("acme") == "700/70"
-  })
-}
-
-test "whatever fails, a wrap or a reset is logged just if it was counted" {
-  with_server(() => {
-    send(history[0].0)
-    since = checkpoint()
-    simulate(() => {
-      for (contents, _) in history[1..3] { send(contents) }
-    })
-
-    start([])
-    wait(5s)
-    wrapped = if since.was_logged("counter wrapped") { 1 } else { 0 }
-    reset = if since.was_logged("counters reset") { 1 } else { 0 }
-    expect totals("acme") == "{100 * wrapped + 200 * reset}/{10 * wrapped + 20 * reset}"
-  })
-}
-
-test "a wrap is logged once, whichever sync fails, and not again after a restart" {
-  with_server(() => {
-    send(history[0].0)
-    since = checkpoint()
-    set_disk_fault(:error_after(each(0, 1)))
-    send(history[1].0)
-    wait(5s)
-    set_disk_fault(:ok)
-    wait(1m)
-    expect since.log_lines().count(line => line.contains("counter wrapped")) == 1
-
-    kill()
-    start([])
-    expect totals("acme") == "100/10"
-    expect since.log_lines().count(line => line.contains("counter wrapped")) == 1
-  })
-}
-
-test "on a full disk queries go on, and the next sample makes up for those that weren't saved" {
-  with_server(() => {
-    since = checkpoint()
-    send(sample(1, 1, 0, 0, 0))
-    send(sample(1, 1, 1, 10, 1))
-    set_disk_fault(:full)
-    send(sample(1, 1, 2, 20, 2))
-    skip_hour()
-    wait(1m)
-    expect totals("acme") == "10/1"
-    expect since.was_logged("reason=not_saved")
-
-    set_disk_fault(:ok)
-    wait(1m)
-    send(sample(1, 1, 3, 30, 3))
-    expect totals("acme") == "30/3"
-  })
-}
-
-test "samples that wait for a slow disk are each counted and logged as their own" {
-  with_server(() => {
-    send(sample(1, 1, 0, top, 0))
-    send(sample(2, 1, 0, 0, 0))
-    since = checkpoint()
-    set_disk_fault(:slow(2s))
-    send(sample(2, 1, 1, 7, 8))
-    send(sample(9, 1, 0, 0, 0))
-    send(sample(1, 1, 1, 4, 3))
-    send(sample(2, 2, 0, 10, 20))
-    set_disk_fault(:ok)
-    wait(10s)
-    expect totals("acme") == "5/3" and totals("bolt") == "17/28"
-    expect since.log_lines() == [
-      `warn: dropped a sample reason=unlisted_interface router=1 index=9`,
-      `info: counter wrapped peer="acme" router=1 index=1 epoch=1 direction=in bytes=5`,
-      `info: counters reset peer="bolt" router=1 index=2 epoch=2`,
-    ]
-  })
-}
-
-test "a start on a full disk still answers with what was saved" {
-  with_server(() => {
-    for (contents, _) in history { send(contents) }
-    stop(each(Stop.kill, :sigterm))
-    set_disk_fault(:full)
-    move_clock(1h)
-    start([])
-    expect totals("acme") == "700/70"
-  })
-}
-
-test "a changed roster that can't be saved stops the start" {
-  with_server(() => {
-    send_sigterm()
-    write_roster(two_peers(second: "crux"))
-    set_disk_fault(:full)
-    since = checkpoint()
-    expect run_command(arguments).exit_code == 1
-    expect not since.output().contains("listening")
-  })
-}
-
-test "a sample that can't be synced is never shown" {
-  with_server(() => {
-    for (contents, _) in history[..2] { send(contents) }
-    set_disk_fault(:error)
-    send(history[2].0)
-    expect status("acme").text_at("error") == "unavailable"
   })
 }
 
@@ -988,68 +826,6 @@ test "data that was saved before there were renames opens, and its peer can be r
     expect totals("zenith") == "3031/1011" and standing("zenith") == (1, false)
     expect february() == final and statement("2027-02 zenith") == final[1]
     expect peer_columns("2027-03", "name in_bytes out_bytes") == ["zenith 31 11"]
-  })
-}
-
-// ## Starts that can't listen
-
-type Listener = samples | dashboard
-
-// Expects a start with this roster to say that the port is in use, to save nothing and to log
-// nothing about a peer.
-fn expect_cannot_listen(minute: Str, peers: [Text], taken: Listener) {
-  send_sigterm()
-  set_clock(minute)
-  write_roster(peers)
-  saved = saved_files()
-  match taken {
-    :samples => scenarios.udp_listen_at("squatter", 9000)
-    :dashboard => scenarios.listen_at("squatter", 8090)
-  }
-
-  result = run_command(arguments)
-  close("squatter")
-  expect result.exit_code == 1 and result.stderr.contains("in use") and result.stdout == ""
-  expect not result.stderr.contains("peer=")
-  expect saved_files() == saved
-}
-
-test "a start that can't listen renames no peer and moves no interface" {
-  with_traffic_in_march(a => {
-    moved = [listing("acme", [interface_b]), listing("beta", [interface_a])]
-    since = checkpoint()
-    expect_cannot_listen("2027-03-05 10:20", each(the_rename, moved), each(Listener.all))
-
-    start_at("2027-03-05 10:30", acme_alone)
-    expect totals("acme") == "3000/1000" and rename_lines(since).is_empty()
-    a.add(500, 500)
-    expect totals("acme") == "3500/1500" and peer_columns("2027-03", "name") == ["acme"]
-  })
-}
-
-test "a start that can't listen ends no flag" {
-  with_breach_in_march(_ => {
-    since = checkpoint()
-    expect_cannot_listen("2027-03-31 05:20", acme_at_4, each(Listener.all))
-    start_at("2027-03-31 05:30", acme_alone)
-    expect standing() == (725, true) and breach_lines(since).is_empty()
-  })
-}
-
-test "a start that can't listen begins no hour, so its clock expires nothing" {
-  with_traffic_in_march(_ => {
-    expect_cannot_listen("2028-06-01 00:00", acme_alone, each(Listener.all))
-    start_at("2027-03-05 10:30", acme_alone)
-    expect totals("acme") == "3000/1000" and peer_columns("2027-03", "name") == ["acme"]
-  })
-}
-
-test "a refused start exits with 2 even if it couldn't have listened" {
-  with_beta_hidden(() => {
-    send_sigterm()
-    scenarios.udp_listen_at("squatter", 9000)
-    scenarios.listen_at("other squatter", 8090)
-    expect_start_refused([listing("beta", formerly: "acme")], "can't rename acme to beta")
   })
 }
 

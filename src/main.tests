@@ -9,7 +9,7 @@ import ./calendar { moment_at }
 import ./counters { Reading }
 import ./monitor { Sample }
 import ./roster { Interface, Limit }
-import ./routers { datagram, sample, shared_key }
+import ./routers { datagram, shared_key }
 
 with scenarios
 
@@ -110,7 +110,7 @@ pub fn start_at(minute: Str, peers: [Text]) {
   start([])
 }
 
-fn restart_at(minute: Str, peers: [Text]) {
+pub fn restart_at(minute: Str, peers: [Text]) {
   send_sigterm()
   start_at(minute, peers)
 }
@@ -219,13 +219,13 @@ pub fn standing(name: Str = "acme") -> (Int, Bool) {
   (reply.int_at("peers.0.hours_over_limit"), reply.json_at("peers.0.breach") == "true")
 }
 
-const no_statement = `{"error":"no_statement"}`
+pub const no_statement = `{"error":"no_statement"}`
 
 // The reply to `statement` and these words.
-fn statement(words: Str) -> Text { ask_once("statement {words}").body.trim() }
+pub fn statement(words: Str) -> Text { ask_once("statement {words}").body.trim() }
 
 // Both replies for acme's February.
-fn february() -> List<Text> { [statement("2027-02"), statement("2027-02 acme")] }
+pub fn february() -> List<Text> { [statement("2027-02"), statement("2027-02 acme")] }
 
 // These fields of each item in one of a reply's lists, such as "2027-01-30 3500 1500".
 fn columns(list: json.Node, names: Str) -> List<Text> {
@@ -244,7 +244,7 @@ pub fn days(words: Str) -> List<Text> {
   columns(reply.at("peers").item(0).at("days"), "day in_bytes out_bytes hours_measured")
 }
 
-fn interfaces(words: Str) -> List<Text> {
+pub fn interfaces(words: Str) -> List<Text> {
   reply = json.parse(statement(words))
   columns(
     reply.at("peers").item(0).at("interfaces"),
@@ -314,248 +314,6 @@ pub fn with_beta_hidden(scene: fn()) {
     c.add(70, 70)
     restart_at("2027-03-05 11:00", acme_alone)
     scene()
-  })
-}
-
-// ## When a peer is flagged
-
-// What a build that saved no ratios left in its data folder, in the hour when a scene begins. acme
-// has a limit of 2 and a count of 800.
-const snapshot_without_ratios = """
-  0a0a0a0a0a0a0a0a0a0a0a0a0a0a0a0a0a0a0a0a0a0a0a0a0a0a0a0a0a0a0a0a0a0a0a0a0a0a0a0a0a0a0a0a0a0a3334
-  3335393831383630202332203333360a0a343439363637323034203020538624730c9a189d26a51df168fbbb64821f1b
-  a1a0010183a09f5cb783da1e0004083ea168064461636d6582dc1ea23684bf16b2762bd3bdf419b80b19282303010082
-  1f1ba1a0010283a09f5cb783dae044626f6c7482dc1ea236e0011a59a507825fe9abed00608168fbbba203df30a493ee
-  eb4461636d65a1021f1ba1a0010118c844626f6c74a1021f1ba1a00102189660644461636d6582af169c3a81c502a202
-  44330c9a83bf16b2769aaf620019e803620019b80b011ac9a30783bf16b2769aaf620019e803620019b80b011a59a507
-  82c5b5eeeb19200318c844626f6c7482af169c3a81c5026082c5b5eeeb0018960a0a323138343231333439362031200a
-  """
-
-test "data that was saved without ratios keeps its count, for the saved limit and any lower one" {
-  with_server(snapshot: snapshot_without_ratios, () => {
-    expect standing() == (800, true) and totals("acme") == "6000/2000"
-    restart_with_limit(2.01)
-    expect standing() == (0, false)
-    restart_with_limit(each(2, 1.5))
-    expect standing() == (721, true)
-  })
-}
-
-// ## Statements
-
-test "a month is given by day and by interface, and once it's final the clock can't reopen it" {
-  with_acme("2027-01-30 10:00", () => {
-    var a = send_baseline(interface_a), b = send_baseline(interface_b)
-    go_to("2027-01-30 10:10")
-    b.add(500, 500)
-    go_to("2027-01-30 10:40")
-    a.add(3_000, 1_000)
-    go_to("2027-01-31 23:59")
-    a.add(1_500, 500)
-
-    summary = `{"month":"2027-01","final":false,"peers":[{"name":"acme","limit":2.00,`
-      + `"breach":false,"in_bytes":"5000","out_bytes":"2000","ratio":2.5,"over_limit":true,`
-      + `"hours_measured":2`
-    january = summary
-      + `,"days":[{"day":"2027-01-30","in_bytes":"3500","out_bytes":"1500","hours_measured":1},`
-      + `{"day":"2027-01-31","in_bytes":"1500","out_bytes":"500","hours_measured":1}],`
-      + `"interfaces":[`
-      + `{"router":1,"index":7,"in_bytes":"4500","out_bytes":"1500","wraps":0,"resets":0},`
-      + `{"router":2,"index":3,"in_bytes":"500","out_bytes":"500","wraps":0,"resets":0}]}]}`
-    expect statement("2027-01 acme") == january and statement("2027-01") == summary + `}]}`
-
-    set_clock("2027-02-01 00:00")
-    a.add(100, 400)
-    final = january.replace(`"final":false`, `"final":true`)
-    expect statement("2027-01 acme") == final
-    expect peer_columns("2027-02", "in_bytes out_bytes ratio over_limit") == ["100 400 0.25 true"]
-
-    go_to("2027-01-31 23:30")
-    b.add(300, 0)
-    expect statement("2027-01 acme") == final
-    expect peer_columns("2027-02", "in_bytes out_bytes hours_measured over_limit")
-      == ["400 400 1 false"]
-    expect days("2027-02 acme") == ["2027-02-01 400 400 1"] and totals("acme") == "5400/2400"
-  })
-}
-
-test "an interface that moves is in each peer's statement, with that peer's bytes" {
-  with_acme("2027-03-05 10:00", () => {
-    var a = send_baseline(interface_a)
-    a.add(1_000, 1_000)
-    restart_at("2027-03-05 14:00", [listing("acme", [interface_b]), listing("Zeta", [interface_a])])
-    a.add(700, 700)
-    a.add(200, 100)
-
-    expect peer_columns("2027-03", "name in_bytes out_bytes over_limit")
-      == ["Zeta 200 100 false", "acme 1000 1000 false"]
-    expect interfaces("2027-03 Zeta") == ["1 7 200 100 0 0"]
-    expect interfaces("2027-03 acme") == ["1 7 1000 1000 0 0"]
-  })
-}
-
-test "a statement counts wraps and resets, and no duplicate" {
-  with_acme("2027-03-05 09:00", () => {
-    send(sample(7, 1, 0, top - 99, top - 49))
-    go_to("2027-03-05 10:10")
-    for _ in 0..2 { send(sample(7, 1, 1, 200, 50)) }
-    go_to("2027-03-05 10:20")
-    send(sample(7, 2, 0, 40, 10))
-    for minute in ["11:10", "12:10"] {
-      go_to("2027-03-05 {minute}")
-      send(sample(7, 2, 1, 40, 10))
-    }
-
-    expect peer_columns("2027-03", "in_bytes out_bytes hours_measured") == ["340 110 2"]
-    expect interfaces("2027-03 acme") == ["1 7 340 110 1 1"]
-  })
-}
-
-test "a missing statement leaves the connection open, and a kept month may have no peers" {
-  with_acme("2027-01-10 12:00", () => {
-    for interface in [interface_a, interface_b] { _ = send_baseline(interface) }
-    for words in ["2027-01 acme", "2027-01 nobody", "2027-02", "2025-12", "0000-01", "9999-12"] {
-      reply = ask("statement {words}")
-      expect reply.body.trim() == no_statement and not reply.is_closed()
-    }
-
-    expect ask("statement 2026-01").body.trim() == `{"month":"2026-01","final":true,"peers":[]}`
-    expect ask("statement 2027-01").body.trim() == `{"month":"2027-01","final":false,"peers":[]}`
-  })
-}
-
-test "a final statement outlasts a later start's limit, and its peer, for twelve months" {
-  set_time_limit(120s)
-  with_acme("2027-01-01 00:00", () => {
-    var a = send_baseline(interface_a)
-    a.run_steady(743, 3_000, 1_000)
-    a.add(3_000, 1_000)
-    restart_at("2027-02-02 09:00", acme_at_4)
-    expect status("acme").json_at("peers.0.breach") == "false"
-    expect peer_columns("2027-01", "in_bytes out_bytes hours_measured limit breach over_limit")
-      == ["2232000 744000 744 2.00 true true"]
-    expect days("2027-01 acme")
-      == List.filled_by(31, day => "2027-01-{(day + 1).zero_pad(2)} 72000 24000 24")
-    expect statement("2027-02 acme") == no_statement
-
-    january = [statement("2027-01"), statement("2027-01 acme")]
-    expect every reply in january { reply.contains(`"final":true`) }
-    restart_at("2027-02-03 09:00", [])
-    expect status("acme").text_at("error") == "unknown_peer"
-    go_to("2028-01-31 23:59")
-    expect [statement("2027-01"), statement("2027-01 acme")] == january
-    wait(1m)
-    expect statement("2027-01") == no_statement and statement("2027-01 acme") == no_statement
-  })
-}
-
-test "a start changes the limit of the current month, unless its clock is in a later one" {
-  with_acme("2027-01-31 23:00", () => {
-    var a = send_baseline(interface_a)
-    a.add(3_000, 1_000)
-    (minute, expected) = each(
-      ("2026-12-15 12:00", "4.00 false"),
-      ("2027-01-31 23:59", "4.00 false"),
-      ("2027-02-01 00:00", "2.00 true"),
-    )
-    restart_at(minute, acme_at_4)
-    expect peer_columns("2027-01", "limit over_limit") == [Text(expected)]
-  })
-}
-
-// What a build without statements left in its data folder, after it had counted 3000/1000 on A at
-// 09:00 on 10 January.
-const snapshot_without_statements = """
-  0a0a0a0a0a0a0a0a0a0a0a0a0a0a0a0a0a0a0a0a0a0a0a0a0a0a0a0a0a0a0a0a0a0a0a0a0a0a0a0a0a0a0a0a0a0a0a37
-  3532393531333832202332203330310a0a32333638313632303531203020538624730c9a189d26a51df168fbbb64821f
-  1ba1a0010783a09f5cb783da1e023bfbbb69b364064461636d6582dc1ea23684bf16b2762bd3bdf419e80319b80b0101
-  00821f1ba1a0020383a09f5cb783da1e8ca8f969b364064461636d6582dc1ea23684bf16b2762bd3bdf400000001001a
-  a9a007825fe9abed02608168fbbba103df30a493eeeb4461636d65a2021f1ba1a00107020318c860624461636d6582af
-  169c3a81c502a10244330c9a83bf16b2769aaf620019e803620019b80b011aa9a00783a147c5b5eeeb400018c80a0a32
-  3138343231333439362031200a
-  """
-
-test "statements begin with the first sample that's counted after an upgrade" {
-  today = each("2027-01-10", "2027-01-11")
-  with_server(acme_alone, "{today} 09:30", snapshot: snapshot_without_statements, () => {
-    expect totals("acme") == "3000/1000" and statement("2027-01 acme") == no_statement
-    send(sample(7, 1, 2, 3_030, 1_010))
-    shown = statement("2027-01 acme")
-    expect days("2027-01 acme") == ["{today} 30 10 1"] and totals("acme") == "3030/1010"
-    expect peer_columns("2027-01", "in_bytes out_bytes") == ["30 10"]
-
-    kill()
-    start([])
-    expect statement("2027-01 acme") == shown and totals("acme") == "3030/1010"
-  })
-}
-
-test "after any kind of stop, statements are back, and an hour isn't measured again" {
-  with_acme("2027-01-31 23:00", () => {
-    var a = send_baseline(interface_a)
-    a.run_steady(1, 3_000, 1_000)
-    a.add(30, 10)
-    shown = [statement("2027-01 acme"), statement("2027-02 acme")]
-    stop(each(Stop.all))
-    start([])
-    a.send_counts()
-    expect [statement("2027-01 acme"), statement("2027-02 acme")] == shown
-    a.add(1, 1)
-    expect days("2027-02 acme") == ["2027-02-01 31 11 1"]
-  })
-}
-
-test "whatever fails as a month ends, a shown statement stands and each byte is in just one" {
-  with_acme("2027-01-31 23:00", () => {
-    var a = send_baseline(interface_a)
-    a.add(100, 10)
-    shown = simulate(() => {
-      a.add(200, 20)
-      skip_hour()
-      a.add(400, 40)
-      statement("2027-01 acme")
-    })
-
-    power_loss()
-    set_clock("2027-01-31 23:30")
-    start([])
-    a.send_counts()
-    go_to("2027-02-01 09:00")
-    wait(1m)
-    a.add(800, 80)
-
-    // A fault may have left the reply empty, or an error.
-    if shown.contains(`"final":true`) { expect statement("2027-01 acme") == shown }
-    inbound = ["2027-01", "2027-02"].flat_map(month => peer_columns(month, "in_bytes"))
-    expect inbound.join("+") is "100+1400" | "300+1200" | "700+800"
-    if shown.contains(`"in_bytes":"300"`) { expect inbound[0] != "100" }
-  })
-}
-
-test "whatever fails during a later month's start, its limit doesn't reach back" {
-  with_acme("2027-01-31 23:00", () => {
-    var a = send_baseline(interface_a)
-    a.add(3_000, 1_000)
-    send_sigterm()
-    set_clock("2027-02-02 09:00")
-    write_roster(acme_at_4)
-    simulate(() => start([]))
-
-    power_loss()
-    start([])
-    expect status("acme").json_at("peers.0.limit") == "4.00"
-    expect peer_columns("2027-01", "limit over_limit") == ["2.00 true"]
-  })
-}
-
-test "traffic that's missed in an outage lands in the day that it's reported" {
-  with_acme("2027-01-30 12:00", () => {
-    var a = send_baseline(interface_a)
-    a.add(30, 10)
-    restart_at("2027-02-02 09:00", acme_alone)
-    a.add(3_000, 1_000)
-    expect days("2027-01 acme") == ["2027-01-30 30 10 1"]
-    expect days("2027-02 acme") == ["2027-02-02 3000 1000 1"]
   })
 }
 
@@ -796,36 +554,6 @@ test "a rename that can't be saved stops the start, and leaves the peer as it wa
     write_roster(acme_alone)
     start([])
     expect totals("acme") == "3000/1000" and rename_lines(since).is_empty()
-  })
-}
-
-// What a build without renames left in its data folder, after it had counted 3000/1000 on A in the
-// last hour of February, and 30/10 in the first of March.
-const snapshot_without_renames = """
-  0a0a0a0a0a0a0a0a0a0a0a0a0a0a0a0a0a0a0a0a0a0a0a0a0a0a0a0a0a0a0a0a0a0a0a0a0a0a0a0a0a0a0a0a0a0a0a0a
-  3430373239333731202332203439360a0a33383433383739303634203020538724730c9a189d26a51df1f0f268fbbb64
-  821f1ba1a0010783a09f5cb783da1e9eb3f9b29968064461636d6582dc1ea23684bf16b2762bd3bdf419f20319d60b02
-  0100821f1ba1a0020383a09f5cb783dae04461636d6582dc1ea236e0011a50a507825fe9abed01608168fbbba103df30
-  a493eeeb4461636d65a2021f1ba1a00107020318c86081da336447323032372d3032624461636d65831b244f35a493a1
-  034433263e5be583bf16b2769aaf620019e803620019b80b011a4fa50701823ec9eeeb0018c862821f1ba1a001078344
-  33a07101a483bf16b2769aaf620019e803620019b80b01000047323032372d3033624461636d65831b244f35a493a103
-  4433263e5be583bf16b2769aaf6200fb4a6200181e011a50a50701823ec9eeeb0018c862821f1ba1a00107834433a071
-  01a483bf16b2769aaf6200fb4a6200181e010000624461636d6582af169c3a81c502a20244330c9a83bf16b2769aaf62
-  0019e803620019b80b011a4fa50783bf16b2769aaf6200fb4a6200181e011a50a50783a147c5b5eeebe9012b010118c8
-  0a0a323138343231333439362031200a
-  """
-
-test "data that was saved before there were renames opens, and its peer can be renamed" {
-  with_server(acme_alone, "2027-03-01 00:30", snapshot: snapshot_without_renames, () => {
-    expect totals("acme") == "3030/1010" and standing() == (1, false)
-    expect days("2027-02 acme") == ["2027-02-28 3000 1000 1"]
-    final = february()
-
-    restart_at("2027-03-01 00:40", the_rename)
-    send(sample(7, 1, 3, 3_031, 1_011))
-    expect totals("zenith") == "3031/1011" and standing("zenith") == (1, false)
-    expect february() == final and statement("2027-02 zenith") == final[1]
-    expect peer_columns("2027-03", "name in_bytes out_bytes") == ["zenith 31 11"]
   })
 }
 

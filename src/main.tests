@@ -1,9 +1,10 @@
-// These tests run the real main on a simulated network, disk and clock.
+// The helpers that the scenes in scenes/ share. A scene runs the real main on a simulated network,
+// disk and clock.
 import codec
 import json
 import server/scenarios {
-  checkpoint, close, kill, move_clock, power_loss, Reply, run_command, send_sigterm, set_disk_fault,
-  start, udp_connect_to, wait, write_bytes, write_file,
+  close, kill, move_clock, power_loss, Reply, run_command, send_sigterm, start, udp_connect_to,
+  wait, write_bytes, write_file,
 }
 import ./calendar { moment_at }
 import ./counters { Reading }
@@ -18,7 +19,7 @@ with scenarios
 // A and B are acme's, unless a test says otherwise.
 pub const interface_a = Interface { router: 1, index: 7 }
 pub const interface_b = Interface { router: 2, index: 3 }
-const interface_c = Interface { router: 3, index: 1 }
+pub const interface_c = Interface { router: 3, index: 1 }
 
 // One peer in peers.json. A roster is a list of these.
 pub fn listing(
@@ -40,7 +41,7 @@ pub fn write_roster(peers: [Text]) { write_file("peers.json", peers_json(peers))
 pub const acme_alone: List<Text> = [listing("acme")]
 pub const acme_at_4: List<Text> = [listing("acme", limit: 4)]
 pub const the_rename: List<Text> = [listing("zenith", formerly: "acme")]
-const the_slip: List<Text> = [listing("zenith", formerly: "Acme")]
+pub const the_slip: List<Text> = [listing("zenith", formerly: "Acme")]
 
 // acme has index 1 of router 1, and a second peer has another of its interfaces.
 pub fn two_peers(acme_limit: Limit = 2, second: Str = "bolt", second_index: u32 = 2) -> List<Text> {
@@ -256,8 +257,8 @@ pub fn interfaces(words: Str) -> List<Text> {
 
 pub const began = `warn: breach began peer="acme"`
 pub const ended = `info: breach ended peer="acme"`
-const renamed_line = `info: peer renamed peer="zenith" formerly="acme"`
-const slip_line = `warn: neither name is known peer="zenith" formerly="Acme"`
+pub const renamed_line = `info: peer renamed peer="zenith" formerly="acme"`
+pub const slip_line = `warn: neither name is known peer="zenith" formerly="Acme"`
 
 pub fn breach_lines(since: scenarios.Checkpoint) -> List<Text> {
   since.log_lines().filter(line => line.contains("breach"))
@@ -267,7 +268,7 @@ pub fn rename_lines(since: scenarios.Checkpoint) -> List<Text> {
   since.log_lines().filter(line => line.contains("renamed"))
 }
 
-fn warnings(since: scenarios.Checkpoint) -> List<Text> {
+pub fn warnings(since: scenarios.Checkpoint) -> List<Text> {
   since.log_lines().filter(line => line.starts_with("warn:"))
 }
 
@@ -314,344 +315,5 @@ pub fn with_beta_hidden(scene: fn()) {
     c.add(70, 70)
     restart_at("2027-03-05 11:00", acme_alone)
     scene()
-  })
-}
-
-// ## Renames
-
-test "a former name that's listed, shared or no name at all stops the start" {
-  zenith = listing("zenith", formerly: "acme")
-  refusals: List<(List<Text>, Text)> = [
-    ([zenith, listing("acme", [])], "zenith is formerly acme, which is still listed"),
-    ([listing("zenith", formerly: "zenith")], "zenith is formerly zenith, which is still listed"),
-    ([zenith, listing("apex", [], formerly: "acme")], "two peers are formerly acme"),
-    ([listing("zenith", formerly: "a b")], "formerly: must be 1 to 64 letters"),
-  ]
-  with_traffic_in_march(_ => {
-    for (peers, reason) in refusals {
-      send_sigterm()
-      expect_start_refused(peers, reason)
-      write_roster(acme_alone)
-      start([])
-      expect totals("acme") == "3000/1000"
-    }
-  })
-}
-
-test "a renamed peer goes on as it was, through a kill, a tidied roster and another rename" {
-  with_traffic_in_march(a => {
-    before = status("acme").body
-    since = checkpoint()
-    restart_at("2027-03-05 10:20", the_rename)
-    expect rename_lines(since) == [renamed_line]
-    expect totals("zenith") == "3000/1000"
-    expect status("zenith").body == before.replace("acme", "zenith")
-    expect status("zenith").text_at("peers.0.interfaces.0.last_heard").contains("03-05T10:10:")
-    expect status("acme").text_at("error") == "unknown_peer"
-
-    go_to("2027-03-05 10:40")
-    a.add(500, 500)
-    expect totals("zenith") == "3500/1500"
-    expect peer_columns("2027-03", "name in_bytes out_bytes hours_measured")
-      == ["zenith 3500 1500 1"]
-
-    shown = [status("zenith").body, statement("2027-03 zenith")]
-    go_to("2027-03-05 10:45")
-    kill()
-    start([])
-    expect [status("zenith").body, statement("2027-03 zenith")] == shown
-    restart_at("2027-03-05 10:50", [listing("zenith")])
-    expect [status("zenith").body, statement("2027-03 zenith")] == shown
-
-    peers = [listing("apex", formerly: "zenith"), listing("acme", [interface_c])]
-    restart_at("2027-03-05 10:55", peers)
-    expect totals("apex") == "3500/1500"
-    expect peer_columns("2027-03 apex", "name in_bytes out_bytes") == ["apex 3500 1500"]
-    expect totals("acme") == "0/0" and statement("2027-03 acme") == no_statement
-    expect rename_lines(since) == [renamed_line, `info: peer renamed peer="apex" formerly="zenith"`]
-  })
-}
-
-test "a flag and its count carry over to the new name, with no line in the log" {
-  with_breach_in_march(_ => {
-    since = checkpoint()
-    restart_at("2027-03-31 05:30", the_rename)
-    expect standing("zenith") == (725, true)
-    go_to("2027-03-31 06:00")
-    expect standing("zenith") == (726, true) and breach_lines(since).is_empty()
-  })
-}
-
-test "a limit and interfaces that change along with the name follow the usual rules" {
-  with_breach_in_march(b => {
-    since = checkpoint()
-    peers = [
-      listing("zenith", [interface_a], limit: 4, formerly: "acme"),
-      listing("beta", [interface_b]),
-    ]
-    restart_at("2027-03-31 05:30", peers)
-    expect totals("zenith") == "2160000/720000" and standing("zenith") == (0, false)
-    expect breach_lines(since) == [`info: breach ended peer="zenith"`]
-    expect peer_columns("2027-03 zenith", "in_bytes out_bytes limit breach")
-      == ["2178000 726000 4.00 false"]
-
-    b.add(700, 700)
-    expect totals("beta") == "0/0" and since.was_logged(`first sample peer="beta"`)
-  })
-}
-
-test "a hidden peer is renamed, and a former name that nobody had does nothing" {
-  with_traffic_in_march(a => {
-    restart_at("2027-03-06 10:00", [])
-    peers = [
-      listing("zenith", [interface_a], formerly: "acme"),
-      listing("beta", [interface_b], formerly: "nobody"),
-    ]
-    since = checkpoint()
-    restart_at("2027-03-08 10:00", peers)
-    expect rename_lines(since) == [renamed_line]
-    expect totals("zenith") == "3000/1000" and totals("beta") == "0/0"
-    a.add(700, 700)
-    expect totals("zenith") == "3000/1000"
-    a.add(1, 2)
-    expect totals("zenith") == "3001/1002"
-  })
-}
-
-test "a rename onto a peer that's still known stops the start, and changes nothing" {
-  with_beta_hidden(() => {
-    send_sigterm()
-    expect_start_refused(
-      [listing("beta", formerly: "acme")],
-      "can't rename acme to beta, which is still known",
-    )
-    write_roster([listing("acme"), listing("beta", [interface_c])])
-    start([])
-    expect totals("acme") == "3000/1000" and totals("beta") == "70/70"
-  })
-}
-
-test "a rename onto another peer's statements stops the start, whose clock expires nothing" {
-  with_beta_hidden(() => {
-    send_sigterm()
-    set_clock("2028-03-31 23:00")
-    expect_start_refused(
-      [listing("beta", formerly: "acme")],
-      "can't rename acme to beta, which has another peer's statements",
-    )
-    set_clock("2027-03-05 12:00")
-    write_roster(acme_alone)
-    start([])
-    expect totals("acme") == "3000/1000"
-
-    restart_at("2028-04-01 00:00", [listing("beta", formerly: "acme")])
-    expect status("beta").text_at("peers.0.interfaces.0.last_heard").starts_with("2027-03-05")
-  })
-}
-
-test "a flag's line that a crash held up comes before the rename's" {
-  with_acme("2027-03-01 00:00", () => {
-    var a = send_baseline(interface_a)
-    a.run_steady(720, 3, 1)
-    a.add(3, 1)
-    since = checkpoint()
-    set_disk_fault(:slow(3s))
-    skip_hour()
-    kill()
-    set_disk_fault(:ok)
-    expect since.log_lines().is_empty()
-
-    write_roster([listing("zenith", limit: 4, formerly: "acme")])
-    start([])
-    expect since.log_lines().filter(line => line.contains("peer="))
-      == [began, renamed_line, `info: breach ended peer="zenith"`]
-  })
-}
-
-test "the new name finds a final statement, which neither the rename nor a new acme changes" {
-  with_acme("2027-02-28 23:00", () => {
-    var a = send_baseline(interface_a)
-    a.add(3_000, 1_000)
-    final = february().map(reply => reply.replace(`"final":false`, `"final":true`))
-    if each(true, false) { go_to("2027-03-01 00:00") }
-    restart_at("2027-03-05 10:20", the_rename)
-    a.add(30, 10)
-    expect february() == final and statement("2027-02 zenith") == final[1]
-    expect peer_columns("2027-03", "name in_bytes") == ["zenith 30"]
-
-    peers = [listing("apex", formerly: "zenith"), listing("acme", [interface_c])]
-    restart_at("2027-04-01 00:00", peers)
-    var c = send_baseline(interface_c)
-    c.add(70, 70)
-    expect february() == final and statement("2027-02 apex") == final[1]
-    expect peer_columns("2027-03 apex", "name in_bytes") == ["zenith 30"]
-    expect statement("2027-03 acme") == no_statement
-    expect peer_columns("2027-04", "name in_bytes") == ["acme 70"]
-  })
-}
-
-test "a peer whose traffic expired while the collector was down isn't renamed" {
-  with_traffic_in_march(_ => {
-    restart_at("2027-03-06 10:00", [])
-    since = checkpoint()
-    restart_at("2027-04-04 10:00", the_rename)
-    restart_at("2027-03-06 10:00", [listing("zenith", limit: 4, formerly: "acme")])
-    expect totals("zenith") == "0/0" and rename_lines(since).is_empty()
-    expect statement("2027-03 zenith") == no_statement
-    expect peer_columns("2027-03 acme", "in_bytes") == ["3000"]
-  })
-}
-
-test "whatever fails during a rename, it happens once, is logged and loses nothing" {
-  with_traffic_in_march(a => {
-    before = [status("acme").body, statement("2027-03 acme")]
-    send_sigterm()
-    write_roster(the_rename)
-    since = checkpoint()
-    simulate(() => start([]))
-
-    power_loss()
-    start([])
-    expect [status("zenith").body, statement("2027-03 zenith")]
-      == before.map(reply => reply.replace("acme", "zenith"))
-    a.add(500, 500)
-    expect peer_columns("2027-03", "name in_bytes out_bytes") == ["zenith 3500 1500"]
-
-    // A stop just after a line was written may repeat it.
-    expect Set.of(rename_lines(since)).keys() == [renamed_line]
-  })
-}
-
-test "whatever fails during a later month's rename, a clock that goes back splits no month" {
-  with_acme("2027-02-28 23:00", () => {
-    var a = send_baseline(interface_a)
-    a.add(3_000, 1_000)
-    send_sigterm()
-    set_clock("2027-03-01 00:00")
-    write_roster(the_rename)
-    simulate(() => start([]))
-
-    power_loss()
-    set_clock("2027-02-28 23:30")
-    start([])
-    a.add(30, 10)
-    months = ["2027-02", "2027-03"].filter(month => statement(month) != no_statement)
-    expect months
-      .map(month => peer_columns(month, "name in_bytes").join(" and "))
-      .join(", ") is "zenith 3030" | "acme 3000, zenith 30"
-    expect totals("zenith") == "3030/1010"
-  })
-}
-
-test "a rename that can't be saved stops the start, and leaves the peer as it was" {
-  with_traffic_in_march(_ => {
-    send_sigterm()
-    write_roster(the_rename)
-    set_disk_fault(:full)
-    since = checkpoint()
-    expect run_command(arguments).exit_code == 1
-    set_disk_fault(:ok)
-    write_roster(acme_alone)
-    start([])
-    expect totals("acme") == "3000/1000" and rename_lines(since).is_empty()
-  })
-}
-
-// ## Peers that return
-
-// acme is taken out of the roster while it's flagged, and is listed again by a start at this time.
-// Its last traffic expires on 30 April at 05:00.
-fn with_acme_back_at(minute: Str, scene: fn(scenarios.Checkpoint)) {
-  with_breach_in_march(_ => {
-    restart_at("2027-03-31 05:30", [])
-    go_to("2027-03-31 05:40")
-    since = checkpoint()
-    restart_at(minute, acme_alone)
-    scene(since)
-  })
-}
-
-test "a peer whose traffic expired while the collector was down returns as a new one" {
-  with_acme_back_at("2027-04-30 05:10", since => {
-    expect totals("acme") == "0/0" and standing() == (0, false)
-
-    var a = Feed { interface: interface_a, sequence: 1_000, inbound: terabyte, outbound: terabyte }
-    a.send_counts()
-    a.add(30, 10)
-    go_to("2027-04-30 06:00")
-    expect standing() == (1, false)
-
-    go_to("2027-05-01 00:00")
-    expect peer_columns("2027-04", "name in_bytes out_bytes breach") == ["acme 30 10 false"]
-    expect peer_columns("2027-03", "name in_bytes out_bytes breach") == ["acme 2178000 726000 true"]
-    expect breach_lines(since).is_empty()
-  })
-}
-
-test "a peer that returns just before its traffic expires gets its count and flag back" {
-  with_acme_back_at("2027-04-30 04:55", since => {
-    expect totals("acme") == "3000/1000" and standing() == (725, true)
-    expect breach_lines(since) == [began]
-  })
-}
-
-test "a peer that leaves and returns within the hour after its traffic expired is a new one" {
-  with_breach_in_march(_ => {
-    go_to("2027-04-30 05:10")
-    expect totals("acme") == "0/0" and standing() == (725, true)
-    restart_at("2027-04-30 05:20", [])
-    since = checkpoint()
-    restart_at("2027-04-30 05:30", acme_alone)
-    expect standing() == (0, false) and breach_lines(since).is_empty()
-  })
-}
-
-// ## A mistyped former name
-
-test "a mistyped former name gets a warning, and can be put right by way of the old roster" {
-  with_traffic_in_march(_ => {
-    since = checkpoint()
-    restart_at("2027-03-05 10:20", the_slip)
-    expect totals("zenith") == "0/0" and warnings(since) == [slip_line]
-
-    restart_at("2027-03-05 10:25", acme_alone)
-    restart_at("2027-03-05 10:30", the_rename)
-    expect totals("zenith") == "3000/1000"
-    restart_at("2027-03-05 10:35", the_rename)
-    restart_at("2027-03-05 10:40", [listing("zenith", limit: 4, formerly: "acme")])
-    expect totals("zenith") == "3000/1000" and warnings(since) == [slip_line]
-  })
-}
-
-test "a mistyped former name can be put right after a baseline, but not after a counted sample" {
-  with_traffic_in_march(a => {
-    restart_at("2027-03-05 10:20", the_slip)
-    a.add(1, 1)
-    is_counted = each(false, true)
-    if is_counted { a.add(0, 0) }
-    send_sigterm()
-    expect_start_refused([listing("zenith", formerly: "acme")], "which is still known")
-
-    start_at("2027-03-05 10:25", acme_alone)
-    if is_counted {
-      send_sigterm()
-      expect_start_refused([listing("zenith", formerly: "acme")], "which is still known")
-    } else {
-      restart_at("2027-03-05 10:30", the_rename)
-      expect totals("zenith") == "3000/1000"
-    }
-  })
-}
-
-test "whatever fails during a start with a mistyped former name, the warning is logged" {
-  with_traffic_in_march(_ => {
-    send_sigterm()
-    write_roster(the_slip)
-    since = checkpoint()
-    simulate(() => start([]))
-
-    power_loss()
-    start([])
-    expect totals("zenith") == "0/0" and since.log_lines().has(slip_line)
   })
 }

@@ -2,10 +2,7 @@
 // disk and clock.
 import codec
 import json
-import server/scenarios {
-  close, kill, move_clock, power_loss, Reply, run_command, send_sigterm, start, udp_connect_to,
-  wait, write_bytes, write_file,
-}
+import server/scenarios { close, kill, move_clock, power_loss, Reply, run_command, send_sigterm, start, udp_connect_to, wait, write_bytes, write_file }
 import ./calendar { moment_at }
 import ./counters { Reading }
 import ./monitor { Sample }
@@ -259,6 +256,8 @@ pub const began = `warn: breach began peer="acme"`
 pub const ended = `info: breach ended peer="acme"`
 pub const renamed_line = `info: peer renamed peer="zenith" formerly="acme"`
 pub const slip_line = `warn: neither name is known peer="zenith" formerly="Acme"`
+
+pub fn whole_log() -> List<Text> { scenarios.Checkpoint {}.log_lines() }
 
 pub fn breach_lines(since: scenarios.Checkpoint) -> List<Text> {
   since.log_lines().filter(line => line.contains("breach"))

@@ -14,7 +14,7 @@ pub fn sample(index: u32, epoch: u64, sequence: u64, inbound: u64, outbound: u64
   }
 }
 
-pub fn datagram(contents: Sample, key: Str = shared_key) -> List<u8> {
+pub fn datagram(contents: Sample, key: [u8] = shared_key) -> List<u8> {
   var bytes = copy "PRM1".bytes
   bytes.put_be32(contents.interface.router)
   bytes.put_be32(contents.interface.index)

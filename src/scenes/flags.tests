@@ -1,8 +1,8 @@
 // When a peer is flagged, and how that is logged.
 import server/scenarios { checkpoint, kill, move_clock, send_sigterm, set_disk_fault, start, wait }
 import ../main {
-  began, breach_lines, ended, restart_with_limit, send, send_baseline, skip_hour, standing, status,
-  Stop, stop, with_server,
+  began, breach_lines, ended, listing, restart_at, restart_with_limit, send, send_baseline,
+  skip_hour, standing, status, Stop, stop, totals, with_breach_in_march, with_server,
 }
 import ../routers { sample }
 
@@ -120,6 +120,15 @@ test "a raised limit keeps the evaluations since the latest one that's within it
     expect standing() == (5, false)
     restart_with_limit(3)
     expect standing() == (3, false)
+  })
+}
+
+test "a start takes up a raised limit before it begins its hour" {
+  with_breach_in_march(_ => {
+    since = checkpoint()
+    restart_at("2027-03-31 06:10", [listing("acme", limit: 2.5)])
+    expect totals("acme") == "2157000/719000" and standing() == (722, true)
+    expect breach_lines(since).is_empty()
   })
 }
 

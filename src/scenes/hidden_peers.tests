@@ -1,8 +1,8 @@
 // Peers that leave the roster and return.
 import server/scenarios { checkpoint }
 import ../main {
-  acme_alone, began, breach_lines, Feed, go_to, interface_a, peer_columns, restart_at, standing,
-  terabyte, totals, with_breach_in_march,
+  acme_alone, began, breach_lines, ended, Feed, go_to, interface_a, peer_columns, renamed_line,
+  restart_at, standing, terabyte, the_rename, totals, whole_log, with_breach_in_march,
 }
 
 with scenarios
@@ -51,5 +51,15 @@ test "a peer that leaves and returns within the hour after its traffic expired i
     since = checkpoint()
     restart_at("2027-04-30 05:30", acme_alone)
     expect standing() == (0, false) and breach_lines(since).is_empty()
+  })
+}
+
+test "a flagged peer that returns under a new name has its flag logged again, after the rename" {
+  with_breach_in_march(_ => {
+    restart_at("2027-03-31 05:30", [])
+    restart_at("2027-03-31 05:40", the_rename)
+    expect totals("zenith") == "2160000/720000" and standing("zenith") == (725, true)
+    expect whole_log().filter(line => line.contains("breach") or line.contains("renamed"))
+      == [began, ended, renamed_line, `warn: breach began peer="zenith"`]
   })
 }

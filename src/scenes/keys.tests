@@ -1,7 +1,8 @@
 // The key that samples are signed with.
 import server/scenarios { checkpoint, run_command }
 import ../main {
-  arguments, ask, expect_start_refused, send_bytes, two_peers, with_machine, with_server,
+  acme_alone, arguments, ask, expect_start_refused, send_bytes, totals, two_peers, with_machine,
+  with_server,
 }
 import ../routers { datagram, sample, shared_key }
 
@@ -9,6 +10,18 @@ with scenarios
 
 test "a missing or short key stops the start" {
   with_machine(key: each("", "short"), () => expect_start_refused(two_peers(), "SAMPLE_KEY"))
+}
+
+test "a key that's given in hex is the bytes that it encodes, and not its text" {
+  text = "hex:000102030405060708090a0b0c0d0e0f"
+  encoded = List.filled_by(16, at => u8(at))
+  with_server(acme_alone, key: text, () => {
+    since = checkpoint()
+    send_bytes(datagram(sample(7, 1, 0, 0, 0), encoded))
+    send_bytes(datagram(sample(7, 1, 1, 3_000, 1_000), encoded))
+    send_bytes(datagram(sample(7, 1, 2, 6_000, 2_000), text))
+    expect totals("acme") == "3000/1000" and since.was_logged("reason=bad_signature")
+  })
 }
 
 // Everything that's expected here is the same for each key, so none of it can give one away.

@@ -1,6 +1,6 @@
 // What a dashboard may send, and what becomes of its connection.
-import server/scenarios { checkpoint, close, send_sigterm, start }
-import ../main { ask, status, two_peers, with_server, write_roster }
+import server/scenarios { checkpoint, close, send_sigterm, start, write_bytes }
+import ../main { ask, status, two_peers, with_acme, with_server, write_roster }
 
 with scenarios
 
@@ -21,6 +21,21 @@ test "a peer with the longest name can be asked for" {
     write_roster(two_peers(second: name))
     start([])
     expect status(name).text_at("peers.0.name") == name
+  })
+}
+
+test "queries that are sent ahead are answered in order, and a minute's silence ends them" {
+  with_acme("2027-03-05 10:00", () => {
+    expect ask("status acme\r\nstatus nobody\nstatement 2027-03").body.lines() == [
+      status("acme").body.trim(),
+      `{"error":"unknown_peer"}`,
+      `{"month":"2027-03","final":false,"peers":[]}`,
+    ]
+
+    early = write_bytes("dashboard", "", 55s)
+    expect early.bytes().is_empty() and not early.is_closed()
+    late = write_bytes("dashboard", "", 6s)
+    expect late.bytes().is_empty() and late.is_closed()
   })
 }
 

@@ -1,7 +1,8 @@
 // Which samples are counted, for how long, and what the log says of them.
 import server/scenarios { checkpoint, move_clock, start, wait }
 import ../main {
-  send, send_bytes, skip_hour, status, terabyte, top, totals, two_peers, with_server, write_roster,
+  interfaces, send, send_bytes, skip_hour, status, terabyte, top, totals, two_peers, with_acme,
+  with_server, write_roster,
 }
 import ../routers { datagram, sample }
 
@@ -60,6 +61,21 @@ test "each wrap is logged with its own peer, direction and bytes" {
       `info: counter wrapped peer="bolt" router=1 index=2 epoch=7 direction=in bytes=37`,
       `info: counter wrapped peer="bolt" router=1 index=2 epoch=7 direction=out bytes=41`,
     ]
+  })
+}
+
+test "a count that falls within an epoch is a wrap, however far it falls" {
+  with_acme("2027-03-05 10:00", () => {
+    since = checkpoint()
+    send(sample(7, 1, 1, 5_000, 5_000))
+    send(sample(7, 1, 2, 8_000, 6_000))
+    send(sample(7, 1, 3, 10, 6_000))
+    expect totals("acme") == "18446744073709546626/1000"
+    expect since.log_lines().filter(line => line.contains("counter")) == [
+      `info: counter wrapped peer="acme" router=1 index=7 epoch=1 direction=in `
+        + "bytes=18446744073709543626",
+    ]
+    expect interfaces("2027-03 acme") == ["1 7 18446744073709546626 1000 1 0"]
   })
 }
 

@@ -2,9 +2,9 @@
 import server/scenarios { checkpoint, close, run_command, send_sigterm, set_disk_fault, start }
 import ../main {
   acme_alone, acme_at_4, arguments, ask, breach_lines, expect_start_refused, interface_a,
-  interface_b, listing, peer_columns, rename_lines, saved_files, set_clock, standing, start_at,
-  the_rename, totals, two_peers, with_beta_hidden, with_breach_in_march, with_machine, with_server,
-  with_traffic_in_march, write_roster,
+  interface_b, listing, peer_columns, rename_lines, restart_at, saved_files, set_clock, standing,
+  start_at, the_rename, totals, two_peers, warnings, with_beta_hidden, with_breach_in_march,
+  with_machine, with_server, with_traffic_in_march, write_roster,
 }
 
 with scenarios
@@ -87,6 +87,22 @@ test "a start that can't listen begins no hour, so its clock expires nothing" {
     expect_cannot_listen("2028-06-01 00:00", acme_alone, each(Listener.all))
     start_at("2027-03-05 10:30", acme_alone)
     expect totals("acme") == "3000/1000" and peer_columns("2027-03", "name") == ["acme"]
+  })
+}
+
+test "a first start that can't listen lists no peer, so there's none to rename" {
+  with_machine(acme_alone, () => {
+    scenarios.udp_listen_at("squatter", 9000)
+    expect run_command(arguments).exit_code == 1
+    close("squatter")
+
+    since = checkpoint()
+    start_at("2027-03-05 10:20", the_rename)
+    expect since.log_lines() == [`warn: neither name is known peer="zenith" formerly="acme"`]
+
+    restarted = checkpoint()
+    restart_at("2027-03-05 10:30", the_rename)
+    expect warnings(restarted).is_empty() and rename_lines(restarted).is_empty()
   })
 }
 

@@ -1,5 +1,5 @@
-const top: u64 = 0xffff_ffff_ffff_ffff
-const terabyte: u64 = 1_000_000_000_000
+pub const top: u64 = 0xffff_ffff_ffff_ffff  // One more byte wraps a counter that's at this.
+pub const terabyte: u64 = 1_000_000_000_000
 
 fn reading(epoch: u64, sequence: u64, inbound: u64, outbound: u64 = 0) -> Reading {
   Reading { epoch, sequence, inbound, outbound }

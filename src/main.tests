@@ -2,7 +2,10 @@
 // disk and clock.
 import codec
 import json
-import server/scenarios { close, kill, move_clock, power_loss, Reply, run_command, send_sigterm, start, udp_connect_to, wait, write_bytes, write_file }
+import server/scenarios {
+  close, kill, move_clock, power_loss, Reply, run_command, send_sigterm, start, udp_connect_to,
+  wait, write_bytes, write_file,
+}
 import ./calendar { moment_at }
 import ./counters { Reading }
 import ./monitor { Sample }
@@ -150,9 +153,6 @@ pub fn skip_hour() {
 }
 
 // ## Sending samples
-
-pub const top: u64 = 0xffff_ffff_ffff_ffff
-pub const terabyte: u64 = 1_000_000_000_000
 
 // The server never replies to a datagram.
 pub fn send_bytes(bytes: [u8]) {

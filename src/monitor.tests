@@ -1,9 +1,7 @@
 import ./calendar { month_of }
+import ./counters { top }
+import ./roster { agreement, renamed }
 import ./statement { Summary }
-
-fn agreement(name: Name, indexes: [u32], limit: Limit = 2) -> Agreement {
-  Agreement { name, limit, interfaces: indexes.map(index => Interface { router: 1, index }) }
-}
 
 fn Monitor.list(edit self, peers: [Agreement]) {
   _ = @set_roster(Roster { peers: copy peers }, @hour)
@@ -167,7 +165,7 @@ test "a peer is flagged thirty days after its first evaluation over the limit" {
 
 test "one lopsided hour is never a breach, however large" {
   var monitor = started()
-  monitor.send(1, 1, 0xffff_ffff_ffff_ffff, 0)
+  monitor.send(1, 1, top, 0)
   for hour in 1_001..2_000 { expect monitor.advance(hour).is_empty() }
 }
 
@@ -301,10 +299,6 @@ test "a name that returns after its window has expired goes on with its statemen
 
 // ## Renames
 
-fn renamed(name: Name, formerly: Name, indexes: [u32] = [1, 2]) -> Agreement {
-  Agreement { ..agreement(name, indexes), formerly }
-}
-
 // Does what a start does, and returns how many peers it renamed.
 fn Monitor.start_at(edit self, now: Hour, peers: [Agreement]) -> Int {
   roster = Roster { peers: copy peers }
@@ -318,8 +312,8 @@ test "a renamed peer has the same status and baselines, and is renamed once" {
   var monitor = started()
   _ = monitor.run_lopsided(1_000, 1_800)
   before = monitor.status_of("acme")
-  expect monitor.start_at(1_800, [renamed("zenith", "acme")]) == 1
-  expect monitor.start_at(1_800, [renamed("zenith", "acme")]) == 0
+  expect monitor.start_at(1_800, [renamed("zenith", "acme", [1, 2])]) == 1
+  expect monitor.start_at(1_800, [renamed("zenith", "acme", [1, 2])]) == 0
   expect before.breach and monitor.status_of("zenith") == PeerStatus { ..before, name: "zenith" }
 
   monitor.send(2, 1, 7, 7)
@@ -331,7 +325,8 @@ test "a renamed peer has the same status and baselines, and is renamed once" {
 test "a listed peer is renamed even if it has no traffic, and a hidden one isn't" {
   var monitor = started()
   monitor.list([agreement("acme", [1, 2])])
-  expect monitor.start_at(1_000, [renamed("zenith", "acme"), renamed("apex", "bolt", [3])]) == 1
+  expect monitor.start_at(1_000, [renamed("zenith", "acme", [1, 2]), renamed("apex", "bolt", [3])])
+    == 1
   monitor.send(1, 1, 100, 10)
   expect monitor.totals("zenith") == "100/10"
 }
@@ -342,7 +337,7 @@ test "a hidden peer is renamed until its traffic expires, by the later of the cl
   monitor.list([])
   (hour, now, count) = each((1_000, 1_719, 1), (1_000, 1_720, 0), (1_719, 0, 1), (1_720, 1_000, 0))
   _ = monitor.advance(hour)
-  expect monitor.start_at(now, [renamed("zenith", "acme")]) == count
+  expect monitor.start_at(now, [renamed("zenith", "acme", [1, 2])]) == count
   expect monitor.totals("zenith") == if count == 1 { "100/10" } else { "0/0" }
   expect monitor.statements(StatementQuery { month: month_of(1_000), peer: "zenith" })?.peers.size
     == if count == 1 { 1 } else { none }
@@ -355,7 +350,7 @@ test "a name is refused while it's known, and then until its statements are drop
   if each(true, false) { monitor.list([agreement("acme", [1, 2])]) }
   before = copy monitor
   is_listed = monitor.roster.peers.size == 2
-  peers = [renamed("bolt", "acme")]
+  peers = [renamed("bolt", "acme", [1, 2])]
 
   // February 1971 ends with hour 10,175.
   for now in [0, 1_719, 1_720, 10_175] {
@@ -380,7 +375,7 @@ test "a name that's hidden with no traffic is free" {
   var monitor = started()
   monitor.send(1, 1, 100, 10)
   monitor.list([agreement("acme", [1, 2])])
-  expect monitor.start_at(1_000, [renamed("bolt", "acme")]) == 1
+  expect monitor.start_at(1_000, [renamed("bolt", "acme", [1, 2])]) == 1
   expect monitor.totals("bolt") == "100/10"
 }
 

@@ -1,5 +1,10 @@
-fn agreement(name: Name, indexes: [u32]) -> Agreement {
-  Agreement { name, limit: 2, interfaces: indexes.map(index => Interface { router: 1, index }) }
+// Its interfaces are router 1's.
+pub fn agreement(name: Name, indexes: [u32], limit: Limit = 2) -> Agreement {
+  Agreement { name, limit, interfaces: indexes.map(index => Interface { router: 1, index }) }
+}
+
+pub fn renamed(name: Name, formerly: Name, indexes: [u32] = []) -> Agreement {
+  Agreement { ..agreement(name, indexes), formerly }
 }
 
 fn is_accepted(peers: [Agreement]) -> Bool { Roster { peers: copy peers }.problem() is none }
@@ -33,10 +38,6 @@ test "a limit is at least 1, with at most two decimal places" {
 test "a name is one word" {
   expect reads("AS64500.acme_net-1", "2")
   expect not reads(each("", "two words"), "2")
-}
-
-fn renamed(name: Name, formerly: Name) -> Agreement {
-  Agreement { ..agreement(name, []), formerly }
 }
 
 test "a former name may not be listed, or be given twice" {

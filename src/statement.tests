@@ -1,7 +1,6 @@
 import ./calendar { hour_at }
-import ./counters { Delta }
+import ./counters { Delta, top }
 
-const top: u64 = 0xffff_ffff_ffff_ffff
 const uplink = Interface { router: 1, index: 7 }
 
 fn blank() -> Statement { Statement.new(Standing { limit: 2, is_breach: false }) }

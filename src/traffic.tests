@@ -1,4 +1,4 @@
-const top: u64 = 0xffff_ffff_ffff_ffff
+import ./counters { top }
 
 fn traffic(inbound: u64, outbound: u64) -> Traffic { Traffic.of(Delta { inbound, outbound }) }
 

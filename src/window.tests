@@ -1,4 +1,5 @@
 import u128 { U128 }
+import ./counters { top }
 
 expect hour_of(Moment.from_seconds(7_199)) == 1 and hour_of(Moment.from_seconds(7_200)) == 2
 expect hour_of(Moment.from_seconds(-1)) == -1
@@ -27,7 +28,7 @@ test "a window never holds more than one bucket for each of its hours" {
 test "a month of the largest deltas, one a minute, adds up exactly" {
   var window = Window.new()
   for hour in 0..720 {
-    for _ in 0..60 { window.add(hour, Delta { inbound: 0xffff_ffff_ffff_ffff }) }
+    for _ in 0..60 { window.add(hour, Delta { inbound: top }) }
   }
 
   expect "{window.total(719).inbound}" == "796899343984252629768000"

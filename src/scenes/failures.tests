@@ -1,7 +1,8 @@
 // Stops and bad disks lose nothing that was shown, count nothing twice, and don't cost a sample its
 // line in the log.
 import server/scenarios { checkpoint, kill, move_clock, power_loss, set_disk_fault, start, wait }
-import ../main { send, skip_hour, status, Stop, stop, terabyte, top, totals, with_server }
+import ../counters { terabyte, top }
+import ../main { send, skip_hour, status, Stop, stop, totals, with_server }
 import ../monitor { Sample }
 import ../routers { sample }
 

@@ -1,8 +1,9 @@
 // Peers that leave the roster and return.
 import server/scenarios { checkpoint }
+import ../counters { terabyte }
 import ../main {
   acme_alone, began, breach_lines, ended, Feed, go_to, interface_a, peer_columns, renamed_line,
-  restart_at, standing, terabyte, the_rename, totals, whole_log, with_breach_in_march,
+  restart_at, standing, the_rename, totals, whole_log, with_breach_in_march,
 }
 
 with scenarios

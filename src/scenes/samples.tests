@@ -1,8 +1,9 @@
 // Which samples are counted, for how long, and what the log says of them.
 import server/scenarios { checkpoint, move_clock, start, wait }
+import ../counters { terabyte, top }
 import ../main {
-  interfaces, send, send_bytes, skip_hour, status, terabyte, top, totals, two_peers, with_acme,
-  with_server, write_roster,
+  interfaces, send, send_bytes, skip_hour, status, totals, two_peers, with_acme, with_server,
+  write_roster,
 }
 import ../routers { datagram, sample }
 

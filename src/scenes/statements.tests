@@ -1,9 +1,10 @@
 // Monthly statements.
 import server/scenarios { power_loss, send_sigterm, start, wait }
+import ../counters { top }
 import ../main {
   acme_alone, acme_at_4, ask, days, go_to, interface_a, interface_b, interfaces, listing,
   no_statement, peer_columns, restart_at, send, send_baseline, set_clock, skip_hour, statement,
-  status, Stop, stop, top, totals, with_acme, write_roster,
+  status, Stop, stop, totals, with_acme, write_roster,
 }
 import ../routers { sample }
 

@@ -156,12 +156,13 @@ type Few = u8 where it < 4
 data Arrival { index: Few, epoch: Few, sequence: u8, inbound: u64, outbound: u64 }
 type Batch = List<Arrival> where 1 <= it.size <= 3
 
-// Each peer has an interface that only `:report` steps use, so that they make no arrival stale. In
-// each of those, acme has a ratio of 3 and bolt of 1.5, so some limits are exceeded and some not.
-table Peer | index: u32 | inbound: u64 | outbound: u64 {
-  acme     | 10         | 3            | 1
-  bolt     | 11         | 2            | 3
-  crux     | 12         | 0            | 0
+// The peers that a run can list. Each has an interface that only `:report` actions use, so that
+// they make no arrival stale. In each of those, acme has a ratio of 3 and bolt of 1.5, so some
+// limits are exceeded and some not.
+table Party | index: u32 | inbound: u64 | outbound: u64 {
+  acme      | 10         | 3            | 1
+  bolt      | 11         | 2            | 3
+  crux      | 12         | 0            | 0
 }
 
 table Terms | limit: Limit {
@@ -172,31 +173,31 @@ table Terms | limit: Limit {
   lax       | 4
 }
 
-// The long ones are just under a window, so that a few short steps cross its edge.
+// The long ones are just under a window, so that a few short actions cross its edge.
 table Span      | hours: Int {
   hour          | 1
   half_window   | 360
   almost_window | 719
 }
 
-type Step =
+type Action =
   | arrive(Batch)
   | run(Span)
   | report(Span)  // It's a run with a sample for each peer in every hour.
   | skip(Span)
   | skip_most_of_year
-  | pass_unnoticed(Span)  // The next step is the first to see the new hour.
+  | pass_unnoticed(Span)  // The next action is the first to see the new hour.
   | turn_clock_back(Span)
-  | agree(Peer, Terms)  // The peer is added if it isn't listed.
-  | remove(Peer)
-  | rename(former: Peer, to: Peer)  // If they're the same, it takes `formerly` out.
-  | connect(index: Few, to: Peer?)
+  | agree(Party, Terms)  // The peer is added if it isn't listed.
+  | remove(Party)
+  | rename(former: Party, to: Party)  // If they're the same, it takes `formerly` out.
+  | connect(index: Few, to: Party?)
   | save_and_load
 
-type Steps = List<Step> where it.size <= 24
+type Actions = List<Action> where it.size <= 24
 
-fn edited(take roster: Roster, step: Step) -> Roster {
-  match step {
+fn edited(take roster: Roster, action: Action) -> Roster {
+  match action {
     :agree(peer, terms) => {
       if edit roster.peers.first_where(each => each.name == peer.name) is some(agreement) {
         agreement.limit = terms.limit
@@ -226,7 +227,7 @@ fn edited(take roster: Roster, step: Step) -> Roster {
         }
       }
     }
-    else => panic("that step doesn't edit the roster")
+    else => panic("that action doesn't edit the roster")
   }
 
   // A roster doesn't load if a former name is listed.
@@ -278,10 +279,11 @@ fn Trial.deliver(edit self, samples: List<Sample>, minute: Int) {
   for arrival in samples { _ = @model.record(arrival, now) }
 }
 
-fn Trial.set_roster(edit self, take roster: Roster) {
+// Makes a whole start, with the two commands that the server sends.
+fn Trial.start(edit self, take roster: Roster) {
   // A renamed peer keeps its former name's own interface, until that name is listed again.
   for name in roster.peers.map(each => each.name) {
-    peer = Peer.from_name(name) else panic("every listed peer is a Peer")
+    peer = Party.from_name(name) else panic("every listed peer is a Party")
     own = Interface { router: 1, index: peer.index }
     for edit agreement in roster.peers {
       if agreement.name == name {
@@ -301,15 +303,15 @@ fn Trial.set_roster(edit self, take roster: Roster) {
   if renames is not none { @send(:advance(@clock)) }
 }
 
-fn Trial.perform(edit self, step: Step, minute: Int) {
-  match step {
+fn Trial.perform(edit self, action: Action, minute: Int) {
+  match action {
     :arrive(batch) =>
       @deliver(batch.map(a => sample(a.index, a.epoch, a.sequence, a.inbound, a.outbound)), minute)
     :run(span) => for _ in 0..span.hours { @tick(1) }
     :report(span) => for _ in 0..span.hours {
       @reports += 1
       n = @reports
-      @deliver(Peer.all.map(p => sample(p.index, 0, n, n * p.inbound, n * p.outbound)), minute)
+      @deliver(Party.all.map(p => sample(p.index, 0, n, n * p.inbound, n * p.outbound)), minute)
       @tick(1)
     }
     :skip(span) => @tick(span.hours)
@@ -317,39 +319,39 @@ fn Trial.perform(edit self, step: Step, minute: Int) {
     :pass_unnoticed(span) => @clock += span.hours
     :turn_clock_back(span) => @tick(-span.hours)
     :agree(_, _) | :remove(_) | :rename(_, _) | :connect(_, _) =>
-      @set_roster(edited(@model.roster, step))
+      @start(edited(@model.roster, action))
     :save_and_load => {
       @real = bytes.try_decode<Monitor>(bytes.encode(@real)) else panic("a snapshot can't be read")
     }
   }
 }
 
-// Random steps seldom make a breach, so a run may begin one evaluation short of one, or in one.
+// Random actions seldom make a breach, so a run may begin one evaluation short of one, or in one.
 type Opening = quiet | near_breach | in_breach
 
-fn Opening.steps(self) -> List<Step> {
+fn Opening.actions(self) -> List<Action> {
   baselines: Batch = [0, 2].map(index => {
     Arrival { index: u8(index), epoch: 0, sequence: 0, inbound: 0, outbound: 0 }
   })
 
-  quiet: List<Step> = [:run(:hour), :arrive(baselines), :report(:hour)]
-  near_breach = quiet + [Step.report(:half_window), :report(:half_window)]
+  quiet: List<Action> = [:run(:hour), :arrive(baselines), :report(:hour)]
+  near_breach = quiet + [Action.report(:half_window), :report(:half_window)]
   match self {
     :quiet => quiet
     :near_breach => near_breach
-    :in_breach => near_breach + [Step.report(:hour)]
+    :in_breach => near_breach + [Action.report(:hour)]
   }
 }
 
-fn expect_agreement(opening: Opening, steps: List<Step>) {
+fn expect_agreement(opening: Opening, actions: List<Action>) {
   var trial = Trial { real: Monitor.new(), model: Model.new(), clock: 100_000 }
-  trial.set_roster(two_peers())
-  for minute, step in opening.steps() + steps {
-    trial.perform(step, minute)
+  trial.start(two_peers())
+  for minute, action in opening.actions() + actions {
+    trial.perform(action, minute)
     shown = trial.real.report(:all) else panic("there's always a report of all peers")
     expect trial.model.agrees_with(shown.peers)
     trial.model.expect_statements(
-      Peer.all.map(peer => Name(peer.name)),
+      Party.all.map(peer => Name(peer.name)),
       query => trial.real.statements(query),
     )
     expect shown.hour == Moment.epoch() + 1h * trial.model.hour
@@ -360,29 +362,36 @@ fn expect_agreement(opening: Opening, steps: List<Step>) {
   }
 }
 
-test "the state and its changes of flag agree with the model" (opening: Opening, steps: Steps) {
+test "the state and its changes of flag agree with the model" (opening: Opening, actions: Actions) {
   set_time_limit(120s)
-  expect_agreement(opening, steps)
+  expect_agreement(opening, actions)
 }
 
 // Weeks of reports are slow, so this gets through many more runs than the test above.
-test "the state agrees with the model when samples are few" (steps: Steps) {
+test "the state agrees with the model when samples are few" (actions: Actions) {
   set_time_limit(120s)
-  expect_agreement(:quiet, steps.map(step => if step is :report(_) {
+  expect_agreement(:quiet, actions.map(action => if action is :report(_) {
     :report(:hour)
   } else {
-    step
+    action
   }))
 }
 
-type Turn = rename(Peer, Peer) | list(Peer) | remove(Peer) | report | pass(Span) | pass_most_of_year
+type Turn =
+  | rename(Party, Party)
+  | list(Party)
+  | remove(Party)
+  | report
+  | pass(Span)
+  | pass_most_of_year
+
 type Turns = List<Turn> where it.size <= 16
 
 // Few of the runs above have several renames, with traffic and new months in between.
 test "the state agrees with the model when renames are many" (turns: Turns) {
   set_time_limit(120s)
   expect_agreement(:quiet, turns.flat_map(turn => {
-    steps: List<Step> = match turn {
+    actions: List<Action> = match turn {
       :rename(former, to) => [:rename(former, to)]
       :list(peer) => [:agree(peer, :usual), :report(:hour), :report(:hour)]
       :remove(peer) => [:remove(peer)]
@@ -391,19 +400,25 @@ test "the state agrees with the model when renames are many" (turns: Turns) {
       :pass_most_of_year => [:skip_most_of_year]
     }
 
-    steps
+    actions
   }))
 }
 
 test "the state agrees with the model when a flagged peer returns as its traffic expires" {
   set_time_limit(120s)
 
-  // These two steps reach the last hour of its traffic. The collector may be down for any hour.
-  var steps: List<Step> = [:turn_clock_back(:hour)]
-  steps.push(each(Step.skip(:almost_window), :pass_unnoticed(:almost_window)))
-  for _ in 0..each(0..=2) { steps.push(each(Step.run(:hour), :pass_unnoticed(:hour))) }
-  steps.insert(each(0, steps.size), :remove(:acme))
-  expect_agreement(:in_breach, steps + [Step.agree(:acme, :usual), :report(:hour), :report(:hour)])
+  // These two actions reach the last hour of its traffic. The collector may be down for any hour.
+  var actions: List<Action> = [:turn_clock_back(:hour)]
+  actions.push(each(Action.skip(:almost_window), :pass_unnoticed(:almost_window)))
+  for _ in 0..each(0..=2) {
+    actions.push(each(Action.run(:hour), :pass_unnoticed(:hour)))
+  }
+
+  actions.insert(each(0, actions.size), :remove(:acme))
+  expect_agreement(
+    :in_breach,
+    actions + [Action.agree(:acme, :usual), :report(:hour), :report(:hour)],
+  )
 }
 
 // ## Concurrent callers

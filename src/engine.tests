@@ -362,9 +362,15 @@ fn expect_agreement(opening: Opening, actions: List<Action>) {
   }
 }
 
-test "the state and its changes of flag agree with the model" (opening: Opening, actions: Actions) {
+// A plain `stet test` makes only a few short runs of this, whose actions may have no arrival. So
+// every run ends with a generated batch, and the evaluation that follows it.
+test "the state and its changes of flag agree with the model" (
+  opening: Opening,
+  actions: Actions,
+  last: Batch,
+) {
   set_time_limit(120s)
-  expect_agreement(opening, actions)
+  expect_agreement(opening, actions + [Action.arrive(last), :run(:hour)])
 }
 
 // Weeks of reports are slow, so this gets through many more runs than the test above.

@@ -40,8 +40,8 @@ pub type Monitor {
   // name doesn't cost a month of history.
   peers: Map<Name, Peer> = Map(),
   links: Map<Interface, Link> = Map(),
-  // The meters of interfaces that aren't in the roster, in case they join it.
-  retired: Map<Interface, Meter> = Map(),
+  // The meters of interfaces that have left the roster or were never in it, in case they join it.
+  unlisted: Map<Interface, Meter> = Map(),
   pub outbox: Outbox = Outbox.new(),
   pub readonly ledger: Ledger = Ledger.new(),
 }
@@ -54,7 +54,7 @@ pub type Monitor {
   // allow(slow-guard): It's only tested as a snapshot is loaded, and a roster has quotas.
   claim every interface, link in @links { @roster.gives(interface, link.peer) }
 
-pub Monitor is Bytes
+pub Monitor is Bytes { unlisted as "retired" }
 
 pub fn Monitor.new() -> Monitor { Monitor {} }
 
@@ -180,8 +180,8 @@ pub fn Monitor.set_roster(edit self, roster: Roster, now: Hour) -> List<BreachCh
   links = @links_for(roster)
   known = roster.peers.map(agreement => agreement.name).filter(name => @knows(name, now))
   take_limits(edit @peers, roster.peers, Set.of(known))
-  retire(edit @retired, @links)
-  @retired.retain((interface, _) => not links.has(interface))
+  remember_meters(edit @unlisted, @links)
+  @unlisted.retain((interface, _) => not links.has(interface))
   @links = links
   @roster = roster
 
@@ -295,12 +295,12 @@ fn take_limits(edit peers: Map<Name, Peer>, agreements: [Agreement], known: Set<
   }
 }
 
-fn retire(edit retired: Map<Interface, Meter>, links: Map<Interface, Link>) {
+fn remember_meters(edit unlisted: Map<Interface, Meter>, links: Map<Interface, Link>) {
   claim every interface: Interface {
-    retired.get(interface) == (links.get(interface)?.meter else (old retired).get(interface))
+    unlisted.get(interface) == (links.get(interface)?.meter else (old unlisted).get(interface))
   }
 
-  for interface, link in links { retired[interface] = link.meter }
+  for interface, link in links { unlisted[interface] = link.meter }
 }
 
 fn Monitor.links_for(self, roster: Roster) -> Map<Interface, Link> {
@@ -330,7 +330,7 @@ fn Monitor.link_for(self, interface: Interface, peer: Name) -> Link {
 
 fn Monitor.meter(self, interface: Interface) -> Meter {
   if @links.get(interface) is some(link) { return link.meter }
-  @retired.get(interface) else Meter.new()
+  @unlisted.get(interface) else Meter.new()
 }
 
 // Begins a later hour, which evaluates each peer and slides its window. If the clock has gone back,
@@ -417,14 +417,15 @@ spec fn has_begun_hour(before: Peer, after: Peer, hour: Hour) -> Bool {
   breach.was_evaluated(
     before.streak,
     after.streak,
-    inbound: before.window.after(hour - 721, :inbound),
-    outbound: before.window.after(hour - 721, :outbound),
-    is_blind: before.window.after(hour - 2, :samples) == before.window.after(hour - 1, :samples),
+    inbound: before.window.counted_since(hour - 721, :inbound),
+    outbound: before.window.counted_since(hour - 721, :outbound),
+    is_blind: before.window.counted_since(hour - 2, :samples)
+      == before.window.counted_since(hour - 1, :samples),
   )
     and every start: Int {
       every measure: Measure {
         if start >= hour - 720 {
-          after.window.after(start, measure) == before.window.after(start, measure)
+          after.window.counted_since(start, measure) == before.window.counted_since(start, measure)
         }
       }
     }
@@ -460,12 +461,12 @@ pub fn Monitor.record(edit self, sample: Sample, arrived: Moment) -> Recorded? {
           }
   }
 
-  claim @retired.size <= max(before.retired.size, 100_000)
+  claim @unlisted.size <= max(before.unlisted.size, 100_000)
 
   // An unlisted sample is only remembered, a duplicate or older one leaves no trace, and any other
   // is when its interface was last heard.
   claim match result {
-    none => self == Monitor { ..before, retired: @retired }
+    none => self == Monitor { ..before, unlisted: @unlisted }
     some(recorded) if recorded.step is :stale => self == before
     some(recorded) => @links.get(sample.interface) is some(link)
       and link.peer == recorded.peer
@@ -481,8 +482,8 @@ pub fn Monitor.record(edit self, sample: Sample, arrived: Moment) -> Recorded? {
   claim every name: Name {
     every hour: Int {
       every measure: Measure {
-        @after(name, hour, measure)
-          == before.after(name, hour, measure)
+        @counted_since(name, hour, measure)
+          == before.counted_since(name, hour, measure)
             + if @hour > hour { added(result, name, measure) } else { 0 }
       }
     }
@@ -512,8 +513,8 @@ pub fn Monitor.record(edit self, sample: Sample, arrived: Moment) -> Recorded? {
   claim every name: Name { @peers.get(name)?.streak == before.peers.get(name)?.streak }
 
   edit link = @links.get(sample.interface) else {
-    if @retired.has(sample.interface) or @retired.size < max_unlisted {
-      _ = @retired.get_or_insert(sample.interface, Meter.new()).read(sample.reading)
+    if @unlisted.has(sample.interface) or @unlisted.size < max_unlisted {
+      _ = @unlisted.get_or_insert(sample.interface, Meter.new()).read(sample.reading)
     }
 
     return none
@@ -533,18 +534,19 @@ pub fn Monitor.record(edit self, sample: Sample, arrived: Moment) -> Recorded? {
 pub spec fn Monitor.peer_of(self, interface: Interface) -> Name? { @links.get(interface)?.peer }
 
 spec fn Monitor.has_room_for(self, interface: Interface) -> Bool {
-  @links.has(interface) or @retired.has(interface) or @retired.size < 100_000
+  @links.has(interface) or @unlisted.has(interface) or @unlisted.size < 100_000
 }
 
 spec fn Monitor.newest(self, interface: Interface) -> Reading? { @meter(interface).newest }
 
-spec fn Monitor.after(self, name: Name, hour: Int, measure: Measure) -> Int {
-  if @peers.get(name) is some(peer) { peer.window.after(hour, measure) } else { 0 }
+// What the peer's window has for the hours after this one.
+spec fn Monitor.counted_since(self, name: Name, hour: Int, measure: Measure) -> Int {
+  if @peers.get(name) is some(peer) { peer.window.counted_since(hour, measure) } else { 0 }
 }
 
 // Whether any sample was counted for the peer in this hour.
 spec fn Monitor.was_measured(self, name: Name, hour: Int) -> Bool {
-  @after(name, hour - 1, :samples) > @after(name, hour, :samples)
+  @counted_since(name, hour - 1, :samples) > @counted_since(name, hour, :samples)
 }
 
 spec fn added(outcome: Recorded?, name: Name, measure: Measure) -> Int {
@@ -561,8 +563,8 @@ pub spec fn has_gained(before: Monitor, after: Monitor, outcomes: [Recorded?]) -
     every hour: Int {
       every measure: Measure {
         if hour >= after.hour - 720 {
-          after.after(name, hour, measure)
-            == before.after(name, hour, measure)
+          after.counted_since(name, hour, measure)
+            == before.counted_since(name, hour, measure)
               + if after.hour > hour { outcomes.sum(each => added(each, name, measure)) } else { 0 }
         }
       }
@@ -645,8 +647,8 @@ pub fn Monitor.statements(self, query: StatementQuery) -> Statements? {
 // The status has this peer's own totals, limit, count, flag and interfaces.
 spec fn Monitor.shows(self, status: PeerStatus, agreement: Agreement) -> Bool {
   status.name == agreement.name
-    and status.in_bytes.value() == @after(agreement.name, @hour - 720, :inbound)
-    and status.out_bytes.value() == @after(agreement.name, @hour - 720, :outbound)
+    and status.in_bytes.value() == @counted_since(agreement.name, @hour - 720, :inbound)
+    and status.out_bytes.value() == @counted_since(agreement.name, @hour - 720, :outbound)
     and @peers.get(agreement.name) is some(peer)
     and status.limit == peer.streak.limit
     and status.hours_over_limit == peer.streak.length

@@ -110,7 +110,7 @@ test "an interface that leaves the roster counts nothing, and nothing twice when
 test "unlisted interfaces are remembered up to a quota, which costs a known one nothing" {
   var monitor = started()
   for index in 4..100_010 { monitor.send(u32(index), 0, 0, 0) }
-  expect monitor.retired.size == 100_000
+  expect monitor.unlisted.size == 100_000
 
   monitor.list([agreement("acme", [1])])
   for index in [2, 100_003] { monitor.send(u32(index), 2, 500, 50) }

@@ -20,7 +20,7 @@ pub Merge is Shown {
 
 // The peer is listed, or is hidden with traffic that hasn't expired.
 pub spec fn Monitor.is_known(self, name: Name, now: Hour) -> Bool {
-  @roster.lists(name) or @after(name, max(now, @hour) - 720, :samples) > 0
+  @roster.lists(name) or @counted_since(name, max(now, @hour) - 720, :samples) > 0
 }
 
 fn Monitor.knows(self, name: Name, now: Hour) -> Bool {
@@ -159,7 +159,7 @@ pub fn Monitor.rename_peers(edit self, roster: Roster, now: Hour) -> List<Rename
 
   claim leaves_other_months(before.ledger, @ledger, month)
   claim if before.ledger.is_balanced() { @ledger.is_balanced() }
-  claim @hour == before.hour and @outbox == before.outbox and identical(@retired, before.retired)
+  claim @hour == before.hour and @outbox == before.outbox and identical(@unlisted, before.unlisted)
   claim if succeeds { lists_no_others(before, self, result) }
 
   due = @renames_due(roster, now)
@@ -167,7 +167,7 @@ pub fn Monitor.rename_peers(edit self, roster: Roster, now: Hour) -> List<Rename
     invariant if at == 0 { identical(self, before) }
     invariant @hour == before.hour
       and @outbox == before.outbox
-      and identical(@retired, before.retired)
+      and identical(@unlisted, before.unlisted)
     invariant leaves_other_months(before.ledger, @ledger, month)
     invariant lists_no_others(before, self, due[..at])
     invariant if before.ledger.is_balanced() { @ledger.is_balanced() }
@@ -205,7 +205,7 @@ fn Monitor.rename(edit self, rename: Rename, now: Hour) {
   claim have_kept_owners(before.ledger, @ledger, [rename], month)
   claim leaves_other_months(before.ledger, @ledger, month)
   claim if before.ledger.is_balanced() { @ledger.is_balanced() }
-  claim @hour == before.hour and @outbox == before.outbox and identical(@retired, before.retired)
+  claim @hour == before.hour and @outbox == before.outbox and identical(@unlisted, before.unlisted)
   claim every name: Name {
     if @roster.lists(name) {
       name == rename.name or (name != rename.former and before.roster.lists(name))

@@ -37,18 +37,18 @@ pub spec fn amount(traffic: Traffic, measure: Measure) -> Int {
   }
 }
 
-spec fn sum_after(buckets: [Bucket], hour: Int, measure: Measure) -> Int {
+spec fn sum_since(buckets: [Bucket], hour: Int, measure: Measure) -> Int {
   buckets.sum(bucket => if bucket.hour > hour { amount(bucket.traffic, measure) } else { 0 })
 }
 
-// All that was added in the hours after this one, and hasn't been forgotten.
-pub spec fn Window.after(self, hour: Int, measure: Measure) -> Int {
-  sum_after(@buckets, hour, measure)
+// All that was added since the end of this hour, and hasn't been forgotten.
+pub spec fn Window.counted_since(self, hour: Int, measure: Measure) -> Int {
+  sum_since(@buckets, hour, measure)
 }
 
 // Whether any sample was counted in this hour, even one that added no bytes.
 pub fn Window.has_samples_in(self, hour: Hour) -> Bool {
-  claim result == (@after(hour - 1, :samples) > @after(hour, :samples))
+  claim result == (@counted_since(hour - 1, :samples) > @counted_since(hour, :samples))
 
   @buckets.any(bucket => bucket.hour == hour and bucket.traffic.samples > 0)
 }
@@ -57,8 +57,8 @@ pub fn Window.add(edit self, now: Hour, delta: Delta) {
   // The delta is added once, and in its own hour.
   claim every hour: Int {
     every measure: Measure {
-      @after(hour, measure)
-        == (old self).after(hour, measure)
+      @counted_since(hour, measure)
+        == (old self).counted_since(hour, measure)
           + if now > hour { amount(Traffic.of(delta), measure) } else { 0 }
     }
   }
@@ -75,7 +75,9 @@ pub fn Window.add(edit self, now: Hour, delta: Delta) {
 pub fn Window.total(self, now: Hour) -> Traffic {
   require @buckets.sum(bucket => bucket.traffic.samples) <= max_samples
   claim never panics
-  claim every measure: Measure { amount(result, measure) == @after(now - 720, measure) }
+  claim every measure: Measure {
+    amount(result, measure) == @counted_since(now - 720, measure)
+  }
 
   var total = Traffic.new()
   for index, bucket in @buckets {
@@ -91,7 +93,9 @@ pub fn Window.total(self, now: Hour) -> Traffic {
 pub fn Window.forget_expired(edit self, now: Hour) {
   claim every hour: Int {
     every measure: Measure {
-      if hour >= now - 720 { @after(hour, measure) == (old self).after(hour, measure) }
+      if hour >= now - 720 {
+        @counted_since(hour, measure) == (old self).counted_since(hour, measure)
+      }
     }
   }
 

@@ -1,20 +1,20 @@
 // Proves what a whole start does to renamed and new peers. The server doesn't call any of this.
 part of monitor
 
-// In the later state's window and month, `later` has just the traffic that `earlier` had.
-spec fn has_traffic_of(after: Monitor, later: Name, before: Monitor, earlier: Name) -> Bool {
+// In the later state's window and month, `later` has just the totals that `earlier` had.
+spec fn carries_totals(before: Monitor, earlier: Name, after: Monitor, later: Name) -> Bool {
   opaque
 
   every measure: Measure {
-    after.after(later, after.hour - 720, measure)
-        == before.after(earlier, after.hour - 720, measure)
+    after.counted_since(later, after.hour - 720, measure)
+        == before.counted_since(earlier, after.hour - 720, measure)
       and after.ledger.total(month_of(after.hour), later, measure)
         == before.ledger.total(month_of(after.hour), earlier, measure)
   }
 }
 
-spec fn has_same_traffic(before: Monitor, after: Monitor) -> Bool {
-  every name: Name { has_traffic_of(after, name, before, name) }
+spec fn carries_all_totals(before: Monitor, after: Monitor) -> Bool {
+  every name: Name { carries_totals(before, name, after, name) }
 }
 
 // Each peer that was known has just its own traffic, under its new name if it has one.
@@ -22,7 +22,7 @@ pub spec fn has_kept_histories(before: Monitor, after: Monitor, renames: [Rename
   every earlier: Name {
     every later: Name {
       if before.is_known(earlier, after.hour) and becomes(renames, earlier, later) {
-        has_traffic_of(after, later, before, earlier)
+        carries_totals(before, earlier, after, later)
       }
     }
   }
@@ -40,16 +40,16 @@ pub proof fn start_keeps_histories(
   require roster.has_clear_renames() and before.are_due(due, roster, now)
   require after.hour == max(now, before.hour) and after.roster == roster
   require have_moved(before, renamed, due, month_of(after.hour))
-  require has_same_traffic(renamed, after)
+  require carries_all_totals(renamed, after)
   claim has_kept_histories(before, after, roster.renames())
   claim every rename in roster.renames() {
     every next: Hour { not after.is_known(rename.former, next) }
   }
 
-  prove every rename in due { has_traffic_of(after, rename.name, before, rename.former) }
+  prove every rename in due { carries_totals(before, rename.former, after, rename.name) }
   prove every name: Name {
     if not due.any(rename => rename.former == name or rename.name == name) {
-      has_traffic_of(after, name, before, name)
+      carries_totals(before, name, after, name)
     }
   }
 
@@ -59,7 +59,7 @@ pub proof fn start_keeps_histories(
 
   prove every rename in roster.renames() {
     if before.is_known(rename.former, now) {
-      has_traffic_of(after, rename.name, before, rename.former)
+      carries_totals(before, rename.former, after, rename.name)
     }
   }
 
@@ -72,19 +72,21 @@ pub proof fn start_keeps_histories(
   prove every rename in roster.renames() { not after.roster.lists(rename.former) }
   prove every rename in roster.renames() { roster.lists(rename.name) }
   prove every rename in roster.renames() {
-    renamed.after(rename.former, after.hour - 720, :samples) <= 0
+    renamed.counted_since(rename.former, after.hour - 720, :samples) <= 0
   }
 
   prove every name: Name {
-    after.after(name, after.hour - 720, :samples) == renamed.after(name, after.hour - 720, :samples)
+    after.counted_since(name, after.hour - 720, :samples)
+      == renamed.counted_since(name, after.hour - 720, :samples)
   } by {
-    prove has_traffic_of(after, name, renamed, name)
+    prove carries_totals(renamed, name, after, name)
   }
 
   prove every name: Name {
     every start: Int {
       if start >= after.hour - 720 {
-        after.after(name, start, :samples) <= after.after(name, after.hour - 720, :samples)
+        after.counted_since(name, start, :samples)
+          <= after.counted_since(name, after.hour - 720, :samples)
       }
     }
   }
@@ -137,7 +139,7 @@ pub proof fn start_gives_new_peers_no_count(
       prove not due.any(rename => rename.former == name or rename.name == name)
       prove not renamed.is_known(name, now)
       prove listed.has_no_count(name)
-      prove listed.after(name, max(now, before.hour) - 720, :samples) <= 0
+      prove listed.counted_since(name, max(now, before.hour) - 720, :samples) <= 0
       prove if now > listed.hour { not listed.was_measured(name, now - 1) }
     }
   }

@@ -18,39 +18,11 @@ pub Merge is Shown {
   }
 }
 
-// The peer is listed, or is hidden with traffic that hasn't expired.
-pub spec fn Monitor.is_known(self, name: Name, now: Hour) -> Bool {
-  @roster.lists(name) or @counted_since(name, max(now, @hour) - 720, :samples) > 0
-}
-
 fn Monitor.knows(self, name: Name, now: Hour) -> Bool {
   claim result == @is_known(name, now)
 
   @roster.peers.any(agreement => agreement.name == name)
     or (@peers.get(name) is some(peer) and peer.window.total(max(now, @hour)).samples > 0)
-}
-
-// A start with this agreement finds no history for it, under either of its names.
-pub spec fn Monitor.is_new(self, agreement: Agreement, now: Hour) -> Bool {
-  not @is_known(agreement.name, now)
-    and not (agreement.formerly is some(former) and @is_known(former, now))
-}
-
-pub spec fn Monitor.would_merge_any(self, roster: Roster, now: Hour) -> Bool {
-  any rename in roster.renames() {
-    @is_known(rename.former, now)
-      and (@is_known(rename.name, now) or @ledger.would_merge(max(now, @hour), rename))
-  }
-}
-
-// These are just the roster's renames whose former name is known, and each new name is free.
-pub spec fn Monitor.are_due(self, renames: [Rename], roster: Roster, now: Hour) -> Bool {
-  every rename: Rename {
-    renames.has(rename) == (roster.renames().has(rename) and @is_known(rename.former, now))
-  }
-    and every rename in renames {
-      not @is_known(rename.name, now) and @ledger.is_free_for(max(now, @hour), rename)
-    }
 }
 
 // The renames that are still to be made. It fails if any of them would merge two peers.
@@ -72,75 +44,6 @@ pub fn Monitor.renames_due(self, roster: Roster, now: Hour) -> List<Rename> {
 // The renames that find no peer under either name.
 pub fn Monitor.unmatched_renames(self, roster: Roster, now: Hour) -> List<Rename> {
   roster.renames().filter(rename => not @knows(rename.former, now) and not @knows(rename.name, now))
-}
-
-// `later` is the name that these renames give to the peer that was `earlier`.
-spec fn becomes(renames: [Rename], earlier: Name, later: Name) -> Bool {
-  any rename in renames { rename.former == earlier and rename.name == later }
-    or (later == earlier and every rename in renames { rename.former != earlier })
-}
-
-// Each renamed peer's window, count and statement for this month have moved whole to its new name,
-// and every other peer's are untouched.
-spec fn have_moved(before: Monitor, after: Monitor, renames: [Rename], month: YearMonth) -> Bool {
-  every rename in renames {
-    after.peers.get(rename.name) == before.peers.get(rename.former)
-      and not after.peers.has(rename.former)
-      and identical(after.ledger.get(month, rename.name), before.ledger.get(month, rename.former))
-      and after.ledger.get(month, rename.former) is none
-  }
-    and every name: Name {
-      if not renames.any(rename => rename.former == name or rename.name == name) {
-        after.peers.get(name) == before.peers.get(name)
-          and identical(after.ledger.get(month, name), before.ledger.get(month, name))
-      }
-    }
-}
-
-// Each interface is still its peer's, with the same baseline and `last_heard`.
-spec fn have_kept_links(before: Monitor, after: Monitor, renames: [Rename]) -> Bool {
-  every interface: Interface {
-    match before.links.get(interface) {
-      none => not after.links.has(interface)
-      some(earlier) => after.links.get(interface) is some(link)
-        and link == Link { ..earlier, peer: link.peer }
-        and becomes(renames, earlier.peer, link.peer)
-    }
-  }
-}
-
-// Only a new name has joined the roster.
-spec fn lists_no_others(before: Monitor, after: Monitor, renames: [Rename]) -> Bool {
-  every name: Name {
-    if after.roster.lists(name) {
-      before.roster.lists(name) or renames.any(rename => rename.name == name)
-    }
-  }
-}
-
-// Each statement for any month but this one is still its peer's.
-spec fn have_kept_owners(
-  before: Ledger,
-  after: Ledger,
-  renames: [Rename],
-  current: YearMonth,
-) -> Bool {
-  every month: YearMonth {
-    every name: Name {
-      if month != current and before.get(month, name) is not none {
-        becomes(renames, before.owner(month, name), after.owner(month, name))
-      }
-    }
-  }
-}
-
-// No statement for any month but this one was made, changed or lost.
-pub spec fn leaves_other_months(before: Ledger, after: Ledger, current: YearMonth) -> Bool {
-  every month: YearMonth {
-    every name: Name {
-      if month != current { identical(after.get(month, name), before.get(month, name)) }
-    }
-  }
 }
 
 // Makes every rename that's due and returns them, or fails and makes none.
@@ -223,4 +126,103 @@ fn Monitor.rename(edit self, rename: Rename, now: Hour) {
   }
 
   @ledger.rename(max(now, @hour), rename)
+}
+
+// ## Terms for the claims
+
+// The peer is listed, or is hidden with traffic that hasn't expired.
+pub spec fn Monitor.is_known(self, name: Name, now: Hour) -> Bool {
+  @roster.lists(name) or @counted_since(name, max(now, @hour) - 720, :samples) > 0
+}
+
+// A start with this agreement finds no history for it, under either of its names.
+pub spec fn Monitor.is_new(self, agreement: Agreement, now: Hour) -> Bool {
+  not @is_known(agreement.name, now)
+    and not (agreement.formerly is some(former) and @is_known(former, now))
+}
+
+pub spec fn Monitor.would_merge_any(self, roster: Roster, now: Hour) -> Bool {
+  any rename in roster.renames() {
+    @is_known(rename.former, now)
+      and (@is_known(rename.name, now) or @ledger.would_merge(max(now, @hour), rename))
+  }
+}
+
+// These are just the roster's renames whose former name is known, and each new name is free.
+pub spec fn Monitor.are_due(self, renames: [Rename], roster: Roster, now: Hour) -> Bool {
+  every rename: Rename {
+    renames.has(rename) == (roster.renames().has(rename) and @is_known(rename.former, now))
+  }
+    and every rename in renames {
+      not @is_known(rename.name, now) and @ledger.is_free_for(max(now, @hour), rename)
+    }
+}
+
+// `later` is the name that these renames give to the peer that was `earlier`.
+spec fn becomes(renames: [Rename], earlier: Name, later: Name) -> Bool {
+  any rename in renames { rename.former == earlier and rename.name == later }
+    or (later == earlier and every rename in renames { rename.former != earlier })
+}
+
+// Each renamed peer's window, count and statement for this month have moved whole to its new name,
+// and every other peer's are untouched.
+spec fn have_moved(before: Monitor, after: Monitor, renames: [Rename], month: YearMonth) -> Bool {
+  every rename in renames {
+    after.peers.get(rename.name) == before.peers.get(rename.former)
+      and not after.peers.has(rename.former)
+      and identical(after.ledger.get(month, rename.name), before.ledger.get(month, rename.former))
+      and after.ledger.get(month, rename.former) is none
+  }
+    and every name: Name {
+      if not renames.any(rename => rename.former == name or rename.name == name) {
+        after.peers.get(name) == before.peers.get(name)
+          and identical(after.ledger.get(month, name), before.ledger.get(month, name))
+      }
+    }
+}
+
+// Each interface is still its peer's, with the same baseline and `last_heard`.
+spec fn have_kept_links(before: Monitor, after: Monitor, renames: [Rename]) -> Bool {
+  every interface: Interface {
+    match before.links.get(interface) {
+      none => not after.links.has(interface)
+      some(earlier) => after.links.get(interface) is some(link)
+        and link == Link { ..earlier, peer: link.peer }
+        and becomes(renames, earlier.peer, link.peer)
+    }
+  }
+}
+
+// Only a new name has joined the roster.
+spec fn lists_no_others(before: Monitor, after: Monitor, renames: [Rename]) -> Bool {
+  every name: Name {
+    if after.roster.lists(name) {
+      before.roster.lists(name) or renames.any(rename => rename.name == name)
+    }
+  }
+}
+
+// Each statement for any month but this one is still its peer's.
+spec fn have_kept_owners(
+  before: Ledger,
+  after: Ledger,
+  renames: [Rename],
+  current: YearMonth,
+) -> Bool {
+  every month: YearMonth {
+    every name: Name {
+      if month != current and before.get(month, name) is not none {
+        becomes(renames, before.owner(month, name), after.owner(month, name))
+      }
+    }
+  }
+}
+
+// No statement for any month but this one was made, changed or lost.
+pub spec fn leaves_other_months(before: Ledger, after: Ledger, current: YearMonth) -> Bool {
+  every month: YearMonth {
+    every name: Name {
+      if month != current { identical(after.get(month, name), before.get(month, name)) }
+    }
+  }
 }

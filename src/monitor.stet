@@ -1,7 +1,7 @@
 // The whole state. Its parts have the rules that change it and report on it. Nothing in them waits
 // or reads the clock, since a restart runs the same changes again.
 part monitor/rosters, monitor/renames, monitor/hours, monitor/samples
-part monitor/flags, monitor/standings, monitor/reports
+part monitor/expiry, monitor/flags, monitor/standings, monitor/reports
 part monitor/terms, proofs/whole_start
 
 import bytes { Bytes }
@@ -26,7 +26,7 @@ data Link { peer: Name, meter: Meter, last_heard: Moment? = none }
 pub type Monitor {
   pub readonly roster: Roster = Roster { peers: [] },
   pub readonly hour: Hour = 0,
-  // It also has peers that have left the roster, until their windows are empty. So a misspelled
+  // It also has peers that have left the roster, until their traffic expires. So a misspelled
   // name doesn't cost a month of history.
   peers: Map<Name, Peer> = Map(),
   links: Map<Interface, Link> = Map(),

@@ -25,7 +25,7 @@ pub Window is Bytes
 
 pub fn Window.new() -> Window { Window {} }
 
-pub fn Window.is_empty(self) -> Bool { @buckets.is_empty() }
+pub spec fn Window.is_empty(self) -> Bool { @buckets.is_empty() }
 
 pub type Measure = inbound | outbound | samples
 
@@ -51,6 +51,18 @@ pub fn Window.has_samples_in(self, hour: Hour) -> Bool {
   claim result == (@counted_since(hour - 1, :samples) > @counted_since(hour, :samples))
 
   @buckets.any(bucket => bucket.hour == hour and bucket.traffic.samples > 0)
+}
+
+// Whether no sample was counted in the window whose last hour is `now`.
+pub fn Window.has_expired(self, now: Hour) -> Bool {
+  claim result == (@counted_since(now - 720, :samples) == 0)
+  claim every hour: Int {
+    every measure: Measure {
+      if result and hour >= now - 720 { @counted_since(hour, measure) == 0 }
+    }
+  }
+
+  not @buckets.any(bucket => bucket.hour > now - window_hours and bucket.traffic.samples > 0)
 }
 
 pub fn Window.add(edit self, now: Hour, delta: Delta) {

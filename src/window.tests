@@ -14,6 +14,13 @@ test "bytes count for 720 hours" {
   expect window.total(1_721) == Traffic.new()
 }
 
+test "a window expires 720 hours after its last sample, even one of no bytes" {
+  var window = Window.new()
+  expect window.has_expired(1_000)
+  window.add(1_000, Delta {})
+  expect not window.has_expired(1_719) and window.has_expired(1_720)
+}
+
 test "a window never holds more than one bucket for each of its hours" {
   var window = Window.new()
   for hour in 0..2_000 {

@@ -46,9 +46,7 @@ pub fn Monitor.advance(edit self, hour: Hour) -> List<BreachChange> {
 
   were_flagged = @flagged()
   for _, edit peer in @peers { peer.begin_hour(hour) }
-
-  listed = Set.of(@roster.peers.map(agreement => agreement.name))
-  @peers.retain((name, peer) => listed.has(name) or not peer.window.is_empty())
+  @forget_unknown_peers(hour)
   @ledger.forget_expired(hour)
   @update_standings()
   changes_between(were_flagged, @flagged())

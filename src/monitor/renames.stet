@@ -18,21 +18,15 @@ pub Merge is Shown {
   }
 }
 
-fn Monitor.knows(self, name: Name, now: Hour) -> Bool {
-  claim result == @is_known(name, now)
-
-  @roster.peers.any(agreement => agreement.name == name)
-    or (@peers.get(name) is some(peer) and peer.window.total(max(now, @hour)).samples > 0)
-}
-
 // The renames that are still to be made. It fails if any of them would merge two peers.
 pub fn Monitor.renames_due(self, roster: Roster, now: Hour) -> List<Rename> {
   claim fails == @would_merge_any(roster, now)
   claim if succeeds { @are_due(result, roster, now) }
 
-  due = roster.renames().filter(rename => @knows(rename.former, now))
+  known = @known_names(now)
+  due = roster.renames().filter(rename => known.has(rename.former))
   for rename in due {
-    if @knows(rename.name, now) { fail Merge { rename, reason: :still_known } }
+    if known.has(rename.name) { fail Merge { rename, reason: :still_known } }
     if @ledger.would_merge(max(now, @hour), rename) {
       fail Merge { rename, reason: :has_statements }
     }
@@ -43,7 +37,8 @@ pub fn Monitor.renames_due(self, roster: Roster, now: Hour) -> List<Rename> {
 
 // The renames that find no peer under either name.
 pub fn Monitor.unmatched_renames(self, roster: Roster, now: Hour) -> List<Rename> {
-  roster.renames().filter(rename => not @knows(rename.former, now) and not @knows(rename.name, now))
+  known = @known_names(now)
+  roster.renames().filter(rename => not known.has(rename.former) and not known.has(rename.name))
 }
 
 // Makes every rename that's due and returns them, or fails and makes none.
@@ -129,17 +124,6 @@ fn Monitor.rename(edit self, rename: Rename, now: Hour) {
 }
 
 // ## Terms for the claims
-
-// The peer is listed, or is hidden with traffic that hasn't expired.
-pub spec fn Monitor.is_known(self, name: Name, now: Hour) -> Bool {
-  @roster.lists(name) or @counted_since(name, max(now, @hour) - 720, :samples) > 0
-}
-
-// A start with this agreement finds no history for it, under either of its names.
-pub spec fn Monitor.is_new(self, agreement: Agreement, now: Hour) -> Bool {
-  not @is_known(agreement.name, now)
-    and not (agreement.formerly is some(former) and @is_known(former, now))
-}
 
 pub spec fn Monitor.would_merge_any(self, roster: Roster, now: Hour) -> Bool {
   any rename in roster.renames() {

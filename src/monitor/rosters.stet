@@ -8,19 +8,22 @@ pub fn Monitor.set_roster(edit self, roster: Roster, now: Hour) -> List<BreachCh
   claim @roster == roster and @hour == before.hour and @outbox == before.outbox
   claim are_changes_of(result, before, self)
 
-  // No total changes, and no interface forgets which samples it has had.
-  claim has_gained(before, self, [])
-  claim every name: Name { has_same_window(before.peers.get(name), @peers.get(name)) }
+  // Only traffic that has expired is lost, and no interface forgets which samples it has had.
+  claim keeps_unexpired(before, self, now)
+  claim every name: Name {
+    has_same_window(before.known_peer(name, now), @peers.get(name))
+  }
+
   claim every interface: Interface { @newest(interface) == before.newest(interface) }
 
   claim every name: Name {
-    if not roster.lists(name) { @peers.get(name) == before.peers.get(name) }
+    if not roster.lists(name) { @peers.get(name) == before.known_peer(name, now) }
   }
 
   claim if has_unique_names(roster.peers) {
     every agreement in roster.peers {
       has_taken_limit(
-        if before.is_known(agreement.name, now) { before.peers.get(agreement.name) } else { none },
+        before.known_peer(agreement.name, now),
         @peers.get(agreement.name),
         agreement.limit,
       )
@@ -40,9 +43,9 @@ pub fn Monitor.set_roster(edit self, roster: Roster, now: Hour) -> List<BreachCh
   }
 
   were_flagged = @flagged()
+  @forget_unknown_peers(now)
   links = @links_for(roster)
-  known = roster.peers.map(agreement => agreement.name).filter(name => @knows(name, now))
-  take_limits(edit @peers, roster.peers, Set.of(known))
+  add_or_rejudge(edit @peers, roster.peers)
   remember_meters(edit @unlisted, @links)
   @unlisted.retain((interface, _) => not links.has(interface))
   @links = links
@@ -53,9 +56,8 @@ pub fn Monitor.set_roster(edit self, roster: Roster, now: Hour) -> List<BreachCh
   changes_between(were_flagged, @flagged())
 }
 
-// A peer that isn't `known` starts with no count. It may still be here, since its expired traffic
-// is only forgotten as an hour begins.
-fn take_limits(edit peers: Map<Name, Peer>, agreements: [Agreement], known: Set<Name>) {
+// Adds each peer that's new, and judges each other one's past by its listed limit.
+fn add_or_rejudge(edit peers: Map<Name, Peer>, agreements: [Agreement]) {
   spec before = old peers
   for at, agreement in agreements {
     invariant every name: Name { has_same_window(before.get(name), peers.get(name)) }
@@ -66,20 +68,14 @@ fn take_limits(edit peers: Map<Name, Peer>, agreements: [Agreement], known: Set<
 
     invariant if has_unique_names(agreements) {
       every done in agreements[..at] {
-        has_taken_limit(
-          if known.has(done.name) { before.get(done.name) } else { none },
-          peers.get(done.name),
-          done.limit,
-        )
+        has_taken_limit(before.get(done.name), peers.get(done.name), done.limit)
       }
     }
 
-    fresh = Peer { window: Window.new(), streak: Streak.new(agreement.limit) }
-    edit peer = peers.get_or_insert(agreement.name, fresh)
-    if known.has(agreement.name) {
+    if edit peers.get(agreement.name) is some(peer) {
       peer.streak.set_limit(agreement.limit)
     } else {
-      peer.streak = Streak.new(agreement.limit)
+      peers[agreement.name] = Peer { window: Window.new(), streak: Streak.new(agreement.limit) }
     }
   }
 }

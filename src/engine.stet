@@ -12,7 +12,7 @@ import ./monitor {
   are_changes_of, BreachChange, has_gained, has_kept_histories, has_stated, Merge, Monitor, Query,
   Recorded, Report, Sample,
 }
-import ./outbox { Entry, Notable }
+import ./outbox { Activity, Entry, Notable, Renaming }
 import ./peer_log
 import ./roster { has_unique_names, Interface, Name, Roster }
 import ./window { Hour, hour_of }
@@ -150,7 +150,7 @@ fn carry_out(edit state: Monitor, command: Command) -> Answer {
   renames = state.rename_peers(roster, hour) catch e { fail Refusal.merge(e) }
   spec renamed = state
   spec due = renames
-  state.outbox.add_renames(renames, unmatched)
+  state.outbox.add(:renaming(Renaming { made: renames, unmatched }))
   _ = apply(edit state, command)
   spec listed = state
   answer = apply(edit state, :advance(hour))
@@ -246,7 +246,7 @@ fn apply(edit state: Monitor, command: Command) -> Answer {
   }
 
   proof calendar.months_follow_hours(before.hour, state.hour)
-  state.outbox.add(changes, notable)
+  state.outbox.add(:activity(Activity { changes, samples: notable }))
   Answer { hour: state.hour, recorded }
 }
 

@@ -250,18 +250,22 @@ fn Trial.send(edit self, command: Command) -> ignorable List<Rename>? {
 
   _ = carry_out(edit @real, command)
   if command is :start(_, _) { peer_log.write(@real.outbox.entries) }
-  entry = @real.outbox.entries.last() else return []
-  renames = @real.outbox.entries.flat_map(each => each.renames)
-  for rename in renames {
-    if @logged.swap_remove(rename.former) { @logged.add(rename.name) }
+  last = @real.outbox.entries.last() else return []
+  var renames = List<Rename>()
+  for entry in @real.outbox.entries {
+    match entry.news {
+      :renaming(renaming) => for rename in renaming.made {
+        renames.push(rename)
+        if @logged.swap_remove(rename.former) { @logged.add(rename.name) }
+      }
+      :activity(activity) => for change in activity.changes {
+        expect @logged.has(change.peer) != change.is_breach
+        if change.is_breach { @logged.add(change.peer) } else { @logged.swap_remove(change.peer) }
+      }
+    }
   }
 
-  for change in @real.outbox.entries.flat_map(each => each.changes) {
-    expect @logged.has(change.peer) != change.is_breach
-    if change.is_breach { @logged.add(change.peer) } else { @logged.swap_remove(change.peer) }
-  }
-
-  _ = carry_out(edit @real, :logged(entry.number + 1))
+  _ = carry_out(edit @real, :logged(last.number + 1))
   expect @real.outbox.entries.is_empty()
   renames
 }

@@ -44,7 +44,10 @@ pub type Monitor {
   // allow(slow-guard): It's only tested as a snapshot is loaded, and a roster has quotas.
   claim every interface, link in @links { @roster.gives(interface, link.peer) }
 
-pub Monitor is Bytes { unlisted as "retired" }
+pub Monitor is Bytes {
+  is_saved = true
+  unlisted as "retired"
+}
 
 pub fn Monitor.new() -> Monitor { Monitor {} }
 

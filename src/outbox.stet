@@ -7,42 +7,40 @@ import ./roster { Rename }
 // A sample that was a baseline, or showed a wrap or a reset.
 pub data Notable { sample: Sample, recorded: Recorded }
 
-// What one change to the state did that's worth logging. Later ones have higher numbers.
-pub data Entry {
-  number: Int,
-  renames: List<Rename> = [],
-  unmatched: List<Rename> = [],  // Neither name was known, so the former one may be mistyped.
-  changes: List<BreachChange>,
-  samples: List<Notable>,
+// What a new roster, a new hour or a batch of samples did that's worth logging.
+pub data Activity { changes: List<BreachChange> = [], samples: List<Notable> = [] }
+
+// What came of a roster's former names.
+pub data Renaming {
+  made: List<Rename>,
+  unmatched: List<Rename>,  // Neither name was known, so the former one may be mistyped.
 }
+
+pub type News = activity(Activity) | renaming(Renaming)
+
+fn News.is_empty(self) -> Bool {
+  match self {
+    :activity(activity) => activity.changes.is_empty() and activity.samples.is_empty()
+    :renaming(renaming) => renaming.made.is_empty() and renaming.unmatched.is_empty()
+  }
+}
+
+// Later entries have higher numbers.
+pub data Entry { number: Int, news: News }
 
 pub type Outbox { pub readonly entries: List<Entry> = [], next_number: Int = 0 }
 
-pub Outbox is Bytes
+pub Outbox is Bytes { is_saved = true }
 
 pub fn Outbox.new() -> Outbox { Outbox {} }
 
-// The changes of flag in the one entry, if any, that has been added since `before`.
-pub spec fn Outbox.changes_since(self, before: Outbox) -> List<BreachChange> {
-  if @entries.size > before.entries.size { @entries[@entries.size - 1].changes } else { [] }
-}
-
-pub fn Outbox.add(edit self, take changes: List<BreachChange>, take samples: List<Notable>) {
-  claim @changes_since(old self) == changes
+pub fn Outbox.add(edit self, take news: News) {
+  claim @changes_since(old self) == changes_in(news)
+  claim news.is_empty() or @entries.last()?.news == news
   claim every entry in old @entries { @entries.has(entry) }
 
-  if changes.is_empty() and samples.is_empty() { return }
-  @entries.push(Entry { number: @next_number, changes, samples })
-  @next_number += 1
-}
-
-pub fn Outbox.add_renames(edit self, take renames: List<Rename>, take unmatched: List<Rename>) {
-  claim every entry in old @entries { @entries.has(entry) }
-  claim renames.is_empty() or @entries.last()?.renames == renames
-  claim unmatched.is_empty() or @entries.last()?.unmatched == unmatched
-
-  if renames.is_empty() and unmatched.is_empty() { return }
-  @entries.push(Entry { number: @next_number, renames, unmatched, changes: [], samples: [] })
+  if news.is_empty() { return }
+  @entries.push(Entry { number: @next_number, news })
   @next_number += 1
 }
 
@@ -51,4 +49,42 @@ pub fn Outbox.forget_before(edit self, number: Int) {
   claim every entry in old @entries { entry.number < number or @entries.has(entry) }
 
   @entries.retain(entry => entry.number >= number)
+}
+
+// ## Entries that earlier builds saved
+
+pub Entry is Bytes {
+  version = 2
+
+  fn upgrade(take old: EntryV1) -> Entry {
+    news: News = if old.renames.is_empty() and old.unmatched.is_empty() {
+      :activity(Activity { changes: old.changes, samples: old.samples })
+    } else {
+      :renaming(Renaming { made: old.renames, unmatched: old.unmatched })
+    }
+
+    Entry { number: old.number, news }
+  }
+}
+
+// It has either `renames` and `unmatched`, or `changes` and `samples`, and never both pairs.
+data EntryV1 {
+  number: Int,
+  renames: List<Rename> = [],
+  unmatched: List<Rename> = [],
+  changes: List<BreachChange>,
+  samples: List<Notable>,
+}
+
+pub EntryV1 is Bytes
+
+// ## Terms for the claims
+
+spec fn changes_in(news: News) -> List<BreachChange> {
+  if news is :activity(activity) { activity.changes } else { [] }
+}
+
+// The changes of flag in all of the entries that have been added since `before`.
+pub spec fn Outbox.changes_since(self, before: Outbox) -> List<BreachChange> {
+  @entries[min(before.entries.size, @entries.size)..].flat_map(entry => changes_in(entry.news))
 }

@@ -1,7 +1,7 @@
 // The log's lines about peers: first samples, wraps, resets, renames and breach changes.
 import logging
 import ./monitor { BreachChange, Sample }
-import ./outbox { Entry, Notable }
+import ./outbox { Activity, Entry, Notable, Renaming }
 import ./roster { Interface, Name, Rename }
 
 pub type Fields = List<(LogLine, LogLine)>
@@ -22,21 +22,32 @@ fn rename_fields(rename: Rename) -> Fields {
 }
 
 // A rename's line comes after those that were held up under the former name.
-pub fn write(entries: [Entry]) {
-  var written = 0
-  for at, entry in entries {
-    if entry.renames.is_empty() and entry.unmatched.is_empty() { continue }
-    write_changes_and_samples(entries[written..at])
-    written = at
-    for rename in entry.renames { logging.info("peer renamed", rename_fields(rename)) }
-    for rename in entry.unmatched { logging.warn("neither name is known", rename_fields(rename)) }
+pub fn write(take entries: List<Entry>) {
+  var gathered = Activity {}
+  for entry in take entries {
+    match take entry.news {
+      :activity(activity) => {
+        gathered.changes.append(activity.changes)
+        gathered.samples.append(activity.samples)
+      }
+      :renaming(renaming) => {
+        write_activity(gathered)
+        gathered = Activity {}
+        write_renaming(renaming)
+      }
+    }
   }
 
-  write_changes_and_samples(entries[written..])
+  write_activity(gathered)
 }
 
-fn write_changes_and_samples(entries: [Entry]) {
-  for change in net_changes(entries.flat_map(entry => entry.changes)) {
+fn write_renaming(renaming: Renaming) {
+  for rename in renaming.made { logging.info("peer renamed", rename_fields(rename)) }
+  for rename in renaming.unmatched { logging.warn("neither name is known", rename_fields(rename)) }
+}
+
+fn write_activity(activity: Activity) {
+  for change in net_changes(activity.changes) {
     if change.is_breach {
       logging.warn("breach began", [("peer", "{change.peer}")])
     } else {
@@ -44,9 +55,7 @@ fn write_changes_and_samples(entries: [Entry]) {
     }
   }
 
-  for entry in entries {
-    for notable in entry.samples { log_sample(notable) }
-  }
+  for notable in activity.samples { log_sample(notable) }
 }
 
 // Leaves out each change that a later one undid. A start takes up the roster before the hour, and

@@ -3,8 +3,9 @@ import exec
 import net
 import sha256
 import server/state_machine
+import ../src/commands { Answer, Command, Refusal }
 import ../src/counters { Reading }
-import ../src/engine { Answer, Command, Engine, Refusal }
+import ../src/engine { Engine }
 import ../src/monitor { Monitor, Sample }
 import ../src/roster { Agreement, Interface, Limit, Roster }
 import ../src/window
@@ -46,7 +47,7 @@ pub fn save_history(history: fn() -> Monitor) {
       "data",
       history,
       execute: refuse,
-      look_up: engine.look_up,
+      look_up: commands.look_up,
       serve: () => {},
     )
   }

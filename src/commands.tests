@@ -1,4 +1,4 @@
-// These tests compare what the commands do with the slow model.
+import codec
 import system { FakeLog }
 import ./model { Model, two_peers }
 import ./peer_log
@@ -6,6 +6,20 @@ import ./roster { Agreement, Limit, Rename }
 import ./routers { sample }
 
 with Log = FakeLog.new()
+
+// It's `:set_roster(two_peers())`, as an earlier build saved it.
+const old_command = "c1f6528168fba204df30a49324dfeeeb4461636d65a2021f1b"
+  + "a1a001000101e018c844626f6c74a1021f1ba1a00102e0187d"
+
+test "an earlier build's command takes up its roster, and begins no hour" {
+  saved = codec.from_hex(old_command) else panic("it's hex")
+  var state = Monitor.new()
+  _ = carry_out(edit state, :advance(1_000))
+  answer = carry_out(edit state, bytes.try_decode<Command>(saved) else panic("it can't be read"))
+  expect answer.hour == 1_000 and state.roster == two_peers()
+}
+
+// ## The slow model
 
 type Few = u8 where it < 4
 

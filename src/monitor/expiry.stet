@@ -44,7 +44,7 @@ pub spec fn Monitor.is_new(self, agreement: Agreement, now: Hour) -> Bool {
 }
 
 // No peer has gained or lost anything in the hours that haven't expired.
-spec fn keeps_unexpired(before: Monitor, after: Monitor, now: Hour) -> Bool {
+pub spec fn keeps_unexpired(before: Monitor, after: Monitor, now: Hour) -> Bool {
   every name: Name {
     every hour: Int {
       every measure: Measure {

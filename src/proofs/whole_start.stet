@@ -123,7 +123,7 @@ pub proof fn start_gives_new_peers_no_count(
   require before.are_due(due, roster, now) and lists_no_others(before, renamed, due)
   require have_moved(before, renamed, due, month_of(max(now, before.hour)))
   require renamed.hour == before.hour and listed.hour == before.hour and listed.roster == roster
-  require has_gained(renamed, listed, []) and lists_unknown_afresh(renamed, listed, now)
+  require keeps_unexpired(renamed, listed, now) and lists_unknown_afresh(renamed, listed, now)
   require has_kept_counts_down(listed, after, now)
 
   claim every agreement in roster.peers {

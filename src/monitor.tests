@@ -1,4 +1,5 @@
 import ./calendar { month_of }
+import ./commands
 import ./counters { top }
 import ./roster { agreement, renamed }
 import ./statement { Summary }
@@ -299,13 +300,13 @@ test "a name that returns after its window has expired goes on with its statemen
 
 // ## Renames
 
-// Does what a start does, and returns how many peers it renamed.
+// Makes a real start, and returns how many peers it renamed.
 fn Monitor.start_at(edit self, now: Hour, peers: [Agreement]) -> Int {
-  roster = Roster { peers: copy peers }
-  count = @rename_peers(roster, now).size
-  _ = @set_roster(roster, now)
-  _ = @advance(now)
-  count
+  earlier = @outbox.entries.size
+  commands.start(edit self, Roster { peers: copy peers }, now)
+  @outbox.entries[earlier..].sum(entry => {
+    if entry.news is :renaming(renaming) { renaming.made.size } else { 0 }
+  })
 }
 
 test "a renamed peer has the same status and baselines, and is renamed once" {

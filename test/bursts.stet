@@ -11,32 +11,16 @@ import unix { Process }
 import server/state_machine
 import ../src/collector
 import ../src/engine { Engine }
-import ../src/monitor { Monitor }
-import ../src/window { Hour }
+import ../src/window { Hour, window_hours }
 import ../src/wire
 import ./rig {
-  ask, datagram, key, largest_roster, peer_count, report_on, save_history, start_server,
-  stop_cleanly,
+  ask, key, largest_roster, monitor_with_history, round_size, save_history, signed_round,
+  start_server, stop_cleanly,
 }
 
-const round_size = 10 * peer_count
-
-// Each peer has had a sample counted in each of the 720 hours up to this one.
-fn full_windows(last: Hour) -> Monitor {
-  var state = Monitor.new()
-  _ = state.set_roster(largest_roster(), state.hour)
-  for index in 0..10 { report_on(edit state, index, sequence: 0) }
-  for turn in 0..720 {
-    _ = state.advance(last - 719 + turn)
-    report_on(edit state, turn % 10, sequence: u64(turn / 10 + 1))
-  }
-
-  state
-}
-
-// Sends a sample from each interface, spread evenly over this time.
-fn send_round(port: net.Port, sequence: u64, spread: Duration) {
-  datagrams = List.filled_by(round_size, at => datagram(at / 10, at % 10, sequence, count: 0))
+// Sends a round just once, spread evenly over this time. It spins, since a sleep is too coarse.
+fn send_burst(port: net.Port, sequence: u64, spread: Duration) {
+  datagrams = signed_round(sequence, count: 0)
   :ok(socket) = Udp.connect("127.0.0.1", port) else panic("there's no socket")
   began = Clock.monotonic()
   for at, bytes in datagrams {
@@ -68,7 +52,8 @@ fn play(part: Text) {
 // it. The burst's first sample then begins an hour, as it does when routers report on the hour.
 fn collect_on_the_hour(port: net.Port) {
   began = Clock.now()
-  save_history(() => full_windows(window.hour_of(began) - 1))
+  full_window = List.filled_by(window_hours, at => Hour(window.hour_of(began) - window_hours + at))
+  save_history(() => monitor_with_history(full_window))
   signing_key = wire.load_key()
   with Engine = state_machine.new() {
     engine.open("data", () => {
@@ -101,7 +86,7 @@ fn collect_while_held_up(port: net.Port) {
     panic("the server didn't pause")
   }
 
-  send_round(port, 1, spread: 0s)
+  send_burst(port, 1, spread: 0s)
   _ = Exec.signal(server, :cont, false)
   expect_round("during a pause", () => {
     reply = json.parse(ask(port))
@@ -129,7 +114,7 @@ fn main() {
 
   port = settings.port("PORT") else panic("PORT isn't set")
   match Env.args().first()?.text() else "" {
-    "routers" => send_round(port, 0, spread: 50ms)
+    "routers" => send_burst(port, 0, spread: 50ms)
     "collector" => collect_on_the_hour(port)
     else => {
       play("collector")

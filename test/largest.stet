@@ -12,8 +12,8 @@ import ../src/monitor { Monitor }
 import ../src/roster { Name, Roster }
 import ../src/window { Hour }
 import ./rig {
-  ask, datagram, largest_roster, outbound_step, peer_count, report_on, save_history, start_server,
-  stop_cleanly,
+  ask, interfaces_per_peer, largest_roster, monitor_with_history, outbound_step, peer_count,
+  save_history, signed_round, start_server, stop_cleanly,
 }
 
 const history_hours = 725
@@ -49,30 +49,20 @@ fn busy_hours(months: [YearMonth]) -> List<Hour> {
   hours
 }
 
-// A peer's interfaces take turns to report.
-fn aged_monitor(months: [YearMonth]) -> Monitor {
-  var state = Monitor.new()
-  _ = state.set_roster(largest_roster(), state.hour)
-  for index in 0..10 { report_on(edit state, index, sequence: 0) }
-  for turn, hour in busy_hours(months) {
-    _ = state.advance(hour)
-    report_on(edit state, turn % 10, sequence: u64(turn / 10 + 1))
-  }
-
-  // The server then has to take up a roster, and the other nine need new baselines.
+// It ends with one interface for each peer. The server then has to take up a roster, and the other
+// nine need new baselines.
+fn history_of(months: [YearMonth]) -> Monitor {
+  var state = monitor_with_history(busy_hours(months))
   _ = state.set_roster(largest_roster(interface_count: 1), state.hour)
   state
 }
 
-// Every router has rebooted, and reports on all of its interfaces.
-fn send_round(port: net.Port, sequence: u64, count: u64) {
+// Pauses after every hundred samples, which lets the dashboards' tasks run.
+fn send_gently(port: net.Port, sequence: u64, count: u64) {
   :ok(socket) = Udp.connect("127.0.0.1", port) else panic("there's no socket")
-  for peer in 0..peer_count {
-    for index in 0..10 {
-      _ = Udp.write(socket, datagram(peer, index, sequence, count))
-    }
-
-    if peer % 10 == 0 { _ = tasks.sleep(2ms) }
+  for at, bytes in signed_round(sequence, count) {
+    _ = Udp.write(socket, bytes)
+    if at % 100 == 0 { _ = tasks.sleep(2ms) }
   }
 }
 
@@ -137,7 +127,7 @@ fn check_statements(
 // A busy machine may drop datagrams, so this repeats the round until all of it has been counted.
 fn send_until(port: net.Port, sequence: u64, count: u64, extra: i128) {
   for _ in 0..20 {
-    send_round(port, sequence, count)
+    send_gently(port, sequence, count)
     _ = tasks.sleep(200ms)
     reply = ask(port)
     if has_totals(reply, extra) and not reply.contains(`"last_heard":null`) { return }
@@ -159,7 +149,7 @@ fn main() {
   port = settings.port("PORT") else panic("PORT isn't set")
   io.save("peers.json", json.encode(largest_roster()))
   months = kept_months()
-  save_history(() => aged_monitor(months))
+  save_history(() => history_of(months))
 
   // The first interface adds its new count alone, and the other nine only get their baselines.
   first = start_server(port)

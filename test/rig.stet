@@ -8,13 +8,20 @@ import ../src/counters { Reading }
 import ../src/engine { Engine }
 import ../src/monitor { Monitor, Sample }
 import ../src/roster { Agreement, Interface, Limit, Roster }
-import ../src/window
+import ../src/window { Hour }
 
 pub const key = "0123456789abcdef0123456789abcdef"
 pub const peer_count = 1_000
-pub const outbound_step: u64 = 1 << 60  // The counters wrap every few hours.
+pub const interfaces_per_peer = 10
+pub const round_size = peer_count * interfaces_per_peer  // A round is a sample from each interface.
+pub const outbound_step: u64 = 1 << 60                   // The counters wrap every few hours.
 
-pub fn largest_roster(limit: Limit = 2, interface_count: Size = 10) -> Roster {
+// Every router reboots after the history ends. So a round is newer than all of the history, and
+// neither its sequence number nor its counts have to go on from there.
+const history_epoch: u64 = 1
+const rebooted_epoch: u64 = 2
+
+pub fn largest_roster(limit: Limit = 2, interface_count: Size = interfaces_per_peer) -> Roster {
   peers = List.filled_by(peer_count, peer => Agreement {
     name: "as{peer}",
     limit,
@@ -27,12 +34,28 @@ pub fn largest_roster(limit: Limit = 2, interface_count: Size = 10) -> Roster {
   Roster { peers }
 }
 
+// ## A history
+
+// Each peer has had a sample counted in each of these hours. Its interfaces take turns to report.
+pub fn monitor_with_history(hours: [Hour]) -> Monitor {
+  var state = Monitor.new()
+  _ = state.set_roster(largest_roster(), state.hour)
+  for index in 0..interfaces_per_peer { report_on(edit state, index, sequence: 0) }
+  for turn, hour in hours {
+    _ = state.advance(hour)
+    sequence = u64(turn / interfaces_per_peer + 1)
+    report_on(edit state, turn % interfaces_per_peer, sequence)
+  }
+
+  state
+}
+
 // An odd peer takes in three times what it sends out.
-pub fn report_on(edit state: Monitor, index: Int, sequence: u64) {
+fn report_on(edit state: Monitor, index: Int, sequence: u64) {
   outbound = sequence *% outbound_step
   for peer in 0..peer_count {
     inbound = if peer % 2 == 1 { outbound *% 3 } else { outbound }
-    reading = Reading { epoch: 1, sequence, inbound, outbound }
+    reading = Reading { epoch: history_epoch, sequence, inbound, outbound }
     interface = Interface { router: u32(peer), index: u32(index) }
     _ = state.record(Sample { interface, reading }, window.start_of(state.hour))
   }
@@ -53,6 +76,8 @@ pub fn save_history(history: fn() -> Monitor) {
   }
 }
 
+// ## The built server
+
 pub fn start_server(port: net.Port) -> exec.Child {
   program = Env.get("PROGRAM") else panic("PROGRAM isn't set")
   address = "127.0.0.1:{port}"
@@ -72,11 +97,18 @@ pub fn stop_cleanly(take server: exec.Child) {
   if exec.stop(server, :term, 30s) is not :exited(0) { panic("the server didn't stop cleanly") }
 }
 
-pub fn datagram(peer: Int, index: Int, sequence: u64, count: u64) -> List<u8> {
+// Each interface's datagram, with this count in both directions.
+pub fn signed_round(sequence: u64, count: u64) -> List<List<u8>> {
+  List.filled_by(round_size, at => {
+    datagram(at / interfaces_per_peer, at % interfaces_per_peer, sequence, count)
+  })
+}
+
+fn datagram(peer: Int, index: Int, sequence: u64, count: u64) -> List<u8> {
   var bytes = copy "PRM1".bytes
   bytes.put_be32(u32(peer))
   bytes.put_be32(u32(index))
-  for field in [2, sequence, count, count] { bytes.put_be64(field) }
+  for field in [rebooted_epoch, sequence, count, count] { bytes.put_be64(field) }
   signature = sha256.hmac_bytes(key, bytes)
   bytes.extend(signature)
   bytes

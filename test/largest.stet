@@ -16,21 +16,72 @@ import ./rig {
   save_history, signed_round, start_server, stop_cleanly,
 }
 
-const history_hours = 725
+fn main() {
+  port = settings.port("PORT") else panic("PORT isn't set")
+  var run = Run { port, months: kept_months() }
+  save_history(() => history_of(run.months))
+
+  count_and_survive_a_kill(edit run)
+  change_every_limit(run)
+  rename_every_peer(edit run)
+}
+
+fn count_and_survive_a_kill(edit run: Run) {
+  server = run.start_with(largest_roster())
+  run.count_round()
+  run.count_round()
+  run.count_round_while_asked("status")
+  run.count_round_while_asked("statement {run.last_final_month()}")
+  run.check_statements(limit: 2)
+  _ = exec.stop(server, :kill, 10s)
+
+  restarted = run.start_with(largest_roster())
+  if not run.has_totals(ask(run.port)) { panic("a kill changed the totals") }
+  run.check_statements(limit: 2)
+  stop_cleanly(restarted)
+}
+
+// Every flag ends under a limit of 20, and is back under one of 2.5.
+fn change_every_limit(run: Run) {
+  lax = run.start_with(largest_roster(limit: 20))
+  if ask(run.port).contains(`"breach":true`) { panic("a flag outlasted a lax limit") }
+  stop_cleanly(lax)
+
+  strict = run.start_with(largest_roster(limit: 2.5))
+  if not run.has_totals(ask(run.port)) { panic("a changed limit lost a flag") }
+  run.check_statements(limit: 2.5)
+  stop_cleanly(strict)
+}
+
+// Every peer is renamed twice, with a kill in between, and then goes on counting.
+fn rename_every_peer(edit run: Run) {
+  _ = exec.stop(run.start_with(renamed_roster(1)), :kill, 10s)
+
+  server = run.start_with(renamed_roster(2))
+  if not run.has_totals(ask(run.port)) { panic("a rename changed a total or a flag") }
+  last_peer = long_name(peer_count - 1, renames: 2)
+  run.count_round_while_asked("statement {run.last_final_month()} {last_peer}")
+  run.check_statements(limit: 2.5, last_peer: last_peer)
+  stop_cleanly(server)
+}
 
 // Each of these is as long as a name can be, and they differ only at the end.
-fn long_name(peer: Int, round: Int) -> Name { "{round}-as{peer}".pad_start(64, 'x') }
+fn long_name(peer: Int, renames: Int) -> Name { "{renames}-as{peer}".pad_start(64, 'x') }
 
-// Every peer takes its name for this round.
-fn renamed_roster(round: Int) -> Roster {
+// Every peer takes the name that it has after this many renames.
+fn renamed_roster(renames: Int) -> Roster {
   var roster = largest_roster(limit: 2.5)
   for peer, edit agreement in roster.peers {
-    agreement.formerly = if round == 1 { agreement.name } else { long_name(peer, round - 1) }
-    agreement.name = long_name(peer, round)
+    agreement.formerly = if renames == 1 { agreement.name } else { long_name(peer, renames - 1) }
+    agreement.name = long_name(peer, renames)
   }
 
   roster
 }
+
+// ## The history
+
+const history_hours = 725
 
 fn kept_months() -> List<YearMonth> {
   last = time.date(Clock.now() + 1h).year_month()  // This one won't end during the run.
@@ -57,6 +108,52 @@ fn history_of(months: [YearMonth]) -> Monitor {
   state
 }
 
+// ## Rounds of samples
+
+// `months` are those that the history fills, and `rounds` is how many have been sent since.
+data Run { port: net.Port, months: List<YearMonth>, rounds: u64 = 0 }
+
+fn Run.last_final_month(self) -> YearMonth { @months[11] }
+
+fn Run.start_with(self, roster: Roster) -> exec.Child {
+  io.save("peers.json", json.encode(roster))
+  start_server(@port)
+}
+
+// Every counter is at `first_count` in the first round, and grows by `count_step` in each later
+// one.
+const first_count: u64 = 1_000
+const count_step: u64 = 500
+
+// The bytes that the rounds have added to each peer, each way. In the first round, one interface
+// adds its new count alone, and the others only get their baselines.
+fn Run.added(self) -> i128 {
+  i128(first_count) + i128(@rounds - 1) * count_step * interfaces_per_peer
+}
+
+fn Run.count_round(edit self) {
+  @rounds += 1
+  @send_until_counted()
+}
+
+fn Run.count_round_while_asked(edit self, query: Str) {
+  @rounds += 1
+  tasks.cancel_when(() => @send_until_counted(), () => keep_asking(@port, query))
+}
+
+// A busy machine may drop datagrams, so this repeats the latest round until all of it is counted.
+fn Run.send_until_counted(self) {
+  sequence = @rounds - 1
+  for _ in 0..20 {
+    send_gently(@port, sequence, first_count + sequence * count_step)
+    _ = tasks.sleep(200ms)
+    reply = ask(@port)
+    if @has_totals(reply) and not reply.contains(`"last_heard":null`) { return }
+  }
+
+  panic("the totals are wrong")
+}
+
 // Pauses after every hundred samples, which lets the dashboards' tasks run.
 fn send_gently(port: net.Port, sequence: u64, count: u64) {
   :ok(socket) = Udp.connect("127.0.0.1", port) else panic("there's no socket")
@@ -66,15 +163,26 @@ fn send_gently(port: net.Port, sequence: u64, count: u64) {
   }
 }
 
-// Whether each peer has its history, its flag, and just this many more bytes.
-fn has_totals(reply: [u8], extra: i128) -> Bool {
+// Several dashboards each ask again as soon as they have a reply, until they're canceled.
+fn keep_asking(port: net.Port, query: Str) {
+  _ = tasks.map_index(8, _ => {
+    while not tasks.is_canceled() {
+      _ = ask(port, query) catch _ {}
+    }
+  })
+}
+
+// ## What the replies should show
+
+// Whether each peer has its history, its flag, and just what the rounds have added.
+fn Run.has_totals(self, reply: [u8]) -> Bool {
   report = json.parse(reply)
   var count = 0
   for peer in report.at("peers").items() {
     is_lopsided = count % 2 == 1
     count += 1
 
-    if not has_bytes(peer, is_lopsided, 720, extra) { return false }
+    if not has_bytes(peer, is_lopsided, 720, @added()) { return false }
     if peer.at("breach").bool() != is_lopsided { return false }
   }
 
@@ -87,112 +195,33 @@ fn has_bytes(peer: json.Node, is_lopsided: Bool, hours: Int, extra: i128) -> Boo
     and peer.at("in_bytes").text() == "{history * (if is_lopsided { 3 } else { 1 }) + extra}"
 }
 
-// Each month has every peer's history, and the last has this many more bytes and this limit.
-// `last_peer` is the name that as999 has now.
-fn check_statements(
-  port: net.Port,
-  months: [YearMonth],
-  extra: i128,
-  limit: F64,
-  last_peer: Str = "as999",
-) {
-  busy = busy_hours(months)
-  for month in months {
-    is_last = month == months[12]
+// Each month has every peer's history, and the last also has the rounds and this limit. `last_peer`
+// is the name that as999 has now.
+fn Run.check_statements(self, limit: F64, last_peer: Str = "as999") {
+  busy = busy_hours(@months)
+  for month in @months {
+    is_last = month == @months[12]
     hours = busy.count(hour => time.date(window.start_of(hour)).year_month() == month)
-    listing = json.parse(ask(port, "statement {month}"))
+    listing = json.parse(ask(@port, "statement {month}"))
     if listing.at("peers").items().count() != peer_count { panic("{month} has lost a peer") }
     for peer in listing.at("peers").items() {
       number = peer.at("name").text().cut_last('s').1?.to_int() else panic("that's no peer")
-      if not has_bytes(peer, number % 2 == 1, hours, if is_last { extra } else { 0 })
+      if not has_bytes(peer, number % 2 == 1, hours, if is_last { @added() } else { 0 })
           or peer.at("hours_measured").int() != hours
           or peer.at("limit").float() != if is_last { limit } else { 2.0 } {
         panic("a statement for {month} is wrong")
       }
     }
 
-    reply = json.parse(ask(port, "statement {month} {last_peer}"))
+    reply = json.parse(ask(@port, "statement {month} {last_peer}"))
     peer = reply.at("peers").item(0)
     if peer.at("name").text() != if is_last { last_peer } else { "as999" } {
       panic("a statement for {month} has the wrong name")
     }
 
     if peer.at("days").items().count() != month.last_day().day
-        or peer.at("interfaces").items().count() != 10 {
+        or peer.at("interfaces").items().count() != interfaces_per_peer {
       panic("{month} isn't full")
     }
   }
-}
-
-// A busy machine may drop datagrams, so this repeats the round until all of it has been counted.
-fn send_until(port: net.Port, sequence: u64, count: u64, extra: i128) {
-  for _ in 0..20 {
-    send_gently(port, sequence, count)
-    _ = tasks.sleep(200ms)
-    reply = ask(port)
-    if has_totals(reply, extra) and not reply.contains(`"last_heard":null`) { return }
-  }
-
-  panic("the totals are wrong")
-}
-
-// Several dashboards each ask again as soon as they have a reply, until they're canceled.
-fn keep_asking(port: net.Port, query: Str) {
-  _ = tasks.map_index(8, _ => {
-    while not tasks.is_canceled() {
-      _ = ask(port, query) catch _ {}
-    }
-  })
-}
-
-fn main() {
-  port = settings.port("PORT") else panic("PORT isn't set")
-  io.save("peers.json", json.encode(largest_roster()))
-  months = kept_months()
-  save_history(() => history_of(months))
-
-  // The first interface adds its new count alone, and the other nine only get their baselines.
-  first = start_server(port)
-  send_until(port, 0, 1_000, extra: 1_000)
-  send_until(port, 1, 1_500, extra: 6_000)
-  tasks.cancel_when(
-    () => send_until(port, 2, 2_000, extra: 11_000),
-    () => keep_asking(port, "status"),
-  )
-  tasks.cancel_when(
-    () => send_until(port, 3, 2_500, extra: 16_000),
-    () => keep_asking(port, "statement {months[11]}"),
-  )
-  check_statements(port, months, extra: 16_000, limit: 2)
-
-  _ = exec.stop(first, :kill, 10s)
-  second = start_server(port)
-  if not has_totals(ask(port), 16_000) { panic("a kill changed the totals") }
-  check_statements(port, months, extra: 16_000, limit: 2)
-  stop_cleanly(second)
-
-  // Every flag ends under a limit of 20, and is back under one of 2.5.
-  io.save("peers.json", json.encode(largest_roster(limit: 20)))
-  third = start_server(port)
-  if ask(port).contains(`"breach":true`) { panic("a flag outlasted a lax limit") }
-  stop_cleanly(third)
-
-  io.save("peers.json", json.encode(largest_roster(limit: 2.5)))
-  fourth = start_server(port)
-  if not has_totals(ask(port), 16_000) { panic("a changed limit lost a flag") }
-  check_statements(port, months, extra: 16_000, limit: 2.5)
-  stop_cleanly(fourth)
-
-  // Every peer is renamed twice, with a kill in between, and then goes on counting.
-  io.save("peers.json", json.encode(renamed_roster(1)))
-  _ = exec.stop(start_server(port), :kill, 10s)
-  io.save("peers.json", json.encode(renamed_roster(2)))
-  fifth = start_server(port)
-  if not has_totals(ask(port), 16_000) { panic("a rename changed a total or a flag") }
-  tasks.cancel_when(
-    () => send_until(port, 4, 3_000, extra: 21_000),
-    () => keep_asking(port, "statement {months[11]} {long_name(999, 2)}"),
-  )
-  check_statements(port, months, extra: 21_000, limit: 2.5, last_peer: long_name(999, 2))
-  stop_cleanly(fifth)
 }

@@ -47,7 +47,7 @@ These are the ones that neither SPEC.md nor README.md gives.
 - Queries are answered one at a time, in order, and leave the collector about half of the core. When memory is short they wait for it, and a dashboard that stops reading a large reply is cut off after 2 seconds. A connection that's silent for a minute is closed.
 
 ### The log
-- A first sample, a wrap, a reset, a rename, a `formerly` that matches nobody or a breach change is saved along with its line. If a stop or the data folder's disk holds the line up, it's written later, and a stop just after it was written may repeat it. But a line that standard error itself can't take is lost for good.
+- A first sample, a wrap, a reset, a rename, a `formerly` that matches nobody or a breach change is saved along with its line. That line may be repeated if the server stops just after writing it. It isn't tried again if standard error can't take it, so it's then lost for good.
 - A flag that has changed back by the time its line is due, as can happen during a start, gets no line.
 - While the clock is in any hour before the windows', the log gets a warning at a start, a second later, and then every 30 seconds.
 

@@ -137,7 +137,6 @@ pub proof fn start_gives_new_peers_no_count(
     if before.is_new(agreement, now) {
       prove roster.lists(name)
       prove not due.any(rename => rename.former == name or rename.name == name)
-      prove not renamed.is_known(name, now)
       prove listed.has_no_count(name)
       prove listed.counted_since(name, max(now, before.hour) - 720, :samples) <= 0
       prove if now > listed.hour { not listed.was_measured(name, now - 1) }

@@ -125,7 +125,8 @@ pub fn start(edit state: Monitor, roster: Roster, now: Hour) {
 
 fn take_up_roster(edit state: Monitor, roster: Roster, now: Hour) {
   claim state.roster == roster and state.hour == old state.hour
-  claim monitor.keeps_unexpired(old state, state, now) and reports_changes(old state, state)
+  claim monitor.keeps_unexpired(old state, state, now) and has_stated(old state, state, [])
+  claim reports_changes(old state, state)
   claim if has_unique_names(roster.peers) { monitor.lists_unknown_afresh(old state, state, now) }
 
   changes = state.set_roster(roster, now)

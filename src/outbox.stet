@@ -19,6 +19,10 @@ pub data Renaming {
 pub type News = activity(Activity) | renaming(Renaming)
 
 fn News.is_empty(self) -> Bool {
+  // The claim on `add` lets off whatever this calls empty.
+  claim result
+    == (self == :activity(Activity {}) or self == :renaming(Renaming { made: [], unmatched: [] }))
+
   match self {
     :activity(activity) => activity.changes.is_empty() and activity.samples.is_empty()
     :renaming(renaming) => renaming.made.is_empty() and renaming.unmatched.is_empty()
